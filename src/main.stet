@@ -1,0 +1,54 @@
+// The command line, and the exit codes.
+import cli
+import io
+import system
+import ./board { Experiment, Refusal }
+import ./names { Name }
+import ./report
+import ./store { OpenError, Store }
+
+// Runs a queue of experiments through power cuts and crashes, and finds the jobs that are to blame.
+data Culprit {
+  queue: cli.File,  // the queue's folder
+  action: Action,
+}
+
+type Action =
+  | add(name: Name, command: cli.Rest)  // add a job, which will run in the current folder
+  | report                              // say what has become of each job
+
+Culprit is cli.Cli { queue as "QUEUE", action as "COMMAND" }
+
+fn add(top: Path, name: Name, words: [Text]) -> u8 {
+  program = words.first()
+    else return cli.report(cli.invalid("culprit", "add needs a command after the job's name"))
+
+  experiment = Experiment { program, arguments: words[1..], folder: io.real_path(".") }
+  Store.create(top).change((edit board) => board.add(name, experiment)) catch Refusal(refusal) {
+    return io.report(1, "culprit: {name} {refusal.message}")
+  }
+
+  0
+}
+
+fn print_report(top: Path) -> u8 {
+  io.write_stdout(Store.open(top).change((edit board) => report.describe(board)))
+  0
+}
+
+fn main() -> u8 {
+  culprit = cli.read<Culprit>("culprit") catch e { return cli.report(e) }
+  top = culprit.queue.path()
+  match culprit.action {
+    :add(name, command) => add(top, name, command.texts())
+    :report => print_report(top)
+  } catch e {
+    match e {
+      OpenError(:no_queue) => io.report(1, "culprit: there's no queue in {culprit.queue}")
+      OpenError(:damaged(why)) => {
+        io.report(1, "culprit: board.json can't be read: {system.unquoted_line(why)}")
+      }
+      io.Error(failure) => io.report(1, "culprit: {failure}")
+    }
+  }
+}

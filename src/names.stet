@@ -1,0 +1,16 @@
+// The names of jobs.
+
+// A name is also the name of the job's folders, so it has to be one that Linux accepts.
+pub type Name = Text
+  where is_name(it),
+    "has to be 1 to 255 bytes, with no slash, space or control character, and no dot at the start"
+
+fn is_name(text: Str) -> Bool {
+  1 <= text.size <= 255
+    and not text.starts_with(".")
+    and text.bytes.all(byte => byte > ' ' and byte != '/' and byte != 0x7f)
+}
+
+expect is_name("fluid.re100") and is_name("شبیه‌سازی.۱") and is_name("x".repeat(255))
+expect not is_name(each("", ".", "..", ".hidden", "a/b", "a b", "a\n"))
+expect not is_name("x".repeat(256))
