@@ -5,17 +5,61 @@ import ./names { Name }
 // What to run, and the folder to run it in.
 pub data Experiment { program: Text, arguments: List<Text>, folder: Text }
 
-pub data Job { experiment: Experiment }
+pub type Failure = exited(Int) | killed(Int) | not_started(Text) | worker_died
+
+// A failure, and the jobs that it happened beside.
+pub data Incident { failure: Failure, company: List<Name> }
+
+pub type Standing = waiting | suspect(Incident) | finished | set_aside(Failure)
+
+pub data Job { experiment: Experiment, standing: Standing = :waiting, reboots: Int = 0 }
+
+// A worker's hold on a job. A suspect's claim is a solo trial.
+//
+// `company` is the other jobs that were running when the latest job started. It doesn't shrink as
+// they end, since a crash may take several jobs down before anyone looks at this one.
+pub data Claim { boot: Text, company: List<Name> }
+
+// How a claim ended. It's `given_back` if the worker stopped for a reason of its own.
+pub type Ending = finished | failed(Failure) | rebooted | given_back
 
 pub type Board {
   pub readonly jobs: Map<Name, Job> = Map(),  // These are in the order that they were added.
+  pub readonly claims: Map<Name, Claim> = Map(),
 }
+  // A job that has finished or been set aside is never running.
+  claim every name, _ in @claims { @jobs.get(name) is some(job) and job.is_pending() }
+  // Each claim records every other job that's running.
+  // allow(slow-guard): there's only one claim for each worker.
+  claim every name, held in @claims {
+    every other, _ in @claims { other == name or held.company.has(other) }
+  }
+  // Nothing runs beside a solo trial.
+  claim every name, held in @claims {
+    if @jobs[name].is_suspect() { held.company.is_empty() }
+  }
+  // A finished job stays finished.
+  claim every method {
+    every name, job in old @jobs {
+      if job.standing is :finished { @jobs.get(name) == job }
+    }
+  }
+  // Only the end of a claim sets a job aside.
+  claim every method except [settle] {
+    every name, job in @jobs {
+      if job.standing is :set_aside(_) { (old @jobs).get(name) == job }
+    }
+  }
 
 pub Board is Json { is_saved = true }
 
 pub table Refusal | message: LogLine {
   name_taken      | "is already in the queue, with another command or folder"
 }
+
+pub fn Job.is_suspect(self) -> Bool { @standing is :suspect(_) }
+
+pub fn Job.is_pending(self) -> Bool { @standing is :waiting | :suspect(_) }
 
 pub fn Board.new() -> Board { Board {} }
 
@@ -27,4 +71,86 @@ pub fn Board.add(edit self, name: Name, experiment: Experiment) {
   }
 
   @jobs[name] = Job { experiment }
+}
+
+pub fn Board.has_pending_jobs(self) -> Bool { @jobs.any((_, job) => job.is_pending()) }
+
+// Claims the next job that may start now, and returns its name.
+pub fn Board.claim_next(edit self, boot: Str) -> Name? {
+  claim identical(@jobs, old @jobs)
+  claim if result is none { identical(@claims, old @claims) }
+  claim if result is some(name) {
+    not (old @claims).has(name) and @claims.get(name)?.boot == boot
+  }
+
+  claim every name, held in old @claims { @claims.get(name)?.boot == held.boot }
+  claim every name, _ in @claims { result == name or (old @claims).has(name) }
+
+  // While a suspect waits, the only thing that can start is a solo trial, on an idle machine.
+  claim if result is some(name) and (any _, job in @jobs { job.standing is :suspect(_) }) {
+    @jobs[name].standing is :suspect(_) and (old @claims).is_empty()
+  }
+
+  // An idle machine always starts something, if anything is left to do.
+  claim if (old @claims).is_empty() and result is none {
+    every _, job in @jobs { job.standing is :finished | :set_aside(_) }
+  }
+
+  name = try @next_job()
+  running = @claims.keys() + [name]
+  @claims[name] = Claim { boot, company: [] }
+  for member, edit held in @claims { held.company = running.filter(other => other != member) }
+  name
+}
+
+fn Board.next_job(self) -> Name? {
+  for name, job in @jobs {
+    // The running jobs are left to end, and nothing takes their places.
+    if job.is_suspect() {
+      return if @claims.is_empty() { name } else { none }
+    }
+  }
+
+  for name, job in @jobs {
+    if job.standing is :waiting and not @claims.has(name) { return name }
+  }
+
+  none
+}
+
+// Ends a claim. Nothing of its job may still be running.
+pub fn Board.settle(edit self, name: Name, ending: Ending) {
+  require @claims.has(name)
+
+  // No other job or claim is touched.
+  claim not @claims.has(name) and @jobs.has(name)
+  claim every other: Name {
+    if other != name {
+      @jobs.get(other) == (old @jobs).get(other) and @claims.get(other) == (old @claims).get(other)
+    }
+  }
+
+  claim (@jobs[name].standing is :finished) == (ending is :finished)
+  claim if ending is :failed(_) { @jobs[name].standing is :suspect(_) | :set_aside(_) }
+
+  // A reboot never counts against a job, and nor does stopping its worker.
+  claim if ending is :rebooted | :given_back { @jobs[name].standing == (old @jobs)[name].standing }
+
+  // A job is set aside exactly when it fails its solo trial, and then nothing ran beside it.
+  claim (@jobs[name].standing is :set_aside(_))
+    == (ending is :failed(_) and (old @jobs)[name].standing is :suspect(_))
+  claim if @jobs[name].standing is :set_aside(_) {
+    (old @claims)[name].company.is_empty() and every other, _ in old @claims { other == name }
+  }
+
+  company = @claims[name].company
+  @claims.swap_remove(name)
+  edit job = @jobs[name]
+  match ending {
+    :finished => job.standing = :finished
+    :failed(failure) if job.is_suspect() => job.standing = :set_aside(failure)
+    :failed(failure) => job.standing = :suspect(Incident { failure, company })
+    :rebooted => job.reboots += 1
+    :given_back => {}
+  }
 }
