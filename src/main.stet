@@ -6,6 +6,7 @@ import ./board { Experiment, Refusal }
 import ./names { Name }
 import ./report
 import ./store { OpenError, Store }
+import ./worker
 
 // Runs a queue of experiments through power cuts and crashes, and finds the jobs that are to blame.
 data Culprit {
@@ -15,6 +16,7 @@ data Culprit {
 
 type Action =
   | add(name: Name, command: cli.Rest)  // add a job, which will run in the current folder
+  | work                                // run jobs, one at a time, until none is left
   | report                              // say what has become of each job
 
 Culprit is cli.Cli { queue as "QUEUE", action as "COMMAND" }
@@ -31,6 +33,11 @@ fn add(top: Path, name: Name, words: [Text]) -> u8 {
   0
 }
 
+fn work(top: Path) -> u8 {
+  worker.work(Store.open(top))
+  0
+}
+
 fn print_report(top: Path) -> u8 {
   io.write_stdout(Store.open(top).change((edit board) => report.describe(board)))
   0
@@ -41,6 +48,7 @@ fn main() -> u8 {
   top = culprit.queue.path()
   match culprit.action {
     :add(name, command) => add(top, name, command.texts())
+    :work => work(top)
     :report => print_report(top)
   } catch e {
     match e {

@@ -1,6 +1,8 @@
 // These tests run the real main on a simulated machine.
+import exec { Script }
 import server/scenarios {
-  CommandResult, check_all_or_nothing, check_concurrent, read_file, run_command, write_file,
+  CommandResult, check_all_or_nothing, check_concurrent, read_file, remove_file, run_command,
+  start_command, wait, write_file,
 }
 
 fn on_machine(scene: fn()) { scenarios.run(main, autostart: false, scene) }
@@ -61,5 +63,73 @@ test "whatever fails, a job is added whole or not at all" with scenarios {
   on_machine(() => {
     add_job("a", "solve")
     check_all_or_nothing("q add b solve", reads: ["q report"])
+  })
+}
+
+const finished = "Finished, with output in results/"
+const set_aside = "Set aside after failing alone, with output in failed/"
+
+test "a worker runs each job once, and keeps its output" with scenarios {
+  on_machine(() => {
+    Exec.register("solve", Script { steps: [:sleep(1m)] })
+    add_job("a", "solve 1")
+    add_job("b", "solve 2")
+    for _ in 0..2 { expect run_command("q work").exit_code == 0 }
+    expect Exec.calls == [["solve", "1"], ["solve", "2"]]
+    expect read_report() == "{finished} (2)\n  a\n  b\n"
+    expect read_file("q/results/a/stdout") is not none
+  })
+}
+
+test "a job is set aside when it fails a second time, alone" with scenarios {
+  on_machine(() => {
+    Exec.register("solve", Script { code: 3 })
+    add_job("a", "solve")
+    expect run_command("q work").stderr == """
+      a: starting
+      a: exited with code 3
+      a: starting its solo trial
+      a: exited with code 3
+
+      """
+    expect read_report() == "{set_aside} (1)\n  a: exited with code 3\n"
+    expect read_file("q/failed/a/stderr") is not none and read_file("q/results/a/stderr") is none
+  })
+}
+
+test "a survivor retries the job of a worker that was killed" with scenarios {
+  on_machine(() => {
+    Exec.register("solve", Script { steps: [:sleep(10s)] })
+    for name in ["a", "b", "c"] { add_job(name, "solve {name}") }
+    victim = start_command("q work")
+    wait(1s)
+    survivor = start_command("q work")
+    wait(1s)
+    victim.signal(:kill)
+    wait(1s)
+    expect read_report() == """
+      Running (1)
+        b
+      Waiting for a solo trial (1)
+        a: its worker died beside b
+      Waiting (1)
+        c
+
+      """
+    expect survivor.wait_for_exit(1m) == 0
+    expect Exec.calls.map(call => call[1]) == ["a", "b", "a", "c"]
+  })
+}
+
+test "results aren't rerun even if the board is lost" with scenarios {
+  on_machine(() => {
+    Exec.register("solve", Script {})
+    for _ in 0..2 {
+      add_job("a", "solve")
+      expect run_command("q work").exit_code == 0
+      remove_file("q/board.json")
+    }
+
+    expect Exec.calls.size == 1
   })
 }

@@ -1,12 +1,64 @@
 // Describes a board to the person who comes back to it.
-import ./board { Board }
+import system
+import unix
+import ./board { Board, Ending, Failure, Incident }
 
 pub fn describe(board: Board) -> Text {
   if board.jobs.is_empty() { return "The queue is empty.\n" }
-  section("Waiting", board.jobs.map((name, _) => "{name}"))
+  var finished = List<Text>(), set_aside = List<Text>(), running = List<Text>()
+  var suspects = List<Text>(), waiting = List<Text>()
+  for name, job in board.jobs {
+    match job.standing {
+      :finished => finished.push(name)
+      :set_aside(failure) => set_aside.push("{name}: {describe_failure(failure)}")
+      :suspect(_) if board.claims.has(name) => running.push("{name}: in its solo trial")
+      :suspect(incident) => suspects.push("{name}: {describe_incident(incident)}")
+      :waiting if board.claims.has(name) => running.push(name)
+      :waiting => waiting.push(name)
+    }
+  }
+
+  section("Finished, with output in results/", finished)
+    + section("Set aside after failing alone, with output in failed/", set_aside)
+    + section("Running", running)
+    + section("Waiting for a solo trial", suspects)
+    + section("Waiting", waiting)
+}
+
+pub fn log(name: Str, event: Str) { Log.line(system.unquoted_line("{name}: {event}")) }
+
+pub fn describe_ending(ending: Ending) -> Text {
+  match ending {
+    :finished => "finished"
+    :failed(failure) => describe_failure(failure)
+    :rebooted => "cut off by a reboot, which doesn't count against it"
+    :given_back => "given back, which doesn't count against it"
+  }
+}
+
+fn describe_incident(incident: Incident) -> Text {
+  failure = describe_failure(incident.failure)
+  if incident.company.is_empty() {
+    failure
+  } else {
+    "{failure} beside {incident.company.join(", ")}"
+  }
+}
+
+fn describe_failure(failure: Failure) -> Text {
+  match failure {
+    :exited(code) => "exited with code {code}"
+    :killed(number) => match unix.SignalKind.of_number(number) {
+      some(signal) => "was killed by SIG{signal.name.upper_ascii()}"
+      none => "was killed by signal {number}"
+    }
+    :not_started(why) => "couldn't start ({why})"
+    :worker_died => "its worker died"
+  }
 }
 
 fn section(title: Str, lines: [Text]) -> Text {
+  if lines.is_empty() { return "" }
   var text = "{title} ({lines.size})\n"
   for line in lines { text.add("  {line}\n") }
   text

@@ -2,9 +2,14 @@
 //
 //   board.json  the board
 //   lock        held by whoever is reading or changing the board
+//
+// The attempt module has the rest of the folder.
 import io
 import json
-import ./board { Board }
+import ./attempt { Attempt }
+import ./board { Board, Ending }
+import ./names { Name }
+import ./report
 
 pub type Store { top: Path }
 
@@ -24,16 +29,43 @@ pub fn Store.open(top: Path) -> Store {
   store
 }
 
-// Other processes wait until the change has been saved. If it fails, nothing is saved.
+pub fn Store.attempt(self, name: Name) -> Attempt { Attempt { top: @top, name } }
+
+// Settles the claims that have ended, and then makes the change. Other processes wait until that
+// has been saved. If the change fails, none of it is saved.
 pub fn Store.change<R, E>(self, make_change: fn(edit Board) -> R fails E) -> R {
   _lock = @lock()
-  before = @load()
-  var after = copy before
-  answer = make_change(edit after)
+  var board = @load()
+  @examine_claims(edit board)
 
-  // The last process to save may have died before its sync, and our caller will rely on this board.
-  if after == before { io.sync_parent(@board_file()) } else { @save(after) }
+  before = copy board
+  answer = make_change(edit board)
+  if board != before { @save(board) }
   answer
+}
+
+fn Store.examine_claims(self, edit board: Board) {
+  var endings = List<(Name, Ending)>()
+  for name, _ in board.claims {
+    attempt = @attempt(name)
+    if attempt.is_alive() { continue }
+    ending = attempt.evidence().ending()
+    if ending is :finished { attempt.sync_results() }
+    if ending is :failed(_) { attempt.keep_failed_output() }
+    endings.push((name, ending))
+  }
+
+  for (name, ending) in endings { board.settle(name, ending) }
+
+  // The last process to save may have died before its sync, and what follows relies on this board.
+  if endings.is_empty() { io.sync_parent(@board_file()) } else { @save(board) }
+  for (name, ending) in endings { report.log(name, report.describe_ending(ending)) }
+
+  // The evidence is only thrown away once the board says what it showed.
+  folders = io.list_names("{@top}/running") catch io.Error { reason: :missing, .. } { [] }
+  for folder in folders {
+    if Name.of(folder) is some(name) and not board.claims.has(name) { @attempt(name).discard() }
+  }
 }
 
 fn Store.board_file(self) -> Path { "{@top}/board.json" }

@@ -2,5 +2,26 @@
 # Tests the built program, $PROGRAM, with real files and processes. It runs in an empty folder.
 set -eu
 
-"$PROGRAM" q add hello echo -n hello
-"$PROGRAM" q report | grep -qx '  hello'
+mkdir lab
+(cd lab && "$PROGRAM" ../q add hello sh -c 'echo "$1"; echo oops >&2; pwd > "$CULPRIT_OUT/at"' - '-n a')
+"$PROGRAM" q add untidy sh -c 'mkfifo "$CULPRIT_OUT/pipe"; ln -s nowhere "$CULPRIT_OUT/link"'
+"$PROGRAM" q add remover sh -c 'rm -r "$CULPRIT_OUT"'
+"$PROGRAM" q add segfault sh -c 'echo dying; kill -SEGV $$'
+"$PROGRAM" q add missing ./no-such-program
+"$PROGRAM" q work
+"$PROGRAM" q report > report
+diff - report <<'END'
+Finished, with output in results/ (3)
+  hello
+  untidy
+  remover
+Set aside after failing alone, with output in failed/ (2)
+  segfault: was killed by SIGSEGV
+  missing: couldn't start (no such file or folder)
+END
+
+test "$(cat q/results/hello/stdout)" = '-n a'
+test "$(cat q/results/hello/stderr)" = oops
+test "$(cat q/results/hello/files/at)" = "$(pwd -P)/lab"
+test "$(cat q/failed/segfault/stdout)" = dying
+test -z "$(ls q/running)"

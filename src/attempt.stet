@@ -1,0 +1,83 @@
+// The files of one attempt at a job, in a queue's folder.
+//
+//   running/NAME/lock    held by the worker and by the job's processes
+//   running/NAME/note    an evidence.Note
+//   running/NAME/output  the job's stdout, stderr and files/
+//   results/NAME         the output of the attempt that succeeded
+//   failed/NAME          the output of the latest attempt that failed
+import io
+import json
+import ./evidence { Evidence, Note }
+import ./names { Name }
+
+pub data Attempt { top: Path, name: Name }
+
+// Clears away any earlier attempt, and returns the locked file that keeps this one's claim alive.
+pub fn Attempt.begin(self) -> io.File {
+  @discard()
+  io.make_folders(@files())
+  lock = io.open_to_write(@lock_file())
+  lock.lock(0s)
+  lock
+}
+
+// The kernel releases a lock when its last holder dies, however that happens. So unlike a heartbeat
+// or a process id, this can't mistake a slow worker for a dead one, or a new process for an old
+// one.
+pub fn Attempt.is_alive(self) -> Bool {
+  _lock = io.lock(@lock_file(), 0s) catch e {
+    if e.reason is :busy | :missing { return e.reason is :busy }
+    fail e
+  }
+
+  false
+}
+
+pub fn Attempt.write_note(self, note: Note) { io.save(@note_file(), json.encode(note)) }
+
+// This needs no room on the disk, so it works when nothing else can be saved.
+pub fn Attempt.remove_note(self) { io.remove(@note_file()) }
+
+pub fn Attempt.evidence(self) -> Evidence {
+  Evidence { has_results: @has_results(), note: @read_note() }
+}
+
+pub fn Attempt.has_results(self) -> Bool { io.exists(@results()) }
+
+// The rename is the moment that a job becomes finished.
+pub fn Attempt.publish_results(self) {
+  claim before io.rename_new(from, _, _) { io.sync_tree(from) returned _ }
+
+  output = @output()
+  io.make_folders("{@top}/results")
+  io.sync_tree(output)
+  io.rename_new(output, @results())
+}
+
+// A worker may have died between publishing its results and syncing their name.
+pub fn Attempt.sync_results(self) { io.sync_parent(@results()) }
+
+pub fn Attempt.keep_failed_output(self) {
+  if not io.exists(@output()) { return }  // An earlier examiner got this far, and then died.
+  kept: Path = "{@top}/failed/{@name}"
+  io.make_folders("{@top}/failed")
+  io.remove_tree(kept)
+  io.rename(@output(), kept)
+}
+
+pub fn Attempt.discard(self) { io.remove_tree(@folder()) }
+
+pub fn Attempt.output(self) -> Path { "{@folder()}/output" }
+
+// The job may do as it likes with this folder, even remove it, so it isn't the one that's renamed.
+pub fn Attempt.files(self) -> Path { "{@output()}/files" }
+
+fn Attempt.read_note(self) -> Note? {
+  saved = io.read(@note_file()) catch io.Error { reason: :missing, .. } { return none }
+  json.decode_saved<Note>(saved) catch _ { fail io.error(@note_file(), :invalid) }
+}
+
+fn Attempt.folder(self) -> Path { "{@top}/running/{@name}" }
+fn Attempt.lock_file(self) -> Path { "{@folder()}/lock" }
+fn Attempt.note_file(self) -> Path { "{@folder()}/note" }
+fn Attempt.results(self) -> Path { "{@top}/results/{@name}" }

@@ -1,0 +1,54 @@
+// Runs a job's command. This is the only module that starts programs.
+import exec
+import io
+import net
+import system
+import ./attempt { Attempt }
+import ./board { Experiment, Failure }
+
+pub type Outcome = succeeded | failed(Failure)
+
+// Shell scripts use the low numbers for their own redirections.
+const lock_descriptor = 100
+
+pub fn run(experiment: Experiment, attempt: Attempt, lock: io.File) -> Outcome {
+  // These are opened here, so that a fault of the queue's disk isn't taken for the job's.
+  lock_copy = share(lock)
+  stdout = share(io.open_to_write("{attempt.output()}/stdout"))
+  stderr = share(io.open_to_write("{attempt.output()}/stderr"))
+  options = exec.Start {
+    output: :conn(stdout.id()),
+    error: :conn(stderr.id()),
+    folder: system.any_path(experiment.folder),
+    env: [exec.Variable { name: "CULPRIT_OUT", value: io.real_path(attempt.files()) }],
+    // Everything that the job starts dies with it or with this worker. The lock is held until then,
+    // so a solo trial can't begin beside what's left of another job.
+    group: :tree(0s),
+    extra_fds: [lock_copy.id()],
+    first_extra_fd: lock_descriptor,
+  }
+
+  attempt.write_note(:running)
+  match exec.start(exec.any_program(experiment.program, experiment.arguments), options) {
+    :started(child) => wait_for(child)
+    :not_runnable => :failed(:not_started("it isn't a program"))
+    :failed(:not_folder) => :failed(:not_started("its working folder is missing"))
+    :failed(reason) => :failed(:not_started("{reason}"))
+  }
+}
+
+fn share(file: io.File) -> net.Conn {
+  match Exec.from_file(file.handle, 0) {
+    :ok(conn) => conn
+    :failed(reason) => fail file.error(reason)
+  }
+}
+
+fn wait_for(child: exec.Child) -> Outcome {
+  match exec.wait_for_end(child) {
+    :exited(0) => :succeeded
+    :exited(code) => :failed(:exited(code))
+    :killed(signal) => :failed(:killed(signal))
+    :gone | :timed_out => panic("the child is waited for once, with no time limit")
+  }
+}
