@@ -1,6 +1,6 @@
 // Works out how a claim ended, from what was left behind once its lock was free.
 import json { Json }
-import ./board { Ending, Failure }
+import ./board { Claim, Ending, Failure }
 
 // What a worker writes down about its job. There's no note before the job starts or once it has
 // succeeded, so a worker that dies then doesn't cast blame on it.
@@ -10,13 +10,22 @@ pub Note is Json { is_saved = true }
 
 pub data Evidence { has_results: Bool, note: Note? }
 
-pub fn Evidence.ending(self) -> Ending {
+pub fn Evidence.ending(self, held: Claim, boot: Str) -> Ending {
   // Saved results count, whatever happened to the worker afterward.
   claim (result is :finished) == @has_results
+
+  // After a reboot, a job is only blamed for a failure that its worker lived to write down.
+  claim if result is :failed(failure) and held.boot != boot { @note == :failed(failure) }
+
+  // Without one, a job is blamed if its worker died while it ran.
+  claim if held.boot == boot and @note is some(:running) and not @has_results {
+    result is :failed(:worker_died)
+  }
 
   if @has_results { return :finished }
   match @note {
     some(:failed(failure)) => :failed(failure)
+    _ if held.boot != boot => :rebooted
     some(:running) => :failed(:worker_died)
     none => :given_back
   }

@@ -1,11 +1,25 @@
 // These tests run the real main on a simulated machine.
 import exec { Script }
 import server/scenarios {
-  CommandResult, check_all_or_nothing, check_concurrent, read_file, remove_file, run_command,
-  start_command, wait, write_file,
+  CommandResult, check_all_or_nothing, check_concurrent, power_loss, read_file, remove_file,
+  run_command, start_command, wait, write_file,
 }
 
-fn on_machine(scene: fn()) { scenarios.run(main, autostart: false, scene) }
+const boot_file = "/proc/sys/kernel/random/boot_id"
+
+fn on_machine(scene: fn()) {
+  scenarios.run(main, autostart: false, files: [(boot_file, "first\n")], scene)
+}
+
+fn change_boot() {
+  last = read_file(boot_file) else panic("the machine has a boot id")
+  write_file(boot_file, "after {last}")
+}
+
+fn cut_power() {
+  power_loss()
+  change_boot()
+}
 
 fn add_job(name: Str, command: Str) {
   expect run_command("q add {name} {command}") == CommandResult {}
@@ -68,6 +82,7 @@ test "whatever fails, a job is added whole or not at all" with scenarios {
 
 const finished = "Finished, with output in results/"
 const set_aside = "Set aside after failing alone, with output in failed/"
+const rebooted = "Cut off by a reboot, and not blamed for it"
 
 test "a worker runs each job once, and keeps its output" with scenarios {
   on_machine(() => {
@@ -131,5 +146,46 @@ test "results aren't rerun even if the board is lost" with scenarios {
     }
 
     expect Exec.calls.size == 1
+  })
+}
+
+test "power cuts make no suspects, however often they come" with scenarios {
+  on_machine(() => {
+    Exec.register("solve", Script { steps: [:sleep(10s)] })
+    for name in ["a", "b"] { add_job(name, "solve") }
+    for _ in 0..5 {
+      for _ in 0..2 { _ = start_command("q work") }
+      wait(5s)
+      cut_power()
+    }
+
+    expect read_report() == "{rebooted} (2)\n  a: 5 times\n  b: 5 times\nWaiting (2)\n  a\n  b\n"
+    expect run_command("q work").exit_code == 0
+    expect read_report().starts_with("{finished} (2)")
+  })
+}
+
+test "a worker's death in a solo trial sets the job aside, and a power cut doesn't" with scenarios {
+  on_machine(() => {
+    Exec.register("solve", Script { steps: [:sleep(10s)] })
+    add_job("a", "solve")
+    for is_power_cut in [false, true, true, false] {
+      worker = start_command("q work")
+      wait(5s)
+      expect read_report().contains("Running (1)")
+      if is_power_cut { cut_power() } else { worker.signal(:kill) }
+      wait(1s)
+    }
+
+    expect read_report() == "{set_aside} (1)\n  a: its worker died\n{rebooted} (1)\n  a: 2 times\n"
+  })
+}
+
+test "nothing runs on a machine that can't tell its boots apart" with scenarios {
+  on_machine(() => {
+    add_job("a", "solve")
+    if each(true, false) { write_file(boot_file, "\n") } else { remove_file(boot_file) }
+    refused = run_command("q work")
+    expect refused.exit_code == 1 and refused.stderr.contains(boot_file)
   })
 }

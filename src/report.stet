@@ -6,8 +6,12 @@ import ./board { Board, Ending, Failure, Incident }
 pub fn describe(board: Board) -> Text {
   if board.jobs.is_empty() { return "The queue is empty.\n" }
   var finished = List<Text>(), set_aside = List<Text>(), running = List<Text>()
-  var suspects = List<Text>(), waiting = List<Text>()
+  var suspects = List<Text>(), waiting = List<Text>(), rebooted = List<Text>()
   for name, job in board.jobs {
+    if job.reboots > 0 {
+      rebooted.push("{name}: {job.reboots.with_noun("time", "times")}")
+    }
+
     match job.standing {
       :finished => finished.push(name)
       :set_aside(failure) => set_aside.push("{name}: {describe_failure(failure)}")
@@ -20,6 +24,7 @@ pub fn describe(board: Board) -> Text {
 
   section("Finished, with output in results/", finished)
     + section("Set aside after failing alone, with output in failed/", set_aside)
+    + section("Cut off by a reboot, and not blamed for it", rebooted)
     + section("Running", running)
     + section("Waiting for a solo trial", suspects)
     + section("Waiting", waiting)

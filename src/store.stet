@@ -8,23 +8,24 @@ import io
 import json
 import ./attempt { Attempt }
 import ./board { Board, Ending }
+import ./boot
 import ./names { Name }
 import ./report
 
-pub type Store { top: Path }
+pub type Store { top: Path, pub readonly boot: Text }
 
 pub type OpenError = no_queue | damaged(Text)
 
 pub fn Store.create(top: Path) -> Store {
   io.make_folders(top)
-  store = Store { top }
+  store = Store { top, boot: boot.current() }
   _lock = store.lock()
   if not io.exists(store.board_file()) { store.save(Board.new()) }
   store
 }
 
 pub fn Store.open(top: Path) -> Store {
-  store = Store { top }
+  store = Store { top, boot: boot.current() }
   if not io.exists(store.board_file()) { fail OpenError.no_queue }
   store
 }
@@ -46,10 +47,10 @@ pub fn Store.change<R, E>(self, make_change: fn(edit Board) -> R fails E) -> R {
 
 fn Store.examine_claims(self, edit board: Board) {
   var endings = List<(Name, Ending)>()
-  for name, _ in board.claims {
+  for name, held in board.claims {
     attempt = @attempt(name)
     if attempt.is_alive() { continue }
-    ending = attempt.evidence().ending()
+    ending = attempt.evidence().ending(held, @boot)
     if ending is :finished { attempt.sync_results() }
     if ending is :failed(_) { attempt.keep_failed_output() }
     endings.push((name, ending))

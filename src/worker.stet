@@ -26,7 +26,7 @@ pub fn work(store: Store) {
 // A worker stays while others are busy, in case one of them dies.
 fn take_turn(store: Store, edit board: Board) -> Turn {
   if not board.has_pending_jobs() { return :all_done }
-  name = board.claim_next("") else return :wait
+  name = board.claim_next(store.boot) else return :wait
   attempt = store.attempt(name)
   job = board.jobs[name]
 
