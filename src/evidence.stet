@@ -4,7 +4,10 @@ import ./board { Claim, Ending, Failure }
 
 // What a worker writes down about its job. There's no note before the job starts or once it has
 // succeeded, so a worker that dies then doesn't cast blame on it.
-pub type Note = running | failed(Failure)
+pub type Note =
+  | running
+  | failing  // The job has died, but a shutdown may yet turn out to be the cause.
+  | failed(Failure)
 
 pub Note is Json { is_saved = true }
 
@@ -18,7 +21,7 @@ pub fn Evidence.ending(self, held: Claim, boot: Str) -> Ending {
   claim if result is :failed(failure) and held.boot != boot { @note == :failed(failure) }
 
   // Without one, a job is blamed if its worker died while it ran.
-  claim if held.boot == boot and @note is some(:running) and not @has_results {
+  claim if held.boot == boot and @note is some(:running | :failing) and not @has_results {
     result is :failed(:worker_died)
   }
 
@@ -26,7 +29,7 @@ pub fn Evidence.ending(self, held: Claim, boot: Str) -> Ending {
   match @note {
     some(:failed(failure)) => :failed(failure)
     _ if held.boot != boot => :rebooted
-    some(:running) => :failed(:worker_died)
+    some(:running | :failing) => :failed(:worker_died)
     none => :given_back
   }
 }

@@ -6,11 +6,15 @@ import system
 import ./attempt { Attempt }
 import ./board { Experiment, Failure }
 
-pub type Outcome = succeeded | failed(Failure)
+pub type Outcome = succeeded | failed(Failure) | stopped
+
+// How long a job has to clean up when its worker is told to stop, between SIGTERM and SIGKILL.
+pub const grace = 10s
 
 // Shell scripts use the low numbers for their own redirections.
 const lock_descriptor = 100
 
+// Canceling the task stops the job.
 pub fn run(experiment: Experiment, attempt: Attempt, lock: io.File) -> Outcome {
   // These are opened here, so that a fault of the queue's disk isn't taken for the job's.
   lock_copy = share(lock)
@@ -28,9 +32,13 @@ pub fn run(experiment: Experiment, attempt: Attempt, lock: io.File) -> Outcome {
     first_extra_fd: lock_descriptor,
   }
 
-  attempt.write_note(:running)
+  attempt.write_note(:running) catch e {
+    as_cleanup(() => attempt.remove_note())  // It may have been saved, and the job never ran.
+    fail e
+  }
+
   match exec.start(exec.any_program(experiment.program, experiment.arguments), options) {
-    :started(child) => wait_for(child)
+    :started(child) => wait_for(child, attempt)
     :not_runnable => :failed(:not_started("it isn't a program"))
     :failed(:not_folder) => :failed(:not_started("its working folder is missing"))
     :failed(reason) => :failed(:not_started("{reason}"))
@@ -44,11 +52,17 @@ fn share(file: io.File) -> net.Conn {
   }
 }
 
-fn wait_for(child: exec.Child) -> Outcome {
+fn wait_for(child: exec.Child, attempt: Attempt) -> Outcome {
   match exec.wait_for_end(child) {
     :exited(0) => :succeeded
     :exited(code) => :failed(:exited(code))
     :killed(signal) => :failed(:killed(signal))
-    :gone | :timed_out => panic("the child is waited for once, with no time limit")
+    :timed_out => {
+      // The note goes first, since a shutdown may lose patience and kill this worker.
+      as_cleanup(() => attempt.remove_note())
+      _ = exec.stop(child, :term, grace)
+      :stopped
+    }
+    :gone => panic("the child is only waited for once")
   }
 }

@@ -1,8 +1,10 @@
 // The command line, and the exit codes.
 import cli
 import io
+import sockets
 import system
 import ./board { Experiment, Refusal }
+import ./launch
 import ./names { Name }
 import ./report
 import ./store { OpenError, Store }
@@ -34,7 +36,13 @@ fn add(top: Path, name: Name, words: [Text]) -> u8 {
 }
 
 fn work(top: Path) -> u8 {
-  worker.work(Store.open(top))
+  store = Store.open(top)
+  (_, received) = sockets.until_signal([:int, :term, :hup], launch.grace * 2, () => {
+    // Canceling the task makes its file calls fail, which isn't worth reporting.
+    worker.work(store) catch io.Error { reason: :canceled, .. } {}
+  })
+
+  if received is some(signal) { Signals.exit_with_signal(signal) }
   0
 }
 

@@ -2,7 +2,7 @@
 import io
 import tasks
 import ./attempt { Attempt }
-import ./board { Board, Experiment }
+import ./board { Board, Experiment, Failure }
 import ./launch
 import ./report
 import ./store { Store }
@@ -10,11 +10,17 @@ import ./store { Store }
 // How often an idle worker looks for a job, or for a claim that has been abandoned.
 const poll_interval = 500ms
 
+// A shutdown signals every process, and may reach a job before its worker. So a worker waits this
+// long before it believes how its job ended. Nearly every job succeeds, so that wait is kept short.
+const doubt_after_failure = 2s
+const doubt_after_success = 100ms
+
 type Assignment { attempt: Attempt, experiment: Experiment, is_solo: Bool, lock: io.File }
 type Turn = run(Assignment) | wait | all_done
 
+// Canceling the task gives its job back.
 pub fn work(store: Store) {
-  loop {
+  while not tasks.is_canceled() {
     match take store.change((edit board) => take_turn(store, edit board)) {
       :run(assignment) => run(assignment)
       :wait => { _ = tasks.sleep(poll_interval) }
@@ -41,12 +47,26 @@ fn run(take assignment: Assignment) {
   attempt = assignment.attempt
   if attempt.has_results() { return }  // The results can outlast the board.
   report.log(attempt.name, if assignment.is_solo { "starting its solo trial" } else { "starting" })
-  outcome = launch.run(assignment.experiment, attempt, assignment.lock)
-  match outcome {
-    :succeeded => {
-      attempt.remove_note()
-      attempt.publish_results()
-    }
-    :failed(failure) => attempt.write_note(:failed(failure))
+  match launch.run(assignment.experiment, attempt, assignment.lock) {
+    :succeeded => record_success(attempt)
+    :failed(failure) => record_failure(attempt, failure)
+    :stopped => {}
   }
 }
+
+// A job that's told to stop may exit with 0, and leave half a result.
+fn record_success(attempt: Attempt) {
+  tasks.uncanceled(forever, () => attempt.remove_note())
+  if is_stopped_within(doubt_after_success) { return }
+  tasks.uncanceled(forever, () => attempt.publish_results())
+}
+
+fn record_failure(attempt: Attempt, failure: Failure) {
+  tasks.uncanceled(forever, () => attempt.write_note(:failing))
+  is_shutdown = is_stopped_within(doubt_after_failure)
+  tasks.uncanceled(forever, () => {
+    if is_shutdown { attempt.remove_note() } else { attempt.write_note(:failed(failure)) }
+  })
+}
+
+fn is_stopped_within(time: Duration) -> Bool { tasks.sleep(time) is not :woke }
