@@ -42,6 +42,8 @@ pub fn Attempt.evidence(self) -> Evidence {
   Evidence { has_results: @has_results(), note: @read_note() }
 }
 
+pub fn Attempt.has_failed(self) -> Bool { @read_note() is some(:failing | :failed(_)) }
+
 pub fn Attempt.has_results(self) -> Bool { io.exists(@results()) }
 
 // The rename is the moment that a job becomes finished.

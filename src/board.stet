@@ -1,5 +1,6 @@
 // The state that all the workers share, and the rules for changing it. Nothing here uses a port.
 import json { Json }
+import ./combinations
 import ./names { Name }
 
 // What to run, and the folder to run it in.
@@ -14,6 +15,9 @@ pub type Standing = waiting | suspect(Incident) | finished | set_aside(Failure)
 
 pub data Job { experiment: Experiment, standing: Standing = :waiting, reboots: Int = 0 }
 
+// The first of the members failed beside the others, and then finished alone.
+pub data Clash { members: List<Name>, failure: Failure }
+
 // A worker's hold on a job. A suspect's claim is a solo trial.
 //
 // `company` is the other jobs that were running when the latest job started. It doesn't shrink as
@@ -26,7 +30,10 @@ pub type Ending = finished | failed(Failure) | rebooted | given_back
 pub type Board {
   pub readonly jobs: Map<Name, Job> = Map(),  // These are in the order that they were added.
   pub readonly claims: Map<Name, Claim> = Map(),
+  pub readonly kept_apart: List<Clash> = [],
 }
+  // It takes two jobs to make a combination.
+  claim every clash in @kept_apart { clash.members.size >= 2 }
   // A job that has finished or been set aside is never running.
   claim every name, _ in @claims { @jobs.get(name) is some(job) and job.is_pending() }
   // Each claim records every other job that's running.
@@ -77,7 +84,7 @@ pub fn Board.has_pending_jobs(self) -> Bool { @jobs.any((_, job) => job.is_pendi
 
 // Claims the next job that may start now, and returns its name.
 pub fn Board.claim_next(edit self, boot: Str) -> Name? {
-  claim identical(@jobs, old @jobs)
+  claim identical(@jobs, old @jobs) and @kept_apart == old @kept_apart
   claim if result is none { identical(@claims, old @claims) }
   claim if result is some(name) {
     not (old @claims).has(name) and @claims.get(name)?.boot == boot
@@ -91,6 +98,11 @@ pub fn Board.claim_next(edit self, boot: Str) -> Name? {
     @jobs[name].standing is :suspect(_) and (old @claims).is_empty()
   }
 
+  // No job starts if it would complete a combination that's kept apart.
+  claim if result is not none {
+    every clash in @kept_apart { not combinations.is_among(clash.members, @claims.keys()) }
+  }
+
   // An idle machine always starts something, if anything is left to do.
   claim if (old @claims).is_empty() and result is none {
     every _, job in @jobs { job.standing is :finished | :set_aside(_) }
@@ -100,6 +112,7 @@ pub fn Board.claim_next(edit self, boot: Str) -> Name? {
   running = @claims.keys() + [name]
   @claims[name] = Claim { boot, company: [] }
   for member, edit held in @claims { held.company = running.filter(other => other != member) }
+  prove @claims.keys() == running
   name
 }
 
@@ -112,10 +125,15 @@ fn Board.next_job(self) -> Name? {
   }
 
   for name, job in @jobs {
-    if job.standing is :waiting and not @claims.has(name) { return name }
+    if job.standing is :waiting and not @claims.has(name) and not @would_clash(name) { return name }
   }
 
   none
+}
+
+fn Board.would_clash(self, name: Name) -> Bool {
+  running = @claims.keys() + [name]
+  @kept_apart.any(clash => combinations.is_among(clash.members, running))
 }
 
 // Ends a claim. Nothing of its job may still be running.
@@ -143,14 +161,45 @@ pub fn Board.settle(edit self, name: Name, ending: Ending) {
     (old @claims)[name].company.is_empty() and every other, _ in old @claims { other == name }
   }
 
+  // A suspect that finishes alone is kept apart from its company, unless one of those is to blame.
+  claim if ending is :finished
+      and (old @jobs)[name].standing is :suspect(incident)
+      and not incident.company.is_empty()
+      and (every other in incident.company {
+        @jobs.get(other)?.standing is not some(:set_aside(_))
+      }) {
+    @kept_apart.any(clash => clash.members == [name] + incident.company)
+  }
+
+  // A combination is only dropped when one of its jobs turns out to fail alone.
+  claim every clash in old @kept_apart {
+    @kept_apart.has(clash)
+      == not (@jobs[name].standing is :set_aside(_) and clash.members.has(name))
+  }
+
   company = @claims[name].company
+  standing = @jobs[name].standing
   @claims.swap_remove(name)
-  edit job = @jobs[name]
   match ending {
-    :finished => job.standing = :finished
-    :failed(failure) if job.is_suspect() => job.standing = :set_aside(failure)
-    :failed(failure) => job.standing = :suspect(Incident { failure, company })
-    :rebooted => job.reboots += 1
+    :finished => {
+      if standing is :suspect(incident) and @is_combination_to_blame(incident) {
+        @kept_apart.push(Clash { members: [name] + incident.company, failure: incident.failure })
+      }
+
+      @jobs[name].standing = :finished
+    }
+    :failed(failure) if standing is :suspect(_) => {
+      // A job that fails alone is explanation enough for what happened to the jobs beside it.
+      @kept_apart.retain(clash => not clash.members.has(name))
+      @jobs[name].standing = :set_aside(failure)
+    }
+    :failed(failure) => @jobs[name].standing = :suspect(Incident { failure, company })
+    :rebooted => @jobs[name].reboots += 1
     :given_back => {}
   }
+}
+
+fn Board.is_combination_to_blame(self, incident: Incident) -> Bool {
+  not incident.company.is_empty()
+    and not incident.company.any(other => @jobs.get(other)?.standing is some(:set_aside(_)))
 }

@@ -43,6 +43,7 @@ test "a job that fails with no company still gets a solo trial" {
   }
 
   expect board.jobs["a"].standing is :finished and not board.has_pending_jobs()
+  expect board.kept_apart.is_empty()
 }
 
 test "a solo trial that reboots cut short is still the next thing to run" {
@@ -55,4 +56,45 @@ test "a solo trial that reboots cut short is still the next thing to run" {
   }
 
   expect board.jobs["a"].is_suspect() and board.jobs["a"].reboots == 20
+}
+
+// The first `count` jobs run together. The last of them crashes, and then finishes alone.
+fn Board.crash_in_company(edit self, count: Int) {
+  together = List.filled_by(count, _ => @claim_next("boot") else panic("a job can start"))
+  for at, name in together {
+    @settle(name, if at == count - 1 { crashed } else { :finished })
+  }
+
+  expect @claim_all() == together[count - 1]
+  @settle(together[count - 1], :finished)
+}
+
+test "later jobs of the same kinds are kept apart, and others go ahead of them" {
+  var board = board_of(["fluid.1", "mesh.1", "mesh.2", "fluid.2", "mesh.3", "plot"])
+  board.crash_in_company(2)
+  expect board.claim_all() == "mesh.2 mesh.3 plot"
+  board.settle("mesh.2", :finished)
+  expect board.claim_all() == ""
+  board.settle("mesh.3", :finished)
+  expect board.claim_all() == "fluid.2"
+}
+
+test "where three of a kind crashed, two still run together, until they crash too" {
+  var board = board_of(List.filled_by(9, at => "big.{at}"))
+  board.crash_in_company(3)
+  var after_three = copy board
+  expect after_three.claim_all() == "big.3 big.4"
+  board.crash_in_company(2)
+  expect board.claim_all() == "big.5"
+}
+
+test "nothing is kept apart from a job that fails alone, whichever trial comes first" {
+  var board = board_of(if each(true, false) { ["bomb", "victim"] } else { ["victim", "bomb"] })
+  _ = board.claim_all()
+  for name in ["bomb", "victim"] { board.settle(name, :failed(:worker_died)) }
+  while board.claim_next("boot") is some(name) {
+    board.settle(name, if name == "bomb" { crashed } else { :finished })
+  }
+
+  expect board.jobs["victim"].standing is :finished and board.kept_apart.is_empty()
 }

@@ -213,3 +213,18 @@ test "a shutdown that reaches the job before its worker isn't the job's fault" w
     expect read_report().ends_with("Waiting (1)\n  a\n")
   })
 }
+
+test "a crash is put down to the job that was there, and not to the next one" with scenarios {
+  on_machine(() => {
+    Exec.register("solve", Script { steps: [:sleep(10s)] })
+    Exec.register_once("solve", Script { steps: [:sleep(9s)], code: 1 }, ["fluid.1"])
+    for name in ["mesh.1", "fluid.1", "plot"] { add_job(name, "solve {name}") }
+    workers = [start_command("q work"), start_command("q work")]
+    for worker in workers { expect worker.wait_for_exit(1m) == 0 }
+    expect read_report().ends_with("""
+      Kept apart after failing only in company (1)
+        fluid + mesh (fluid.1: exited with code 1 beside mesh.1)
+
+      """)
+  })
+}

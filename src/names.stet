@@ -14,3 +14,8 @@ fn is_name(text: Str) -> Bool {
 expect is_name("fluid.re100") and is_name("شبیه‌سازی.۱") and is_name("x".repeat(255))
 expect not is_name(each("", ".", "..", ".hidden", "a/b", "a b", "a\n"))
 expect not is_name("x".repeat(256))
+
+// Jobs of one kind, such as the runs of a parameter sweep, are expected to behave alike.
+pub fn kind_of(name: Str) -> Str { name.cut('.').0 }
+
+expect kind_of("fluid.re0.5") == "fluid" and kind_of("fluid") == "fluid"

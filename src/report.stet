@@ -2,6 +2,7 @@
 import system
 import unix
 import ./board { Board, Ending, Failure, Incident }
+import ./combinations
 
 pub fn describe(board: Board) -> Text {
   if board.jobs.is_empty() { return "The queue is empty.\n" }
@@ -24,6 +25,7 @@ pub fn describe(board: Board) -> Text {
 
   section("Finished, with output in results/", finished)
     + section("Set aside after failing alone, with output in failed/", set_aside)
+    + section("Kept apart after failing only in company", describe_kept_apart(board))
     + section("Cut off by a reboot, and not blamed for it", rebooted)
     + section("Running", running)
     + section("Waiting for a solo trial", suspects)
@@ -39,6 +41,20 @@ pub fn describe_ending(ending: Ending) -> Text {
     :rebooted => "cut off by a reboot, which doesn't count against it"
     :given_back => "given back, which doesn't count against it"
   }
+}
+
+// Each job that a crash took down shows the same combination, so only the first is given.
+fn describe_kept_apart(board: Board) -> List<Text> {
+  var seen = Set<Text>(), lines = List<Text>()
+  for clash in board.kept_apart {
+    kinds = combinations.describe(clash.members)
+    incident = Incident { failure: clash.failure, company: clash.members[1..] }
+    if seen.add(kinds) {
+      lines.push("{kinds} ({clash.members[0]}: {describe_incident(incident)})")
+    }
+  }
+
+  lines
 }
 
 fn describe_incident(incident: Incident) -> Text {

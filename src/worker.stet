@@ -32,6 +32,10 @@ pub fn work(store: Store) {
 // A worker stays while others are busy, in case one of them dies.
 fn take_turn(store: Store, edit board: Board) -> Turn {
   if not board.has_pending_jobs() { return :all_done }
+
+  // A job that started now would be recorded as the company of one that has already died.
+  if board.claims.any((name, _) => store.attempt(name).has_failed()) { return :wait }
+
   name = board.claim_next(store.boot) else return :wait
   attempt = store.attempt(name)
   job = board.jobs[name]
