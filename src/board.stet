@@ -51,6 +51,10 @@ pub type Board {
       if job.standing is :finished { @jobs.get(name) == job }
     }
   }
+  // A job only leaves the queue when it's removed by hand.
+  claim every method except [remove] {
+    every name, _ in old @jobs { @jobs.has(name) }
+  }
   // Only the end of a claim sets a job aside.
   claim every method except [settle] {
     every name, job in @jobs {
@@ -62,6 +66,10 @@ pub Board is Json { is_saved = true }
 
 pub table Refusal | message: LogLine {
   name_taken      | "is already in the queue, with another command or folder"
+  unknown         | "isn't in the queue"
+  not_set_aside   | "hasn't been set aside"
+  running         | "is running, so stop its worker first"
+  finished        | "has finished, and its results are kept"
 }
 
 pub fn Job.is_suspect(self) -> Bool { @standing is :suspect(_) }
@@ -79,6 +87,23 @@ pub fn Board.add(edit self, name: Name, experiment: Experiment) {
 
   @jobs[name] = Job { experiment }
 }
+
+// Gives a job that was set aside a fresh start, as after its cause has been mended.
+pub fn Board.retry(edit self, name: Name) {
+  edit job = @jobs.get(name) else fail Refusal.unknown
+  if job.standing is not :set_aside(_) { fail Refusal.not_set_aside }
+  job.standing = :waiting
+}
+
+pub fn Board.remove(edit self, name: Name) {
+  job = @jobs.get(name) else fail Refusal.unknown
+  if job.standing is :finished { fail Refusal.finished }
+  if @claims.has(name) { fail Refusal.running }
+  @jobs.retain((other, _) => other != name)
+}
+
+// Lets every combination run again, as after more memory has been put in.
+pub fn Board.forget_combinations(edit self) { @kept_apart.clear() }
 
 pub fn Board.has_pending_jobs(self) -> Bool { @jobs.any((_, job) => job.is_pending()) }
 

@@ -3,7 +3,7 @@ import cli
 import io
 import sockets
 import system
-import ./board { Experiment, Refusal }
+import ./board { Board, Experiment, Refusal }
 import ./launch
 import ./names { Name }
 import ./report
@@ -18,8 +18,11 @@ data Culprit {
 
 type Action =
   | add(name: Name, command: cli.Rest)  // add a job, which will run in the current folder
-  | work                                // run jobs, one at a time, until none is left
-  | report                              // say what has become of each job
+  | work  // run jobs, one at a time, until none is left
+  | report  // say what has become of each job
+  | retry(name: Name)  // put a job that was set aside back in the queue
+  | remove(name: Name)  // take out a job that hasn't finished
+  | forget  // let the combinations that are kept apart run together again
 
 Culprit is cli.Cli { queue as "QUEUE", action as "COMMAND" }
 
@@ -28,10 +31,19 @@ fn add(top: Path, name: Name, words: [Text]) -> u8 {
     else return cli.report(cli.invalid("culprit", "add needs a command after the job's name"))
 
   experiment = Experiment { program, arguments: words[1..], folder: io.real_path(".") }
-  Store.create(top).change((edit board) => board.add(name, experiment)) catch Refusal(refusal) {
+  change_job(Store.create(top), name, (edit board) => board.add(name, experiment))
+}
+
+fn change_job(store: Store, name: Name, make_change: fn(edit Board) fails Refusal) -> u8 {
+  store.change(make_change) catch Refusal(refusal) {
     return io.report(1, "culprit: {name} {refusal.message}")
   }
 
+  0
+}
+
+fn forget(top: Path) -> u8 {
+  Store.open(top).change((edit board) => board.forget_combinations())
   0
 }
 
@@ -58,6 +70,9 @@ fn main() -> u8 {
     :add(name, command) => add(top, name, command.texts())
     :work => work(top)
     :report => print_report(top)
+    :retry(name) => change_job(Store.open(top), name, (edit board) => board.retry(name))
+    :remove(name) => change_job(Store.open(top), name, (edit board) => board.remove(name))
+    :forget => forget(top)
   } catch e {
     match e {
       OpenError(:no_queue) => io.report(1, "culprit: there's no queue in {culprit.queue}")

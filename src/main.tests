@@ -226,5 +226,39 @@ test "a crash is put down to the job that was there, and not to the next one" wi
         fluid + mesh (fluid.1: exited with code 1 beside mesh.1)
 
       """)
+    expect run_command("q forget") == CommandResult {}
+    expect read_report() == "{finished} (3)\n  mesh.1\n  fluid.1\n  plot\n"
+  })
+}
+
+fn refusal(message: Str) -> CommandResult {
+  CommandResult { exit_code: 1, stderr: "culprit: {message}\n" }
+}
+
+test "a job that was set aside can be retried, and one that finished can't" with scenarios {
+  on_machine(() => {
+    Exec.register("solve", Script { code: 1 })
+    add_job("a", "solve")
+    _ = run_command("q work")
+    Exec.register("solve", Script {})
+    expect run_command("q retry a") == CommandResult {}
+    _ = run_command("q work")
+    expect run_command("q retry a") == refusal("a hasn't been set aside")
+    expect run_command("q remove a") == refusal("a has finished, and its results are kept")
+    expect run_command("q {each("retry", "remove")} b") == refusal("b isn't in the queue")
+    expect read_report() == "{finished} (1)\n  a\n"
+  })
+}
+
+test "a job that keeps taking the machine down can be removed, unless it's running" with scenarios {
+  on_machine(() => {
+    Exec.register("solve", Script { steps: [:sleep(10s)] })
+    for name in ["a", "b", "c"] { add_job(name, "solve") }
+    _ = start_command("q work")
+    wait(1s)
+    expect run_command("q remove a") == refusal("a is running, so stop its worker first")
+    cut_power()
+    expect run_command("q remove a").exit_code == 0
+    expect read_report() == "Waiting (2)\n  b\n  c\n"
   })
 }
