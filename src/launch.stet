@@ -6,7 +6,11 @@ import system
 import ./attempt { Attempt }
 import ./board { Experiment, Failure }
 
-pub type Outcome = succeeded | failed(Failure) | stopped
+pub type Outcome =
+  | succeeded
+  | failed(Failure)
+  | stopped
+  | refused(system.FsError)  // The machine couldn't start a process, as when it's out of memory.
 
 // How long a job has to clean up when its worker is told to stop, between SIGTERM and SIGKILL.
 pub const grace = 10s
@@ -41,8 +45,13 @@ pub fn run(experiment: Experiment, attempt: Attempt, lock: io.File) -> Outcome {
     :started(child) => wait_for(child, attempt)
     :not_runnable => :failed(:not_started("it isn't a program"))
     :failed(:not_folder) => :failed(:not_started("its working folder is missing"))
-    :failed(reason) => :failed(:not_started("{reason}"))
+    :failed(reason) if is_commands_fault(reason) => :failed(:not_started("{reason}"))
+    :failed(reason) => :refused(reason)
   }
+}
+
+fn is_commands_fault(reason: system.FsError) -> Bool {
+  reason is :missing | :denied | :is_folder | :not_file | :link | :too_large | :invalid
 }
 
 fn share(file: io.File) -> net.Conn {

@@ -262,3 +262,14 @@ test "a job that keeps taking the machine down can be removed, unless it's runni
     expect read_report() == "Waiting (2)\n  b\n  c\n"
   })
 }
+
+test "a machine that can't start a process doesn't blame the job" with scenarios {
+  on_machine(() => {
+    Exec.register("solve", Script {})
+    add_job("a", "solve")
+    for _ in 0..3 { Exec.spawn.answer_next(:failed(each(:other, :busy))) }
+    worked = run_command("q work")
+    expect worked.stderr.count("can't start it now") == 3 and not worked.stderr.contains("solo")
+    expect read_report() == "{finished} (1)\n  a\n"
+  })
+}

@@ -10,6 +10,8 @@ import ./store { Store }
 // How often an idle worker looks for a job, or for a claim that has been abandoned.
 const poll_interval = 500ms
 
+const pause_after_refusal = 5s
+
 // A shutdown signals every process, and may reach a job before its worker. So a worker waits this
 // long before it believes how its job ended. Nearly every job succeeds, so that wait is kept short.
 const doubt_after_failure = 2s
@@ -55,6 +57,11 @@ fn run(take assignment: Assignment) {
     :succeeded => record_success(attempt)
     :failed(failure) => record_failure(attempt, failure)
     :stopped => {}
+    :refused(reason) => {
+      as_cleanup(() => attempt.remove_note())
+      report.log(attempt.name, "the machine can't start it now ({reason})")
+      _ = tasks.sleep(pause_after_refusal)
+    }
   }
 }
 

@@ -1,0 +1,77 @@
+// Runs several workers at once, with a kill, a power cut or a bad disk at each of their steps.
+import exec
+import io
+import system
+import tasks
+import server/scenarios { current_failure, power_loss, read_file, run_command, write_file }
+import ./main
+
+const boot_file = "/proc/sys/kernel/random/boot_id"
+
+// This stands in for a job's program, which writes its result in two parts and syncs neither.
+fn experiment(name: Str) -> u8 {
+  if name == "bad" { return 1 }
+
+  // A good job tries again after a disk error. Only a disk that stays full can make it fail.
+  for _ in 0..5 {
+    write_result(name) catch _ { continue }
+    return 0
+  }
+
+  1
+}
+
+fn write_result(name: Str) {
+  has_results = io.exists("q/results/{name}")
+  expect not has_results  // A finished job is never rerun.
+  _only_copy = io.lock("q/{name}.lock", 0s) catch e {
+    expect e.reason is not :busy  // A job never runs twice at once.
+    fail e
+  }
+
+  folder = Env.get("CULPRIT_OUT") else panic("every job is told where to write")
+  io.save("{folder}/answer", "half", durable: false)
+  _ = tasks.sleep(1s)
+  io.save("{folder}/answer", "whole", durable: false)
+}
+
+fn with_jobs(job_names: [Str], scene: fn()) {
+  files: [(Str, [u8])] = [(boot_file, "first\n")]
+  scenarios.run(main.main, autostart: false, files: files, other_programs: experiment, () => {
+    for name in job_names { expect run_command("q add {name} {name}").exit_code == 0 }
+    scene()
+  })
+}
+
+fn run_two_workers() { _ = tasks.map_index(2, _ => run_command("q work")) }
+
+test "a power cut at any step blames nobody, and leaves no half result" with scenarios {
+  set_time_limit(120s)
+  with_jobs(["a", "b"], () => {
+    simulate(only: [:power_loss], run_two_workers)
+    write_file(boot_file, "second\n")
+    report = run_command("q report")
+    expect report.exit_code == 0 and not report.stdout.contains("solo")
+    expect run_command("q work").exit_code == 0
+    for name in ["a", "b"] { expect read_file("q/results/{name}/files/answer") == "whole" }
+  })
+}
+
+test "whatever fails, the good job finishes and only the bad one is set aside" with scenarios {
+  set_time_limit(120s)
+  with_jobs(["good", "bad"], () => {
+    simulate(run_two_workers)
+
+    // The simulation may kill the good job and then its solo trial, which rightly sets it aside.
+    if run_command("q report").stdout.contains("  good: was killed by SIGKILL\n")
+        and Exec.calls.count(call => call[0] == "good") == 2 {
+      expect run_command("q retry good").exit_code == 0
+    }
+
+    expect run_command("q work").exit_code == 0
+    power_loss()
+    expect read_file("q/results/good/files/answer") == "whole"
+    report = run_command("q report").stdout
+    expect report.starts_with("Finished, with output in results/ (1)\n  good\nSet aside")
+  })
+}
