@@ -5,10 +5,13 @@
 //   running/NAME/output  the job's stdout, stderr and files/
 //   results/NAME         the output of the attempt that succeeded
 //   failed/NAME          the output of the latest attempt that failed
+//   trash/               output that this user isn't allowed to remove
 import io
 import json
+import unix
 import ./evidence { Evidence, Note }
 import ./names { Name }
+import ./report
 
 pub data Attempt { top: Path, name: Name }
 
@@ -48,12 +51,26 @@ pub fn Attempt.has_results(self) -> Bool { io.exists(@results()) }
 
 // The rename is the moment that a job becomes finished.
 pub fn Attempt.publish_results(self) {
-  claim before io.rename_new(from, _, _) { io.sync_tree(from) returned _ }
+  claim before io.rename_new(from, _, _) {
+    io.sync_tree(from) returned _ or FileControl.sync_filesystem returned :done
+  }
 
   output = @output()
   io.make_folders("{@top}/results")
-  io.sync_tree(output)
+
+  // A job that ran in a container may have left files that only root can open.
+  io.sync_tree(output) catch io.Error { reason: :denied, .. } { sync_whole_disk(output) }
   io.rename_new(output, @results())
+}
+
+fn sync_whole_disk(path: Path) {
+  folder = io.open(path)
+  match FileControl.sync_filesystem(folder.handle) {
+    :done => {}
+    :failed(reason) => fail folder.error(reason)
+    :canceled => fail folder.error(:canceled)
+    :timed_out | :malformed => fail folder.error(:other)
+  }
 }
 
 // A worker may have died between publishing its results and syncing their name.
@@ -63,11 +80,20 @@ pub fn Attempt.keep_failed_output(self) {
   if not io.exists(@output()) { return }  // An earlier examiner got this far, and then died.
   kept: Path = "{@top}/failed/{@name}"
   io.make_folders("{@top}/failed")
-  io.remove_tree(kept)
+  @throw_away(kept)
   io.rename(@output(), kept)
 }
 
-pub fn Attempt.discard(self) { io.remove_tree(@folder()) }
+pub fn Attempt.discard(self) { @throw_away(@folder()) }
+
+// A job may leave a read-only folder behind, and that mustn't bring the whole queue to a halt.
+fn Attempt.throw_away(self, folder: Path) {
+  io.remove_tree(folder) catch io.Error { reason: :denied, .. } {
+    io.make_folders("{@top}/trash")
+    io.rename_new(folder, "{@top}/trash/{Random.below(Int.max_value())}")
+    report.log(@name, "some old output couldn't be removed, so it's in trash/")
+  }
+}
 
 pub fn Attempt.output(self) -> Path { "{@folder()}/output" }
 

@@ -1,8 +1,10 @@
 // These tests run the real main on a simulated machine.
 import exec { Script }
+import file_details
+import unix
 import server/scenarios {
-  CommandResult, check_all_or_nothing, check_concurrent, power_loss, read_file, remove_file,
-  run_command, start_command, wait, write_file,
+  CommandResult, check_all_or_nothing, check_concurrent, main_host, power_loss, read_file,
+  remove_file, run_command, start_command, wait, write_file,
 }
 
 const boot_file = "/proc/sys/kernel/random/boot_id"
@@ -271,5 +273,38 @@ test "a machine that can't start a process doesn't blame the job" with scenarios
     worked = run_command("q work")
     expect worked.stderr.count("can't start it now") == 3 and not worked.stderr.contains("solo")
     expect read_report() == "{finished} (1)\n  a\n"
+  })
+}
+
+test "a read-only folder in half-written output doesn't hold up the queue" with scenarios {
+  on_machine(() => {
+    Exec.register("solve", Script { steps: [:sleep(10s)] })
+    add_job("a", "solve")
+    _ = start_command("q work")
+    wait(1s)
+    write_file("q/running/a/output/files/copied/data", "")
+    main_host().run_function(() => {
+      file_details.chmod("q/running/a/output/files/copied", 0o500) catch e { panic("{e}") }
+    })
+
+    main_host().kill()
+    change_boot()
+    worked = run_command("q work")
+    expect worked.exit_code == 0 and worked.stderr.contains("it's in trash/")
+    expect read_report().starts_with("{finished} (1)")
+  })
+}
+
+test "results that the worker may not read are saved all the same" with scenarios {
+  on_machine(() => {
+    Exec.register("solve", Script { steps: [:sleep(10s)] })
+    add_job("a", "solve")
+    worker = start_command("q work")
+    wait(1s)
+    write_file("q/running/a/output/files/secret", "42")
+    main_host().edit_disk((edit disk) => disk.denied = ["q/running/a/output/files/secret"])
+    expect worker.wait_for_exit(1m) == 0
+    cut_power()
+    expect FileControl.sync_filesystem called and read_file("q/results/a/files/secret") == "42"
   })
 }
