@@ -26,7 +26,8 @@ type Action =
 
 Culprit is cli.Cli { queue as "QUEUE", action as "COMMAND" }
 
-fn add(top: Path, name: Name, words: [Text]) -> u8 {
+fn add(top: Path, name: Name, command: [Text]) -> u8 {
+  words = if command.first() == "--" { command[1..] } else { command }
   program = words.first()
     else return cli.report(cli.invalid("culprit", "add needs a command after the job's name"))
 

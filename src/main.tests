@@ -40,7 +40,7 @@ test "jobs wait in the order that they were added" with scenarios {
 test "a job can be added again, but its name can't be given to another" with scenarios {
   on_machine(() => {
     add_job("a", "solve 1")
-    add_job("a", "solve 1")
+    add_job("a", "-- solve 1")
     expect run_command("q add a solve 2") == CommandResult {
       exit_code: 1,
       stderr: "culprit: a is already in the queue, with another command or folder\n",
@@ -52,7 +52,8 @@ test "a job can be added again, but its name can't be given to another" with sce
 
 test "a bad command line makes no queue" with scenarios {
   on_machine(() => {
-    expect run_command(each("q add a", "q add ../a solve", "q add", "q")).exit_code == 2
+    expect run_command(each("q add a", "q add a --", "q add ../a solve", "q add", "q")).exit_code
+      == 2
     expect run_command("q report")
       == CommandResult { exit_code: 1, stderr: "culprit: there's no queue in q\n" }
   })
