@@ -50,6 +50,8 @@ fn take_turn(store: Store, edit board: Board) -> Turn {
 // This leaves evidence and drops the lock. The claim is then settled as an abandoned one would be,
 // by whoever next reads the board.
 fn run(take assignment: Assignment) {
+  claim before launch.run(_, started, _) { last Attempt.has_results(started) returned false }
+
   attempt = assignment.attempt
   if attempt.has_results() { return }  // The results can outlast the board.
   report.log(attempt.name, if assignment.is_solo { "starting its solo trial" } else { "starting" })
