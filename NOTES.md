@@ -16,3 +16,22 @@
 4. Finished results are never rerun, and a power cut never leaves half a result.
 5. No job runs twice at once, and none is lost: each ends up finished or set aside.
 6. A combination that is kept apart isn't started again.
+
+## Other rules
+- Jobs start in the order that they were added. One that would complete a combination is passed over.
+- A job that fails with no company still gets a solo trial, so nothing is set aside for one failure.
+- A job's company is the jobs that were running when the latest job started, even if some have ended.
+- A combination counts kinds, so keeping three `big` jobs apart still lets two run together. One
+  failure is enough to make a combination, even if the job was only flaky.
+- SIGTERM, SIGINT or SIGHUP stops a worker. Its job gets SIGTERM, and SIGKILL 10 seconds later.
+- A shutdown may reach a job first. So a failure doesn't count if the worker is stopped or the machine
+  goes down in the next 2 seconds, and nor does an exit with 0 if that happens in the next 0.1.
+- A job is finished once its results are saved. If it's cut off between its exit and that, it reruns.
+- Killing a worker with SIGKILL counts against its job, since that's what a memory shortage does.
+- A command that's missing or can't be run is a failure of the job. If the machine can't start any
+  process, the job is given back, and its worker pauses for 5 seconds.
+- A disk error ends a worker with exit code 1, and doesn't count against a job that hadn't failed.
+- A job has no time limit, so one that hangs holds up a solo trial and everything behind it.
+- A job gets its worker's environment and no input. What it leaves running is killed when it ends.
+- The output of an interrupted attempt is thrown away. Any that can't be removed goes in `trash/`.
+- A name is 1 to 255 bytes, with no slash, space or control character, and no dot at the start.
