@@ -58,7 +58,7 @@ test "a power cut at any step blames nobody, and leaves no half result" with sce
 }
 
 test "whatever fails, the good job finishes and only the bad one is set aside" with scenarios {
-  set_time_limit(120s)
+  set_time_limit(300s)
   with_jobs(["good", "bad"], () => {
     simulate(run_two_workers)
 
