@@ -309,3 +309,14 @@ test "results that the worker may not read are saved all the same" with scenario
     expect FileControl.sync_filesystem called and read_file("q/results/a/files/secret") == "42"
   })
 }
+
+test "a project's folder isn't made into a queue" with scenarios {
+  on_machine(() => {
+    write_file("results/run1/old.csv", "1,2\n")
+    write_file("running/notes/todo", "plot it\n")
+    expect run_command(". add run1 touch ran") == refusal(". isn't empty, and isn't a queue")
+    expect run_command(". report") == refusal("there's no queue in .")
+    expect read_file("results/run1/old.csv") == "1,2\n"
+    expect read_file("running/notes/todo") == "plot it\n"
+  })
+}
