@@ -6,28 +6,7 @@ import server/scenarios {
   CommandResult, check_all_or_nothing, check_concurrent, main_host, power_loss, read_file,
   remove_file, run_command, start_command, wait, write_file,
 }
-
-const boot_file = "/proc/sys/kernel/random/boot_id"
-
-fn on_machine(scene: fn()) {
-  scenarios.run(main, autostart: false, files: [(boot_file, "first\n")], scene)
-}
-
-fn change_boot() {
-  last = read_file(boot_file) else panic("the machine has a boot id")
-  write_file(boot_file, "after {last}")
-}
-
-fn cut_power() {
-  power_loss()
-  change_boot()
-}
-
-fn add_job(name: Str, command: Str) {
-  expect run_command("q add {name} {command}") == CommandResult {}
-}
-
-fn read_report() -> Text { run_command("q report").stdout }
+import ./helpers { add_job, boot_file, change_boot, cut_power, on_machine, read_report, refusal }
 
 test "jobs wait in the order that they were added" with scenarios {
   on_machine(() => {
@@ -232,10 +211,6 @@ test "a crash is put down to the job that was there, and not to the next one" wi
     expect run_command("q forget") == CommandResult {}
     expect read_report() == "{finished} (3)\n  mesh.1\n  fluid.1\n  plot\n"
   })
-}
-
-fn refusal(message: Str) -> CommandResult {
-  CommandResult { exit_code: 1, stderr: "culprit: {message}\n" }
 }
 
 test "a job that was set aside can be retried, and one that finished can't" with scenarios {

@@ -1,0 +1,29 @@
+// A simulated machine, for the tests that run the real main.
+import server/scenarios { CommandResult, power_loss, read_file, run_command, write_file }
+import ./main
+
+pub const boot_file = "/proc/sys/kernel/random/boot_id"
+
+pub fn on_machine(scene: fn()) {
+  scenarios.run(main.main, autostart: false, files: [(boot_file, "first\n")], scene)
+}
+
+pub fn change_boot() {
+  last = read_file(boot_file) else panic("the machine has a boot id")
+  write_file(boot_file, "after {last}")
+}
+
+pub fn cut_power() {
+  power_loss()
+  change_boot()
+}
+
+pub fn add_job(name: Str, command: Str) {
+  expect run_command("q add {name} {command}") == CommandResult {}
+}
+
+pub fn read_report() -> Text { run_command("q report").stdout }
+
+pub fn refusal(message: Str) -> CommandResult {
+  CommandResult { exit_code: 1, stderr: "culprit: {message}\n" }
+}
