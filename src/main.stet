@@ -77,6 +77,9 @@ fn main() -> u8 {
   } catch e {
     match e {
       OpenError(:no_queue) => io.report(1, "culprit: there's no queue in {culprit.queue}")
+      OpenError(:occupied) => {
+        io.report(1, "culprit: {culprit.queue} isn't empty, and isn't a queue")
+      }
       OpenError(:damaged(why)) => {
         io.report(1, "culprit: board.json can't be read: {system.unquoted_line(why)}")
       }

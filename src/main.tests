@@ -55,6 +55,28 @@ test "two commands at once act as if one ran after the other" with scenarios {
   })
 }
 
+test "two first adds at once make one queue" with scenarios {
+  on_machine(() => check_concurrent("q add a solve", "q add b solve", reads: ["q report"]))
+}
+
+test "a first add can be repeated, whatever cut it short" with scenarios {
+  on_machine(() => {
+    simulate(() => { _ = run_command("q add a solve") })
+    add_job("a", "solve")
+    expect read_report() == "Waiting (1)\n  a\n"
+  })
+}
+
+test "a queue is known by its lock or by its board, whatever else is in it" with scenarios {
+  on_machine(() => {
+    add_job("a", "solve")
+    write_file("q/thesis.tex", "draft")
+    remove_file(each("q/lock", "q/board.json"))
+    add_job("a", "solve")
+    expect read_report() == "Waiting (1)\n  a\n"
+  })
+}
+
 test "whatever fails, a job is added whole or not at all" with scenarios {
   on_machine(() => {
     add_job("a", "solve")

@@ -1,9 +1,10 @@
 // A queue's folder, and the one way to change the board that's saved in it.
 //
 //   board.json  the board
-//   lock        held by whoever is reading or changing the board
+//   lock        held by whoever is reading or changing the board. It's empty, and is made first
 //
 // The attempt module has the rest of the folder.
+import file_details
 import io
 import json
 import ./attempt { Attempt }
@@ -14,20 +15,37 @@ import ./report
 
 pub type Store { top: Path, pub readonly boot: Text }
 
-pub type OpenError = no_queue | damaged(Text)
+pub type OpenError = no_queue | occupied | damaged(Text)
 
 pub fn Store.create(top: Path) -> Store {
   io.make_folders(top)
   store = Store { top, boot: boot.current() }
+
+  // The listing comes first, since another add may be making the queue right now.
+  if not io.list_names(top).is_empty() and not store.is_queue() { fail OpenError.occupied }
   _lock = store.lock()
-  if not io.exists(store.board_file()) { store.save(Board.new()) }
+  if not io.exists(store.board_file()) {
+    io.sync(top)  // A power cut mustn't keep a later file and lose the lock.
+    store.save(Board.new())
+  }
+
   store
 }
 
 pub fn Store.open(top: Path) -> Store {
   store = Store { top, boot: boot.current() }
-  if not io.exists(store.board_file()) { fail OpenError.no_queue }
+  if not io.exists(store.board_file()) or not store.is_queue() { fail OpenError.no_queue }
   store
+}
+
+// The lock is there even if the board was lost or never saved. A board alone may be a restored
+// copy.
+fn Store.is_queue(self) -> Bool {
+  lock = file_details.metadata(@lock_file(), follow: false)
+  if lock?.kind == :file and lock?.size == 0 { return true }
+  if io.stat(@board_file())?.kind != :file { return false }
+  board = @load() catch OpenError(_) { return false }
+  not board.jobs.is_empty()
 }
 
 pub fn Store.attempt(self, name: Name) -> Attempt { Attempt { top: @top, name } }
@@ -71,7 +89,9 @@ fn Store.examine_claims(self, edit board: Board) {
 
 fn Store.board_file(self) -> Path { "{@top}/board.json" }
 
-fn Store.lock(self) -> io.Lock { io.lock("{@top}/lock") }
+fn Store.lock_file(self) -> Path { "{@top}/lock" }
+
+fn Store.lock(self) -> io.Lock { io.lock(@lock_file()) }
 
 fn Store.load(self) -> Board {
   saved = io.read(@board_file())
