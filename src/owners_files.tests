@@ -1,18 +1,34 @@
 // Puts the owner's own files in the queue's way.
+import exec { Script }
+import file_details
 import io
-import server/scenarios { main_host, read_file, run_command, write_file }
-import ./helpers { on_machine, refusal }
+import unix
+import server/scenarios {
+  main_host, read_file, remove_file, run_command, start_command, wait, write_file,
+}
+import ./helpers { add_job, cut_power, on_machine, read_report, refusal }
 
-// Everything below a folder, with the contents of each file.
-fn describe_tree(folder: Path) -> List<Text> {
-  main_host().run_function(() => {
-    io.walk(folder, _ => true).map(entry => {
-      contents = if entry.stat.kind is :file { io.read_text(entry.path) } else { "" }
-      "{entry.name} {entry.stat.kind} {contents}"
-    }) catch e {
-      panic("{e}")
-    }
+fn on_disk<R>(act: fn() -> R fails io.Error) -> R {
+  main_host().run_function(() => act() catch e { panic("{e}") })
+}
+
+// What's at a path, and everything below it.
+fn describe_tree(top: Path) -> List<Text> {
+  on_disk(() => {
+    below = if io.stat_no_follow(top)?.kind == :folder { io.walk(top, _ => true) } else { [] }
+    below.map(entry => "{entry.name}: {describe_one(entry.path)}") + [describe_one(top)]
   })
+}
+
+fn describe_one(path: Path) -> Text {
+  found = file_details.metadata(path, follow: false) else return "nothing"
+  contents = match found.kind {
+    :file => io.read(path)
+    :link => file_details.link_target(path)
+    else => []
+  }
+
+  "{found.kind} {found.mode.to_radix(8, 3)} {contents.utf8_lossy()}"
 }
 
 table Belonging | path: Str          | contents: Str {
@@ -38,5 +54,115 @@ test "no command changes a folder that isn't a queue" (first: Belonging, rest: [
     }
 
     expect describe_tree("q") == before
+  })
+}
+
+type Obstacle =
+  | file
+  | empty_folder
+  | folder
+  | read_only_folder
+  | lookalike
+  | broken_link
+  | link_to_results
+  | copy_of_results          // These are another job's.
+  | copy_from_another_queue  // These are of a job with the same name.
+
+// Saves the results that some obstacles imitate.
+fn run_earlier_jobs() {
+  for command in ["q add done quick", "q work", "other add a quick", "other work"] {
+    expect run_command(command).exit_code == 0
+  }
+}
+
+// Returns a description of what it made.
+fn Obstacle.plant(self, at: Path) -> List<Text> {
+  on_disk(() => {
+    if self is not :file | :broken_link | :link_to_results { io.make_folders(at) }
+    match self {
+      :file => io.save(at, "mine")
+      :empty_folder => {}
+      :folder | :read_only_folder => io.save("{at}/x", "mine")
+      :lookalike => {
+        io.make_folders("{at}/files")
+        for name in ["stdout", "stderr"] { io.save("{at}/{name}", "mine") }
+      }
+      :broken_link => file_details.make_symlink("nowhere", at)
+      :link_to_results => file_details.make_symlink("/here/q/results/done", at)
+      :copy_of_results => copy_folder("q/results/done", at)
+      :copy_from_another_queue => copy_folder("other/results/a", at)
+    }
+
+    if self is :read_only_folder { file_details.chmod(at, 0o500) }
+  })
+
+  describe_tree(at)
+}
+
+fn copy_folder(from: Path, to: Path) {
+  for entry in io.list(from) {
+    if entry.stat.kind is :folder {
+      io.make_folders("{to}/{entry.name}")
+    } else {
+      io.copy_file("{from}/{entry.name}", "{to}/{entry.name}")
+    }
+  }
+}
+
+table Fate     | report: Str {
+  succeeds     | "(2)\n  done\n  a\n"
+  exits_with_1 | "(1)\n  a: exited with code 1\n"
+  is_stopped   | "Waiting (1)\n  a\n"
+  is_killed    | "Waiting for a solo trial (1)\n  a: its worker died\n"
+  loses_power  | "  a: 1 time\nWaiting (1)\n  a\n"
+}
+
+fn Fate.script(self) -> Script {
+  Script { steps: [:sleep(10s)], code: if self is :exits_with_1 { 1 } else { 0 } }
+}
+
+// Runs the job `a`, and calls `meanwhile` while it's running.
+fn Fate.play(self, meanwhile: fn()) {
+  worker = start_command("q work")
+  wait(1s)
+  meanwhile()
+  match self {
+    :succeeds | :exits_with_1 => expect worker.wait_for_exit(1m) == 0
+    :is_stopped => worker.signal(:term)
+    :is_killed => worker.signal(:kill)
+    :loses_power => cut_power()
+  }
+
+  wait(1s)
+  expect read_report().ends_with(@report)
+}
+
+type Arrival = before_add | during_job | before_board_is_lost
+
+test "nothing at results/NAME has a say in a job's fate, or is lost" with scenarios {
+  obstacle = each(Obstacle.all)
+  arrival = each(Arrival.all)
+  fate = each(Fate.all)
+  on_machine(() => {
+    Exec.register("quick", Script {})
+    Exec.register("solve", fate.script())
+    run_earlier_jobs()
+    var planted = List<Text>()
+    if arrival is not :during_job { planted = obstacle.plant("q/results/a") }
+    if arrival is :before_board_is_lost { remove_file("q/board.json") }
+    add_job("done", "quick")
+    add_job("a", "solve")
+    fate.play(() => {
+      if arrival is :during_job { planted = obstacle.plant("q/results/a") }
+    })
+
+    if fate is :succeeds {
+      expect read_file("q/results/a/stdout") == ""
+      expect describe_tree("q/displaced/1/a") == planted
+    } else {
+      expect describe_tree("q/results/a") == planted
+    }
+
+    expect Exec.calls.count(call => call[0] == "quick") == 2
   })
 }

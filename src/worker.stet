@@ -52,6 +52,9 @@ fn take_turn(store: Store, edit board: Board) -> Turn {
 fn run(take assignment: Assignment) {
   claim before launch.run(_, started, _) { last Attempt.has_results(started) returned false }
 
+  // Only a job that exited with 0 has its output saved as results.
+  claim before Attempt.publish_results(_) { last launch.run returned :succeeded }
+
   attempt = assignment.attempt
   if attempt.has_results() { return }  // The results can outlast the board.
   report.log(attempt.name, if assignment.is_solo { "starting its solo trial" } else { "starting" })
