@@ -5,10 +5,12 @@
 //   running/NAME/output  the job's stdout, stderr and files/
 //   results/NAME         the output of the attempt that succeeded
 //   failed/NAME          the output of the latest attempt that failed
+//   displaced/           whatever else was in one of those places
 //   trash/               output that this user isn't allowed to remove
 import io
 import json
 import unix
+import ./displaced
 import ./evidence { Evidence, Note }
 import ./names { Name }
 import ./report
@@ -51,16 +53,28 @@ pub fn Attempt.has_results(self) -> Bool { io.exists(@results()) }
 
 // The rename is the moment that a job becomes finished.
 pub fn Attempt.publish_results(self) {
-  claim before io.rename_new(from, _, _) {
+  claim before Attempt.move_output(_, from, _) {
     io.sync_tree(from) returned _ or FileControl.sync_filesystem returned :done
   }
 
   output = @output()
-  io.make_folders("{@top}/results")
 
   // A job that ran in a container may have left files that only root can open.
   io.sync_tree(output) catch io.Error { reason: :denied, .. } { sync_whole_disk(output) }
-  io.rename_new(output, @results())
+  @move_output(output, "results")
+}
+
+// It tries again each time that the name is taken, since another job may be writing there too.
+fn Attempt.move_output(self, output: Path, area: Str) {
+  io.make_folders("{@top}/{area}")
+  loop {
+    io.rename_new(output, "{@top}/{area}/{@name}") catch io.Error { reason: :exists, .. } {
+      displaced.move_aside(@top, area, @name)
+      continue
+    }
+
+    return
+  }
 }
 
 fn sync_whole_disk(path: Path) {

@@ -2,7 +2,6 @@
 import exec { Script }
 import file_details
 import io
-import unix
 import server/scenarios {
   main_host, read_file, remove_file, run_command, start_command, wait, write_file,
 }
@@ -164,5 +163,20 @@ test "nothing at results/NAME has a say in a job's fate, or is lost" with scenar
     }
 
     expect Exec.calls.count(call => call[0] == "quick") == 2
+  })
+}
+
+test "nothing is displaced onto something else" with scenarios {
+  on_machine(() => {
+    Exec.register("solve", Script { steps: [:sleep(10s)] })
+    add_job("a", "solve")
+    worker = start_command("q work")
+    wait(1s)
+    paths = ["results/a", "displaced/3/a", "displaced/4"]
+    for path in paths { write_file("q/{path}", path) }
+    expect worker.wait_for_exit(1m) == 0
+    expect worker.stderr().contains("a: results/a was in the way, so it's now displaced/5/a\n")
+    expect read_file("q/displaced/5/a") == "results/a"
+    for path in paths[1..] { expect read_file("q/{path}") == path }
   })
 }

@@ -1,0 +1,39 @@
+// Makes room for a job's output, without harming whatever has taken its place.
+import file_details
+import io
+import ./names { Name }
+import ./report
+
+// Moves whatever is at AREA/NAME in the queue's folder to displaced/NUMBER/NAME.
+pub fn move_aside(top: Path, area: Str, name: Name) {
+  claim never uses io.rename
+  claim never uses io.remove
+  claim never uses io.remove_tree
+
+  from: Path = "{top}/{area}/{name}"
+  found = file_details.metadata(from, follow: false) else return
+  number = make_numbered_folder("{top}/displaced")
+  to: Path = "{top}/displaced/{number}/{name}"
+
+  // Linux only moves a folder to another parent if it's writable.
+  is_read_only = found.kind is :folder and found.mode & owner_may_write == 0
+  if is_read_only { file_details.chmod(from, found.mode | owner_may_write) }
+  io.rename_new(from, to)
+  report.log(name, "{area}/{name} was in the way, so it's now displaced/{number}/{name}")
+  if is_read_only { file_details.chmod(to, found.mode) }
+}
+
+const owner_may_write = 0o200
+
+fn make_numbered_folder(parent: Path) -> Int {
+  io.make_folders(parent)
+  var number = io.list_names(parent).size
+  loop {
+    number += 1
+    file_details.make_folder("{parent}/{number}", 0o777) catch io.Error { reason: :exists, .. } {
+      continue
+    }
+
+    return number
+  }
+}
