@@ -11,6 +11,7 @@ None.
 4. Finished results are never rerun, and a power cut never leaves half a result.
 5. No job runs twice at once, and none is lost: each ends up finished or set aside.
 6. A combination that is kept apart isn't started again.
+7. A job is called finished only if it exited with 0 and its results were saved whole.
 
 ## Other rules
 - Combinations are kept apart by kind, so what is learned from `fluid.1` and `mesh.1` protects

@@ -7,15 +7,22 @@
 //   failed/NAME          the output of the latest attempt that failed
 //   displaced/           whatever else was in one of those places
 //   trash/               output that this user isn't allowed to remove
+//
+// Anyone may write in those places, so output gets a stamp just before it's moved to one. That's a
+// file inside it, which names the queue and the place.
+import file_details
 import io
 import json
+import system
 import unix
 import ./displaced
 import ./evidence { Evidence, Note }
 import ./names { Name }
 import ./report
 
-pub data Attempt { top: Path, name: Name }
+pub data Attempt { top: Path, name: Name, queue_id: Text, has_unstamped_results: Bool = false }
+
+const stamp_name = ".culprit-stamp"
 
 // Clears away any earlier attempt, and returns the locked file that keeps this one's claim alive.
 pub fn Attempt.begin(self) -> io.File {
@@ -49,7 +56,39 @@ pub fn Attempt.evidence(self) -> Evidence {
 
 pub fn Attempt.has_failed(self) -> Bool { @read_note() is some(:failing | :failed(_)) }
 
-pub fn Attempt.has_results(self) -> Bool { io.exists(@results()) }
+pub fn Attempt.has_results(self) -> Bool {
+  @is_stamped("results") or (@has_unstamped_results and @seems_published())
+}
+
+// Results from before there were stamps can only be known by their shape. They aren't the queue's
+// if the job has been started and its output is still in running/.
+pub fn Attempt.seems_published(self) -> Bool {
+  kind_at(@results()) == :folder
+    and kind_at("{@results()}/stdout") == :file
+    and kind_at("{@results()}/stderr") == :file
+    and not io.exists("{@output()}/stdout")
+    and not io.exists(@note_file())
+}
+
+fn Attempt.stamp(self, area: Str) -> Text { "{@queue_id} {area}/{@name}\n" }
+
+fn Attempt.is_stamped(self, area: Str) -> Bool {
+  folder: Path = "{@top}/{area}/{@name}"
+  file: Path = "{folder}/{stamp_name}"
+  if kind_at(folder) != :folder or kind_at(file) != :file { return false }
+  stamp = @stamp(area)
+  found = io.read(file, stamp.size) catch io.Error { reason: :too_large | :denied, .. } {
+    return false
+  }
+
+  found == stamp.bytes
+}
+
+// A link isn't followed. What the queue may not look at isn't something that it saved.
+fn kind_at(path: Path) -> system.FileKind? {
+  found = file_details.metadata(path, follow: false) catch io.Error { reason: :denied, .. } { none }
+  found?.kind
+}
 
 // The rename is the moment that a job becomes finished.
 pub fn Attempt.publish_results(self) {
@@ -58,6 +97,7 @@ pub fn Attempt.publish_results(self) {
   }
 
   output = @output()
+  io.save("{output}/{stamp_name}", @stamp("results"), durable: false)
 
   // A job that ran in a container may have left files that only root can open.
   io.sync_tree(output) catch io.Error { reason: :denied, .. } { sync_whole_disk(output) }

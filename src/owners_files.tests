@@ -92,7 +92,12 @@ fn Obstacle.plant(self, at: Path) -> List<Text> {
       :copy_from_another_queue => copy_folder("other/results/a", at)
     }
 
-    if self is :read_only_folder { file_details.chmod(at, 0o500) }
+    if self is :read_only_folder {
+      file_details.chmod(at, 0o500)
+      io.sync(at)
+    }
+
+    io.sync_parent(at)
   })
 
   describe_tree(at)

@@ -3,63 +3,88 @@
 //   board.json  the board
 //   lock        held by whoever is reading or changing the board. It's empty, and is made first
 //
-// The attempt module has the rest of the folder.
+// The identity and attempt modules have the rest of the folder.
 import file_details
 import io
 import json
+import uuid
 import ./attempt { Attempt }
 import ./board { Board, Ending }
 import ./boot
+import ./identity { Identity }
 import ./names { Name }
 import ./report
 
-pub type Store { top: Path, pub readonly boot: Text }
+pub type Store { top: Path, identity: Identity, pub readonly boot: Text }
 
 pub type OpenError = no_queue | occupied | damaged(Text)
 
 pub fn Store.create(top: Path) -> Store {
   io.make_folders(top)
-  store = Store { top, boot: boot.current() }
 
   // The listing comes first, since another add may be making the queue right now.
-  if not io.list_names(top).is_empty() and not store.is_queue() { fail OpenError.occupied }
-  _lock = store.lock()
-  if not io.exists(store.board_file()) {
+  if not io.list_names(top).is_empty() and not is_queue(top) { fail OpenError.occupied }
+  _lock = lock(top)
+  if not io.exists(board_file(top)) {
     io.sync(top)  // A power cut mustn't keep a later file and lose the lock.
-    store.save(Board.new())
+    save(top, Board.new())
   }
 
-  store
+  open_locked(top)
 }
 
 pub fn Store.open(top: Path) -> Store {
-  store = Store { top, boot: boot.current() }
-  if not io.exists(store.board_file()) or not store.is_queue() { fail OpenError.no_queue }
-  store
+  if not io.exists(board_file(top)) or not is_queue(top) { fail OpenError.no_queue }
+  _lock = lock(top)
+  open_locked(top)
 }
 
 // The lock is there even if the board was lost or never saved. A board alone may be a restored
 // copy.
-fn Store.is_queue(self) -> Bool {
-  lock = file_details.metadata(@lock_file(), follow: false)
-  if lock?.kind == :file and lock?.size == 0 { return true }
-  if io.stat(@board_file())?.kind != :file { return false }
-  board = @load() catch OpenError(_) { return false }
+fn is_queue(top: Path) -> Bool {
+  found = file_details.metadata(lock_file(top), follow: false)
+  if found?.kind == :file and found?.size == 0 { return true }
+  if io.stat(board_file(top))?.kind != :file { return false }
+  board = load(top) catch OpenError(_) { return false }
   not board.jobs.is_empty()
 }
 
-pub fn Store.attempt(self, name: Name) -> Attempt { Attempt { top: @top, name } }
+fn open_locked(top: Path) -> Store {
+  Store { top, boot: boot.current(), identity: identity.load(top) else make_identity(top) }
+}
+
+// A queue from an earlier version has none either, and this is its one chance to list its results.
+fn make_identity(top: Path) -> Identity {
+  _ = load(top)  // Nothing is saved beside a board that can't be read.
+  id = "{uuid.v4(Random.bytes(16))}"
+  unstamped = names_in("{top}/results")
+    .filter(name => { Attempt { top, name, queue_id: id }.seems_published() })
+
+  made = Identity { id, unstamped: Set.of(unstamped) }
+  made.save(top)
+  made
+}
+
+fn names_in(folder: Path) -> List<Name> {
+  listed = io.list_names(folder) catch io.Error { reason: :missing | :not_folder, .. } { [] }
+  listed.filter_map(name => Name.of(name))
+}
+
+pub fn Store.attempt(self, name: Name) -> Attempt {
+  has_unstamped_results = @identity.unstamped.has(name)
+  Attempt { top: @top, name, queue_id: @identity.id, has_unstamped_results }
+}
 
 // Settles the claims that have ended, and then makes the change. Other processes wait until that
 // has been saved. If the change fails, none of it is saved.
 pub fn Store.change<R, E>(self, make_change: fn(edit Board) -> R fails E) -> R {
-  _lock = @lock()
-  var board = @load()
+  _lock = lock(@top)
+  var board = load(@top)
   @examine_claims(edit board)
 
   before = copy board
   answer = make_change(edit board)
-  if board != before { @save(board) }
+  if board != before { save(@top, board) }
   answer
 }
 
@@ -77,25 +102,24 @@ fn Store.examine_claims(self, edit board: Board) {
   for (name, ending) in endings { board.settle(name, ending) }
 
   // The last process to save may have died before its sync, and what follows relies on this board.
-  if endings.is_empty() { io.sync_parent(@board_file()) } else { @save(board) }
+  if endings.is_empty() { io.sync_parent(board_file(@top)) } else { save(@top, board) }
   for (name, ending) in endings { report.log(name, report.describe_ending(ending)) }
 
   // The evidence is only thrown away once the board says what it showed.
-  folders = io.list_names("{@top}/running") catch io.Error { reason: :missing, .. } { [] }
-  for folder in folders {
-    if Name.of(folder) is some(name) and not board.claims.has(name) { @attempt(name).discard() }
+  for name in names_in("{@top}/running") {
+    if not board.claims.has(name) { @attempt(name).discard() }
   }
 }
 
-fn Store.board_file(self) -> Path { "{@top}/board.json" }
+fn board_file(top: Path) -> Path { "{top}/board.json" }
 
-fn Store.lock_file(self) -> Path { "{@top}/lock" }
+fn lock_file(top: Path) -> Path { "{top}/lock" }
 
-fn Store.lock(self) -> io.Lock { io.lock(@lock_file()) }
+fn lock(top: Path) -> io.Lock { io.lock(lock_file(top)) }
 
-fn Store.load(self) -> Board {
-  saved = io.read(@board_file())
+fn load(top: Path) -> Board {
+  saved = io.read(board_file(top))
   json.decode_saved<Board>(saved) catch e { fail OpenError.damaged("{e}") }
 }
 
-fn Store.save(self, board: Board) { io.save(@board_file(), json.encode(board)) }
+fn save(top: Path, board: Board) { io.save(board_file(top), json.encode(board)) }

@@ -30,3 +30,16 @@ wait_for test -e up
 kill -TERM $worker
 expect_status 143 $worker
 printf 'Waiting (1)\n  halfway\n' | expect_report stop
+
+# None of these is followed or opened, even a link that leads out of the queue.
+"$PROGRAM" odd add outside sh -c 'mkdir -p odd/results; ln -s "$PWD/lab/results/run2" odd/results/outside'
+"$PROGRAM" odd add broken ln -s /nowhere odd/results/broken
+"$PROGRAM" odd add loop ln -s loop odd/results/loop
+"$PROGRAM" odd add pipe mkfifo odd/results/pipe
+long=$(printf 'x%.0s' $(seq 255))
+"$PROGRAM" odd add "$long" touch "odd/results/$long"
+"$PROGRAM" odd work
+for name in outside broken loop pipe "$long"; do test -f "odd/results/$name/stderr"; done
+test "$(cat odd/displaced/1/outside/stdout)" = done
+test "$(readlink odd/displaced/2/broken)" = /nowhere
+test -L odd/displaced/3/loop -a -p odd/displaced/4/pipe -a -f "odd/displaced/5/$long"

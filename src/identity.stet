@@ -1,0 +1,20 @@
+// What a queue needs to know its own results by. It's saved once, and outlasts the board.
+import io
+import json { Json }
+import ./names { Name }
+
+pub data Identity {
+  id: Text,  // This is drawn at random, and goes in the stamp on each output that's saved.
+  unstamped: Set<Name>,  // These jobs' results were saved by a version that made no stamps.
+}
+
+pub Identity is Json { is_saved = true }
+
+pub fn load(top: Path) -> Identity? {
+  saved = io.read(file(top)) catch io.Error { reason: :missing, .. } { return none }
+  json.decode_saved<Identity>(saved) catch _ { fail io.error(file(top), :invalid) }
+}
+
+pub fn Identity.save(self, top: Path) { io.save(file(top), json.encode(self)) }
+
+fn file(top: Path) -> Path { "{top}/.culprit.json" }

@@ -1,0 +1,56 @@
+// Opens queues that were left by the version that put no stamps on its results.
+import exec { Script }
+import server/scenarios { read_file, remove_file, run_command, write_file }
+import ./helpers { add_job, cut_power, on_machine, read_report }
+
+const job = `"experiment":{"program":"solve","arguments":[],"folder":"/here"}`
+const claimed = `"claims":{"a":{"boot":"earlier","company":[]}}`
+
+// The queue has one job, and what looks like its results.
+fn write_older_queue(standing: Str, claims: Str = `"claims":{}`) {
+  write_file("q/lock", "")
+  write_file("q/board.json", "\{\"jobs\":\{\"a\":\{{job},\"standing\":\"{standing}\"}},{claims}}")
+  for name in ["stdout", "stderr"] { write_file("q/results/a/{name}", "old") }
+}
+
+test "older results aren't rerun, whenever the board is lost" with scenarios {
+  on_machine(() => {
+    write_older_queue("finished")
+    if each(true, false) {
+      expect read_report() == "Finished, with output in results/ (1)\n  a\n"
+    }
+
+    remove_file("q/board.json")
+    add_job("b", "solve")
+    expect run_command("q remove b").exit_code == 0
+    add_job("a", "solve")
+    expect run_command("q work").stderr == "a: finished\n"
+    expect read_file("q/results/a/stdout") == "old"
+  })
+}
+
+test "older results count if the power went before the board knew of them" with scenarios {
+  on_machine(() => {
+    write_older_queue("waiting", claimed)
+    write_file("q/running/a/lock", "")
+    cut_power()
+    simulate(() => { _ = run_command("q report") })
+    expect read_report() == "Finished, with output in results/ (1)\n  a\n"
+  })
+}
+
+test "what an older job wrote in its results' place doesn't count" with scenarios {
+  on_machine(() => {
+    Exec.register("solve", Script {})
+    write_older_queue("waiting", claimed)
+    write_file("q/running/a/lock", "")
+    match each(0..3) {
+      0 => write_file("q/running/a/note", `"running"`)
+      1 => write_file("q/running/a/output/stdout", "")
+      else => remove_file("q/results/a/stderr")
+    }
+
+    expect run_command("q work").exit_code == 0
+    expect Exec.calls.size == 1 and read_file("q/displaced/1/a/stdout") == "old"
+  })
+}
