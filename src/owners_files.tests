@@ -185,3 +185,15 @@ test "nothing is displaced onto something else" with scenarios {
     for path in paths[1..] { expect read_file("q/{path}") == path }
   })
 }
+
+test "the owner's notes in running/ and failed/ are kept" with scenarios {
+  on_machine(() => {
+    Exec.register("solve", Script { code: 1 })
+    add_job("a", "solve")
+    write_file("q/running/notes/todo", "plot it")
+    write_file("q/failed/a/why", "no memory")
+    expect run_command("q work").exit_code == 0
+    expect read_file("q/running/notes/todo") == "plot it"
+    expect read_file("q/displaced/1/a/why") == "no memory"
+  })
+}
