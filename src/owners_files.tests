@@ -2,6 +2,7 @@
 import exec { Script }
 import file_details
 import io
+import system
 import server/scenarios {
   main_host, read_file, remove_file, run_command, start_command, wait, write_file,
 }
@@ -138,7 +139,6 @@ fn Fate.play(self, meanwhile: fn()) {
   }
 
   wait(1s)
-  expect read_report().ends_with(@report)
 }
 
 type Arrival = before_add | during_job | before_board_is_lost
@@ -160,6 +160,7 @@ test "nothing at results/NAME has a say in a job's fate, or is lost" with scenar
       if arrival is :during_job { planted = obstacle.plant("q/results/a") }
     })
 
+    expect read_report().ends_with(fate.report)
     if fate is :succeeds {
       expect read_file("q/results/a/stdout") == ""
       expect describe_tree("q/displaced/1/a") == planted
@@ -195,5 +196,77 @@ test "the owner's notes in running/ and failed/ are kept" with scenarios {
     expect run_command("q work").exit_code == 0
     expect read_file("q/running/notes/todo") == "plot it"
     expect read_file("q/displaced/1/a/why") == "no memory"
+  })
+}
+
+table Spot        | path: Str {
+  top             | "notes"
+  running         | "running/notes"
+  deep_in_running | "running/plots/output/x"
+  attempt         | "running/a"
+  in_attempt      | "running/a/mine"
+  failure         | "failed/a"
+  in_failure      | "failed/a/mine"
+  results         | "results/a"
+  in_results      | "results/a/mine"
+  displaced       | "displaced/1/a"
+  trash           | "trash/mine"
+}
+
+type Event =
+  | write_before(Spot, Fate)
+  | write_during(Spot, Fate)
+  | imitate_attempt
+  | imitate_failure
+  | lose_board
+  | retry
+  | remove
+
+// Each file that she writes has its own contents, which are added to `written`.
+fn write_if_free(path: Str, edit written: List<Text>) {
+  contents = "mine {written.size}"
+  is_written = on_disk(() => {
+    file = system.any_path("q/{path}")
+    folder = system.any_path("q/{path}".cut_last('/').0)
+    if io.exists(file) { return false }
+    io.make_folders(folder) catch io.Error { reason: :not_folder | :exists, .. } { return false }
+    io.save(file, contents)
+    true
+  })
+
+  if is_written { written.push(contents) }
+}
+
+test "whatever happens in a queue, none of the owner's files is lost" (events: [Event])
+    with scenarios {
+  on_machine(() => {
+    var written = List<Text>()
+    add_job("a", "solve")
+    for event in events.first_items(6) {
+      match event {
+        :write_before(spot, fate) => {
+          Exec.register("solve", fate.script())
+          write_if_free(spot.path, edit written)
+          fate.play(() => {})
+        }
+        :write_during(spot, fate) => {
+          Exec.register("solve", fate.script())
+          fate.play(() => write_if_free(spot.path, edit written))
+        }
+        :imitate_attempt => for part in ["note", "output/stdout"] {
+          write_if_free("running/a/{part}", edit written)
+        }
+        :imitate_failure => for part in ["stdout", "stderr"] {
+          write_if_free("failed/a/{part}", edit written)
+        }
+        :lose_board => remove_file("q/board.json")
+        :retry => { _ = run_command("q retry a") }
+        :remove => { _ = run_command("q remove a") }
+      }
+
+      add_job("a", "solve")
+      tree = describe_tree("q")
+      for contents in written { expect tree.any(line => line.ends_with(contents)) }
+    }
   })
 }
