@@ -12,6 +12,8 @@ None.
 5. No job runs twice at once, and none is lost: each ends up finished or set aside.
 6. A combination that is kept apart isn't started again.
 7. A job is called finished only if it exited with 0 and its results were saved whole.
+8. The queue never deletes or overwrites a file of the owner's, apart from the output of a job's own
+   attempts.
 
 ## Other rules
 - Combinations are kept apart by kind, so what is learned from `fluid.1` and `mesh.1` protects
@@ -35,4 +37,6 @@ None.
 - A job has no time limit, so one that hangs holds up a solo trial and everything behind it.
 - A job gets its worker's environment and no input. What it leaves running is killed when it ends.
 - The output of an interrupted attempt is thrown away. Any that can't be removed goes in `trash/`.
+- A failure's output replaces that of the job's last failure. If an earlier version saved that, it has
+  no stamp, so it's displaced and not deleted.
 - A name is 1 to 255 bytes, with no slash, space or control character, and no dot at the start.

@@ -11,6 +11,7 @@
 // Anyone may write in those places, so output gets a stamp just before it's moved to one. That's a
 // file inside it, which names the queue and the place.
 import file_details
+import file_trees
 import io
 import json
 import system
@@ -27,9 +28,11 @@ const stamp_name = ".culprit-stamp"
 // Clears away any earlier attempt, and returns the locked file that keeps this one's claim alive.
 pub fn Attempt.begin(self) -> io.File {
   @discard()
-  io.make_folders(@files())
-  lock = io.open_to_write(@lock_file())
+  displaced.move_aside(@top, "running", @name)
+  io.make_folders(@folder())
+  lock = io.open_to_write(@lock_file())  // This comes first, since it marks the folder as ours.
   lock.lock(0s)
+  io.make_folders(@files())
   lock
 }
 
@@ -132,21 +135,46 @@ pub fn Attempt.sync_results(self) { io.sync_parent(@results()) }
 
 pub fn Attempt.keep_failed_output(self) {
   if not io.exists(@output()) { return }  // An earlier examiner got this far, and then died.
-  kept: Path = "{@top}/failed/{@name}"
-  io.make_folders("{@top}/failed")
-  @throw_away(kept)
-  io.rename(@output(), kept)
+  if @is_stamped("failed") {
+    @throw_away("{@top}/failed/{@name}", ["stdout", "stderr", "files"], stamp_name)
+  }
+
+  io.save("{@output()}/{stamp_name}", @stamp("failed"))
+  @move_output(@output(), "failed")
 }
 
-pub fn Attempt.discard(self) { @throw_away(@folder()) }
+pub fn Attempt.discard(self) {
+  if @has_begun() {
+    @throw_away(@folder(), ["note", "output"], "lock")
+  } else {
+    // A crash may have come just before or after the lock.
+    _ = io.remove_folder_if_empty(@folder())
+  }
+}
 
-// A job may leave a read-only folder behind, and that mustn't bring the whole queue to a halt.
-fn Attempt.throw_away(self, folder: Path) {
-  io.remove_tree(folder) catch io.Error { reason: :denied, .. } {
+fn Attempt.has_begun(self) -> Bool {
+  kind_at(@folder()) == :folder
+    and kind_at(@lock_file()) == :file
+    and io.stat(@lock_file())?.size == 0
+}
+
+// Removes the parts that the queue put in a folder, and the folder too if nothing else is there.
+// The mark that shows whose they are goes last, so that this can be resumed after a crash.
+fn Attempt.throw_away(self, folder: Path, parts: [Str], mark: Str) {
+  {
+    for entry in io.list_names(folder) {
+      if parts.has(entry) or file_trees.is_unfinished(entry) { io.remove_tree("{folder}/{entry}") }
+    }
+  } catch io.Error { reason: :denied, .. } {
+    // A job may leave a read-only folder behind, and that mustn't bring the whole queue to a halt.
     io.make_folders("{@top}/trash")
     io.rename_new(folder, "{@top}/trash/{Random.below(Int.max_value())}")
     report.log(@name, "some old output couldn't be removed, so it's in trash/")
+    return
   }
+
+  io.remove("{folder}/{mark}", durable: false)
+  _ = io.remove_folder_if_empty(folder)
 }
 
 pub fn Attempt.output(self) -> Path { "{@folder()}/output" }

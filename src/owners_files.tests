@@ -264,9 +264,20 @@ test "whatever happens in a queue, none of the owner's files is lost" (events: [
         :remove => { _ = run_command("q remove a") }
       }
 
-      add_job("a", "solve")
+      expect run_command("q add a solve").exit_code == 0
       tree = describe_tree("q")
       for contents in written { expect tree.any(line => line.ends_with(contents)) }
     }
+  })
+}
+
+test "the queue's own leftovers are removed, and not displaced" with scenarios {
+  on_machine(() => {
+    Exec.register("solve", Fate.exits_with_1.script())
+    add_job("a", "solve")
+    Fate.loses_power.play(() => write_file("q/running/a/output/files/half", ""))
+    Fate.exits_with_1.play(() => write_file("q/running/a/output/files/first", ""))
+    expect read_file("q/failed/a/stderr") == "" and read_file("q/failed/a/files/first") is none
+    expect describe_tree("q/running").size == 1 and describe_tree("q/displaced") == ["nothing"]
   })
 }

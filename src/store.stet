@@ -107,7 +107,7 @@ fn Store.examine_claims(self, edit board: Board) {
 
   // The evidence is only thrown away once the board says what it showed.
   for name in names_in("{@top}/running") {
-    if not board.claims.has(name) { @attempt(name).discard() }
+    if board.jobs.has(name) and not board.claims.has(name) { @attempt(name).discard() }
   }
 }
 

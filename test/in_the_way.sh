@@ -43,3 +43,12 @@ for name in outside broken loop pipe "$long"; do test -f "odd/results/$name/stde
 test "$(cat odd/displaced/1/outside/stdout)" = done
 test "$(readlink odd/displaced/2/broken)" = /nowhere
 test -L odd/displaced/3/loop -a -p odd/displaced/4/pipe -a -f "odd/displaced/5/$long"
+
+# Nor is a link in the job's other places.
+mkdir -p kept/output && touch kept/lock kept/output/x
+"$PROGRAM" linked add a false
+mkdir linked/running linked/failed
+ln -s "$PWD/kept" linked/running/a
+ln -s "$PWD/kept" linked/failed/a
+"$PROGRAM" linked work
+test -f kept/output/x -a -L linked/displaced/1/a -a -L linked/displaced/2/a
