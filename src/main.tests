@@ -153,6 +153,21 @@ test "results aren't rerun even if the board is lost" with scenarios {
   })
 }
 
+test "a job that's running when the board is lost saves all of its output" with scenarios {
+  on_machine(() => {
+    Exec.register("solve", Script { steps: [:sleep(10s)] })
+    add_job("a", "solve")
+    _ = start_command("q work")
+    wait(1s)
+    write_file("q/running/a/output/files/early", "1")
+    remove_file("q/board.json")
+    add_job("a", "solve")
+    expect run_command("q work").exit_code == 0
+    expect read_report() == "{finished} (1)\n  a\n"
+    expect read_file("q/results/a/files/early") == "1" and Exec.calls.size == 1
+  })
+}
+
 test "power cuts make no suspects, however often they come" with scenarios {
   on_machine(() => {
     Exec.register("solve", Script { steps: [:sleep(10s)] })
