@@ -144,6 +144,9 @@ pub fn Attempt.keep_failed_output(self) {
 }
 
 pub fn Attempt.discard(self) {
+  // A running job's output is never thrown away, whatever the board says.
+  claim before Attempt.throw_away(_, _, _, _) { last Attempt.is_alive returned false }
+
   if @has_begun() {
     @throw_away(@folder(), ["note", "output"], "lock")
   } else {
