@@ -39,4 +39,5 @@ None.
 - The output of an interrupted attempt is thrown away. Any that can't be removed goes in `trash/`.
 - A failure's output replaces that of the job's last failure. If an earlier version saved that, it has
   no stamp, so it's displaced and not deleted.
+- If the board is lost while jobs are running, nothing new starts until they have ended.
 - A name is 1 to 255 bytes, with no slash, space or control character, and no dot at the start.

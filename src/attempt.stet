@@ -148,14 +148,14 @@ pub fn Attempt.discard(self) {
   claim before Attempt.throw_away(_, _, _, _) { last Attempt.is_alive returned false }
 
   if @has_begun() {
-    @throw_away(@folder(), ["note", "output"], "lock")
+    if not @is_alive() { @throw_away(@folder(), ["note", "output"], "lock") }
   } else {
     // A crash may have come just before or after the lock.
     _ = io.remove_folder_if_empty(@folder())
   }
 }
 
-fn Attempt.has_begun(self) -> Bool {
+pub fn Attempt.has_begun(self) -> Bool {
   kind_at(@folder()) == :folder
     and kind_at(@lock_file()) == :file
     and io.stat(@lock_file())?.size == 0

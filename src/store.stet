@@ -75,6 +75,14 @@ pub fn Store.attempt(self, name: Name) -> Attempt {
   Attempt { top: @top, name, queue_id: @identity.id, has_unstamped_results }
 }
 
+// A job can outlast the board that had its claim.
+pub fn Store.has_unclaimed_job(self, board: Board) -> Bool {
+  names_in("{@top}/running").any(name => {
+    attempt = @attempt(name)
+    not board.claims.has(name) and attempt.has_begun() and attempt.is_alive()
+  })
+}
+
 // Settles the claims that have ended, and then makes the change. Other processes wait until that
 // has been saved. If the change fails, none of it is saved.
 pub fn Store.change<R, E>(self, make_change: fn(edit Board) -> R fails E) -> R {

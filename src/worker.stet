@@ -38,6 +38,10 @@ fn take_turn(store: Store, edit board: Board) -> Turn {
   // A job that started now would be recorded as the company of one that has already died.
   if board.claims.any((name, _) => store.attempt(name).has_failed()) { return :wait }
 
+  // The board can't keep a job from running twice, or beside a solo trial, if it has lost its
+  // claim.
+  if store.has_unclaimed_job(board) { return :wait }
+
   name = board.claim_next(store.boot) else return :wait
   attempt = store.attempt(name)
   job = board.jobs[name]
