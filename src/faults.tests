@@ -22,7 +22,7 @@ fn experiment(name: Str) -> u8 {
 }
 
 fn write_result(name: Str) {
-  has_results = io.exists("q/results/{name}")
+  has_results = io.exists("q/results/{name}") and not io.exists("q/results/{name}/mine")
   expect not has_results  // A finished job is never rerun.
   _only_copy = io.lock("q/{name}.lock", 0s) catch e {
     expect e.reason is not :busy  // A job never runs twice at once.
@@ -73,5 +73,24 @@ test "whatever fails, the good job finishes and only the bad one is set aside" w
     expect read_file("q/results/good/files/answer") == "whole"
     report = run_command("q report").stdout
     expect report.starts_with("Finished, with output in results/ (1)\n  good\nSet aside")
+  })
+}
+
+test "a power cut at any step loses nothing that's in a job's way" with scenarios {
+  set_time_limit(120s)
+  with_jobs(["good", "bad"], () => {
+    places = ["running/good", "results/good", "failed/bad"]
+    for place in places { write_file("q/{place}/mine", place) }
+    simulate(only: [:power_loss], () => { _ = run_command("q work") })
+    write_file(boot_file, "second\n")
+    expect run_command("q work").exit_code == 0
+    power_loss()
+    expect read_file("q/results/good/files/answer") == "whole"
+    for place in places {
+      name = place.cut('/').1 else panic("a place has two parts")
+      expect List
+        .filled_by(9, at => at + 1)
+        .any(number => read_file("q/displaced/{number}/{name}/mine") == place)
+    }
   })
 }
