@@ -99,6 +99,8 @@ pub fn Attempt.publish_results(self) {
     io.sync_tree(from) returned _ or FileControl.sync_filesystem returned :done
   }
 
+  claim never uses io.rename_new except [Attempt.move_output]
+
   output = @output()
   io.save("{output}/{stamp_name}", @stamp("results"), durable: false)
 
