@@ -36,7 +36,8 @@ None.
 - A disk error ends a worker with exit code 1, and doesn't count against a job that hadn't failed.
 - A job has no time limit, so one that hangs holds up a solo trial and everything behind it.
 - A job gets its worker's environment and no input. What it leaves running is killed when it ends.
-- The output of an interrupted attempt is thrown away. Any that can't be removed goes in `trash/`.
+- The output of an interrupted attempt is thrown away. Any that can't be removed goes in `trash/`,
+  with whatever else was in its folder.
 - A failure's output replaces that of the job's last failure. If an earlier version saved that, it has
   no stamp, so it's displaced and not deleted.
 - If the board is lost while jobs are running, nothing new starts until they have ended.
