@@ -61,6 +61,16 @@ pub type Board {
       if job.standing is :set_aside(_) { (old @jobs).get(name) == job }
     }
   }
+  // A suspect keeps its solo trial until a claim of its own ends, or it's removed by hand.
+  claim every method except [settle, remove] {
+    every name, job in old @jobs {
+      if job.standing is :suspect(_) { @jobs.get(name) == job }
+    }
+  }
+  // What has been learned about combinations only changes as a claim ends, or when it's forgotten.
+  claim every method except [settle, forget_combinations] { @kept_apart == old @kept_apart }
+  // No command gives or takes away a claim.
+  claim every method except [claim_next, settle] { identical(@claims, old @claims) }
 
 pub Board is Json { is_saved = true }
 
@@ -80,6 +90,17 @@ pub fn Board.new() -> Board { Board {} }
 
 // Adding the same job again changes nothing, so a script of adds can be rerun after a power cut.
 pub fn Board.add(edit self, name: Name, experiment: Experiment) {
+  claim fails == ((old @jobs).get(name) is some(job) and job.experiment != experiment)
+  claim if (old @jobs).has(name) { identical(self, old self) }
+
+  // A new job waits at the end of the queue, and the others are as they were.
+  claim if not (old @jobs).has(name) {
+    @jobs.get(name) == Job { experiment, standing: :waiting, reboots: 0 }
+      and @jobs.keys() == (old @jobs).keys() + [name]
+  }
+
+  claim same_apart_from(name, @jobs, old @jobs)
+
   if @jobs.get(name) is some(job) {
     if job.experiment != experiment { fail Refusal.name_taken }
     return
@@ -90,12 +111,32 @@ pub fn Board.add(edit self, name: Name, experiment: Experiment) {
 
 // Gives a job that was set aside a fresh start, as after its cause has been mended.
 pub fn Board.retry(edit self, name: Name) {
+  claim succeeds == ((old @jobs).get(name)?.standing is some(:set_aside(_)))
+  claim if fails { identical(self, old self) }
+  claim if succeeds {
+    @jobs[name] == Job { ..(old @jobs)[name], standing: :waiting }
+  }
+
+  claim same_apart_from(name, @jobs, old @jobs) and @jobs.keys() == (old @jobs).keys()
+
   edit job = @jobs.get(name) else fail Refusal.unknown
   if job.standing is not :set_aside(_) { fail Refusal.not_set_aside }
   job.standing = :waiting
 }
 
 pub fn Board.remove(edit self, name: Name) {
+  claim succeeds
+    == ((old @jobs).get(name) is some(job)
+      and job.standing is not :finished
+      and not (old @claims).has(name))
+
+  claim if fails { identical(self, old self) }
+  claim if succeeds {
+    @jobs.keys() == (old @jobs).keys().filter(other => other != name)
+  }
+
+  claim same_apart_from(name, @jobs, old @jobs)
+
   job = @jobs.get(name) else fail Refusal.unknown
   if job.standing is :finished { fail Refusal.finished }
   if @claims.has(name) { fail Refusal.running }
@@ -103,7 +144,17 @@ pub fn Board.remove(edit self, name: Name) {
 }
 
 // Lets every combination run again, as after more memory has been put in.
-pub fn Board.forget_combinations(edit self) { @kept_apart.clear() }
+pub fn Board.forget_combinations(edit self) {
+  claim @kept_apart.is_empty() and identical(@jobs, old @jobs)
+
+  @kept_apart.clear()
+}
+
+spec fn same_apart_from(name: Name, now: Map<Name, Job>, was: Map<Name, Job>) -> Bool {
+  every other: Name {
+    if other != name { now.get(other) == was.get(other) }
+  }
+}
 
 pub fn Board.has_pending_jobs(self) -> Bool { @jobs.any((_, job) => job.is_pending()) }
 

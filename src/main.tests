@@ -332,3 +332,35 @@ test "a project's folder isn't made into a queue" with scenarios {
     expect read_file("running/notes/todo") == "plot it\n"
   })
 }
+
+test "a suspect that's added again after a power cut keeps its solo trial" with scenarios {
+  on_machine(() => {
+    Exec.register("solve", Script { steps: [:sleep(10s)] })
+    for name in ["a", "b"] { add_job(name, "solve") }
+    worker = start_command("q work")
+    wait(1s)
+    worker.signal(:kill)
+    wait(1s)
+    before = "Waiting for a solo trial (1)\n  a: its worker died\nWaiting (1)\n  b\n"
+    expect read_report() == before
+    cut_power()
+    for name in ["a", "b"] { add_job(name, "solve") }
+    expect read_report() == before
+  })
+}
+
+test "only forget makes the queue forget a combination" with scenarios {
+  on_machine(() => {
+    Exec.register("solve", Script { steps: [:sleep(10s)] })
+    Exec.register_once("solve", Script { steps: [:sleep(9s)], code: 1 }, ["big.2"])
+    Exec.register("broken", Script { code: 1 })
+    for name in ["big.1", "big.2"] { add_job(name, "solve {name}") }
+    add_job("bad", "broken")
+    workers = [start_command("q work"), start_command("q work")]
+    for worker in workers { expect worker.wait_for_exit(1m) == 0 }
+    for command in ["retry bad", "remove bad", "add big.3 solve", "remove big.3"] {
+      expect run_command("q {command}") == CommandResult {}
+      expect read_report().contains("  big + big (big.2: exited with code 1 beside big.1)\n")
+    }
+  })
+}
