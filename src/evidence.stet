@@ -20,10 +20,18 @@ pub fn Evidence.ending(self, held: Claim, boot: Str) -> Ending {
   // After a reboot, a job is only blamed for a failure that its worker lived to write down.
   claim if result is :failed(failure) and held.boot != boot { @note == :failed(failure) }
 
+  // Such a failure counts, whatever has happened to the machine since.
+  claim if @note is some(:failed(failure)) and not @has_results { result == :failed(failure) }
+
   // Without one, a job is blamed if its worker died while it ran.
   claim if held.boot == boot and @note is some(:running | :failing) and not @has_results {
     result is :failed(:worker_died)
   }
+
+  // A job that hadn't started or had succeeded is never blamed, and only a new boot is a reboot.
+  claim if @note is none { result is not :failed(_) }
+  claim (result is :rebooted)
+    == (held.boot != boot and @note is not some(:failed(_)) and not @has_results)
 
   if @has_results { return :finished }
   match @note {

@@ -1,6 +1,7 @@
 // These tests run the real main on a simulated machine.
 import exec { Script }
 import file_details
+import io
 import unix
 import server/scenarios {
   CommandResult, check_all_or_nothing, check_concurrent, main_host, power_loss, read_file,
@@ -361,6 +362,27 @@ test "only forget makes the queue forget a combination" with scenarios {
     for command in ["retry bad", "remove bad", "add big.3 solve", "remove big.3"] {
       expect run_command("q {command}") == CommandResult {}
       expect read_report().contains("  big + big (big.2: exited with code 1 beside big.1)\n")
+    }
+  })
+}
+
+test "a failure that was written down still counts after a power cut" with scenarios {
+  on_machine(() => {
+    Exec.register("solve", Script { steps: [:sleep(10s)], code: 3 })
+    add_job("a", "solve")
+    for expected in ["Waiting for a solo trial", set_aside] {
+      _ = start_command("q work")
+      wait(1s)
+
+      // The queue is kept locked, so that the worker can't take its failure to the board.
+      main_host().run_function(() => {
+        _lock = io.lock("q/lock") catch e { panic("{e}") }
+        wait(20s)
+        main_host().kill()
+      })
+
+      cut_power()
+      expect read_report() == "{expected} (1)\n  a: exited with code 3\n"
     }
   })
 }
