@@ -133,7 +133,11 @@ fn sync_whole_disk(path: Path) {
 }
 
 // A worker may have died between publishing its results and syncing their name.
-pub fn Attempt.sync_results(self) { io.sync_parent(@results()) }
+pub fn Attempt.sync_results(self) {
+  claim if succeeds { io.sync_parent(@results()) returned _ }
+
+  io.sync_parent(@results())
+}
 
 pub fn Attempt.keep_failed_output(self) {
   if not io.exists(@output()) { return }  // An earlier examiner got this far, and then died.

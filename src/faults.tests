@@ -3,7 +3,9 @@ import exec
 import io
 import system
 import tasks
-import server/scenarios { current_failure, power_loss, read_file, run_command, write_file }
+import server/scenarios {
+  becomes_true, power_loss, read_file, run_command, set_disk_fault, start_command, wait, write_file,
+}
 import ./main
 
 const boot_file = "/proc/sys/kernel/random/boot_id"
@@ -92,5 +94,22 @@ test "a power cut at any step loses nothing that's in a job's way" with scenario
         .filled_by(9, at => at + 1)
         .any(number => read_file("q/displaced/{number}/{name}/mine") == place)
     }
+  })
+}
+
+test "a dead worker's results are on the disk before its job is called finished" with scenarios {
+  with_jobs(["a"], () => {
+    // On a slow disk, there's time to kill the worker between its rename and the sync that follows.
+    set_disk_fault(:slow(1s))
+    worker = start_command("q work")
+    expect becomes_true(5m, () => read_file("q/results/a/files/answer") is not none)
+    worker.signal(:kill)
+    set_disk_fault(:ok)
+    wait(2s)
+
+    simulate(only: [:power_loss], () => { _ = run_command("q report") })
+    write_file(boot_file, "second\n")
+    is_finished = run_command("q report").stdout.starts_with("Finished")
+    expect read_file("q/results/a/files/answer") == if is_finished { "whole" } else { none }
   })
 }

@@ -9,7 +9,7 @@ import io
 import json
 import uuid
 import ./attempt { Attempt }
-import ./board { Board, Ending }
+import ./board { Board, Claim, Ending }
 import ./boot
 import ./identity { Identity }
 import ./names { Name }
@@ -97,14 +97,22 @@ pub fn Store.change<R, E>(self, make_change: fn(edit Board) -> R fails E) -> R {
 }
 
 fn Store.examine_claims(self, edit board: Board) {
+  // A claim is only ended in the way that its examination showed.
+  claim before Board.settle(_, name, ending) {
+    any Store.examine(_, examined, held) returned found {
+      examined == name and (old board).claims.get(name) == held and found == ending
+    }
+  }
+
+  // The evidence is only thrown away once the board that says what it showed is on the disk.
+  claim before Attempt.discard(_) {
+    (save returned _ or io.sync_parent(board_file(@top)) returned _)
+      and after Board.settle(_, _, _) returned _ { save returned _ }
+  }
+
   var endings = List<(Name, Ending)>()
   for name, held in board.claims {
-    attempt = @attempt(name)
-    if attempt.is_alive() { continue }
-    ending = attempt.evidence().ending(held, @boot)
-    if ending is :finished { attempt.sync_results() }
-    if ending is :failed(_) { attempt.keep_failed_output() }
-    endings.push((name, ending))
+    if @examine(name, held) is some(ending) { endings.push((name, ending)) }
   }
 
   for (name, ending) in endings { board.settle(name, ending) }
@@ -113,10 +121,34 @@ fn Store.examine_claims(self, edit board: Board) {
   if endings.is_empty() { io.sync_parent(board_file(@top)) } else { save(@top, board) }
   for (name, ending) in endings { report.log(name, report.describe_ending(ending)) }
 
-  // The evidence is only thrown away once the board says what it showed.
   for name in names_in("{@top}/running") {
     if board.jobs.has(name) and not board.claims.has(name) { @attempt(name).discard() }
   }
+}
+
+// Says how a claim ended, if it has, and leaves the job's output where the board will say it is.
+fn Store.examine(self, name: Name, held: Claim) -> Ending? {
+  // A claim lasts as long as its lock, and until then its worker may still be writing.
+  claim if succeeds {
+    last Attempt.is_alive(@attempt(name)) returned is_alive and is_alive == (result is none)
+  }
+
+  claim before Attempt.evidence(ended) { last Attempt.is_alive(ended) returned false }
+  claim if succeeds and result is some(ending) {
+    last Attempt.evidence(@attempt(name)) returned found and ending == found.ending(held, @boot)
+  }
+
+  // A power cut can't leave a finished job without its results.
+  claim if succeeds and result is some(:finished) {
+    Attempt.sync_results(@attempt(name)) returned _
+  }
+
+  attempt = @attempt(name)
+  if attempt.is_alive() { return none }
+  ending = attempt.evidence().ending(held, @boot)
+  if ending is :finished { attempt.sync_results() }
+  if ending is :failed(_) { attempt.keep_failed_output() }
+  ending
 }
 
 fn board_file(top: Path) -> Path { "{top}/board.json" }
