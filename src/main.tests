@@ -386,3 +386,45 @@ test "a failure that was written down still counts after a power cut" with scena
     }
   })
 }
+
+test "nothing starts beside a job that the board no longer knows of" with scenarios {
+  on_machine(() => {
+    Exec.register("solve", Script { steps: [:sleep(1m)] })
+    Exec.register("broken", Script { code: 1 })
+    add_job("a", "solve")
+    _ = start_command("q work")
+    wait(1s)
+    remove_file("q/board.json")
+    add_job("b", "broken")
+    if each(true, false) { add_job("a", "solve") }
+    worker = start_command("q work")
+    wait(55s)
+    expect Exec.calls == [["solve"]]
+    expect worker.wait_for_exit(1m) == 0
+    expect Exec.calls == [["solve"], ["broken"], ["broken"]]
+  })
+}
+
+test "a solo trial waits for a job that a restored board has no claim for" with scenarios {
+  on_machine(() => {
+    Exec.register("solve", Script { steps: [:sleep(1m)] })
+    for name in ["a", "b"] { add_job(name, "solve {name}") }
+    victim = start_command("q work")
+    wait(1s)
+    victim.signal(:kill)
+    wait(1s)
+    expect read_report().starts_with("Waiting for a solo trial (1)\n  a:")
+    backup = read_file("q/board.json") else panic("the queue has a board")
+
+    expect run_command("q remove a") == CommandResult {}
+    _ = start_command("q work")
+    wait(1s)
+    write_file("q/board.json", backup)
+    worker = start_command("q work")
+    wait(55s)
+    expect Exec.calls.map(call => call[1]) == ["a", "b"]
+    expect worker.wait_for_exit(2m) == 0
+    expect Exec.calls.map(call => call[1]) == ["a", "b", "a"]
+    expect read_report() == "{finished} (2)\n  a\n  b\n"
+  })
+}

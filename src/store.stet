@@ -77,7 +77,16 @@ pub fn Store.attempt(self, name: Name) -> Attempt {
 
 // A job can outlast the board that had its claim.
 pub fn Store.has_unclaimed_job(self, board: Board) -> Bool {
-  names_in("{@top}/running").any(name => {
+  // Everything in running/ is looked at, whether or not the board knows of the job.
+  claim if succeeds and not result {
+    last names_in(running_folder(@top)) returned listed and every name in listed {
+      board.claims.has(name)
+        or Attempt.has_begun(@attempt(name)) returned false
+        or Attempt.is_alive(@attempt(name)) returned false
+    }
+  }
+
+  names_in(running_folder(@top)).any(name => {
     attempt = @attempt(name)
     not board.claims.has(name) and attempt.has_begun() and attempt.is_alive()
   })
@@ -121,7 +130,7 @@ fn Store.examine_claims(self, edit board: Board) {
   if endings.is_empty() { io.sync_parent(board_file(@top)) } else { save(@top, board) }
   for (name, ending) in endings { report.log(name, report.describe_ending(ending)) }
 
-  for name in names_in("{@top}/running") {
+  for name in names_in(running_folder(@top)) {
     if board.jobs.has(name) and not board.claims.has(name) { @attempt(name).discard() }
   }
 }
@@ -152,6 +161,8 @@ fn Store.examine(self, name: Name, held: Claim) -> Ending? {
 }
 
 fn board_file(top: Path) -> Path { "{top}/board.json" }
+
+fn running_folder(top: Path) -> Path { "{top}/running" }
 
 fn lock_file(top: Path) -> Path { "{top}/lock" }
 

@@ -33,6 +33,28 @@ pub fn work(store: Store) {
 
 // A worker stays while others are busy, in case one of them dies.
 fn take_turn(store: Store, edit board: Board) -> Turn {
+  // Nothing is claimed beside a job that the board has lost track of, not even a solo trial.
+  claim before Board.claim_next(_, boot) {
+    boot == store.boot
+      and last Store.has_unclaimed_job(_, seen) returned false
+      and identical(seen, old board)
+  }
+
+  // A worker only runs the job that it has just claimed, and holds that job's lock.
+  claim if succeeds and result is :run(assignment) {
+    name = assignment.attempt.name
+    not (old board).claims.has(name)
+      and board.claims.has(name)
+      and assignment.experiment == board.jobs[name].experiment
+      and Attempt.begin(store.attempt(name)) returned _
+  }
+
+  // It only leaves when every job has finished or been set aside.
+  claim if succeeds {
+    (result is :all_done)
+      == every _, job in board.jobs { job.standing is :finished | :set_aside(_) }
+  }
+
   if not board.has_pending_jobs() { return :all_done }
 
   // A job that started now would be recorded as the company of one that has already died.
