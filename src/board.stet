@@ -184,12 +184,32 @@ pub fn Board.claim_next(edit self, boot: Str) -> Name? {
     every _, job in @jobs { job.standing is :finished | :set_aside(_) }
   }
 
+  // With no suspects, the job that starts is the earliest that may, so no worker idles needlessly.
+  claim if (every _, job in @jobs { job.standing is not :suspect(_) }) {
+    result == @jobs.keys().first_where(name => (old self).may_start(name))
+  }
+
+  // Each claim's company is then exactly the other jobs that are running.
+  claim if result is not none {
+    every name, held in @claims {
+      held.company == @claims.keys().filter(other => other != name)
+    }
+  }
+
   name = try @next_job()
   running = @claims.keys() + [name]
   @claims[name] = Claim { boot, company: [] }
   for member, edit held in @claims { held.company = running.filter(other => other != member) }
   prove @claims.keys() == running
   name
+}
+
+spec fn Board.may_start(self, name: Name) -> Bool {
+  @jobs.get(name)?.standing is some(:waiting)
+    and not @claims.has(name)
+    and every clash in @kept_apart {
+      not combinations.is_among(clash.members, @claims.keys() + [name])
+    }
 }
 
 fn Board.next_job(self) -> Name? {

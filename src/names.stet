@@ -16,6 +16,11 @@ expect not is_name(each("", ".", "..", ".hidden", "a/b", "a b", "a\n"))
 expect not is_name("x".repeat(256))
 
 // Jobs of one kind, such as the runs of a parameter sweep, are expected to behave alike.
-pub fn kind_of(name: Str) -> Str { name.cut('.').0 }
+pub fn kind_of(name: Str) -> Str {
+  claim name.starts_with(result) and not result.has('.')
+  claim result.size == name.size or name[result.size] == '.'
+
+  name.cut('.').0
+}
 
 expect kind_of("fluid.re0.5") == "fluid" and kind_of("fluid") == "fluid"
