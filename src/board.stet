@@ -257,6 +257,18 @@ pub fn Board.settle(edit self, name: Name, ending: Ending) {
     (old @claims)[name].company.is_empty() and every other, _ in old @claims { other == name }
   }
 
+  // A failure is recorded as it happened, with the jobs that it happened beside.
+  claim if ending is :failed(failure) {
+    @jobs[name].standing == :set_aside(failure)
+      or @jobs[name].standing
+        == :suspect(Incident { failure, company: (old @claims)[name].company })
+  }
+
+  // The job keeps its command and its place, and only a reboot is counted as one.
+  claim @jobs.keys() == (old @jobs).keys()
+    and @jobs[name].experiment == (old @jobs)[name].experiment
+  claim @jobs[name].reboots == (old @jobs)[name].reboots + if ending is :rebooted { 1 } else { 0 }
+
   // A suspect that finishes alone is kept apart from its company, unless one of those is to blame.
   claim if ending is :finished
       and (old @jobs)[name].standing is :suspect(incident)
@@ -265,6 +277,18 @@ pub fn Board.settle(edit self, name: Name, ending: Ending) {
         @jobs.get(other)?.standing is not some(:set_aside(_))
       }) {
     @kept_apart.any(clash => clash.members == [name] + incident.company)
+  }
+
+  // Nothing else is ever kept apart.
+  claim every clash in @kept_apart {
+    (old @kept_apart).has(clash)
+      or (ending is :finished
+        and (old @jobs)[name].standing is :suspect(incident)
+        and clash.members == [name] + incident.company
+        and clash.failure == incident.failure
+        and every other in incident.company {
+          (old @jobs).get(other)?.standing is not some(:set_aside(_))
+        })
   }
 
   // A combination is only dropped when one of its jobs turns out to fail alone.
