@@ -140,6 +140,9 @@ pub fn Attempt.sync_results(self) {
 }
 
 pub fn Attempt.keep_failed_output(self) {
+  // What's at failed/NAME is only deleted if the queue put it there.
+  claim before Attempt.throw_away(_, _, _, _) { last Attempt.is_stamped(_, "failed") returned true }
+
   if not io.exists(@output()) { return }  // An earlier examiner got this far, and then died.
   if @is_stamped("failed") {
     @throw_away("{@top}/failed/{@name}", ["stdout", "stderr", "files"], stamp_name)

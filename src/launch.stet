@@ -20,6 +20,18 @@ const lock_descriptor = 100
 
 // Canceling the task stops the job.
 pub fn run(experiment: Experiment, attempt: Attempt, lock: io.File) -> Outcome {
+  // A job has succeeded exactly when its process exited with 0, without being told to stop.
+  claim if succeeds {
+    (result is :succeeded) == (exec.wait_for_end returned :exited(0) and exec.stop never called)
+  }
+
+  // If its worker dies from here on, the note shows that the job was running.
+  claim before exec.start(_, _) { last Attempt.write_note(attempt, :running) returned _ }
+  claim exec.start.calls.size <= 1
+
+  // A job that's told to stop can't be blamed for how it ends.
+  claim before exec.stop(_, _, _) { Attempt.remove_note(attempt) returned _ }
+
   // These are opened here, so that a fault of the queue's disk isn't taken for the job's.
   lock_copy = share(lock)
   stdout = share(io.open_to_write("{attempt.output()}/stdout"))

@@ -3,6 +3,7 @@ import cli
 import io
 import sockets
 import system
+import ./attempt { Attempt }
 import ./board { Board, Experiment, Refusal }
 import ./launch
 import ./names { Name }
@@ -25,6 +26,21 @@ type Action =
   | forget  // let the combinations that are kept apart run together again
 
 Culprit is cli.Cli { queue as "QUEUE", action as "COMMAND" }
+
+// Each of these steps is only taken by the function whose claims say when it may be.
+claim never uses Board.claim_next except [worker.take_turn]
+claim never uses launch.run except [worker.run]
+claim never uses Attempt.publish_results except [worker.run]
+claim never uses Attempt.write_note except [worker.run]
+claim never uses Board.settle except [Store.examine_claims]
+claim never uses Board.new except [Store.create]
+
+// What has been learned is only undone by the command that asks for that.
+claim never uses Board.forget_combinations except [forget]
+
+// Nothing is renamed over something else, and only an attempt's own output is removed as a tree.
+claim never uses io.rename
+claim never uses io.remove_tree except [Attempt.discard, Attempt.keep_failed_output]
 
 fn add(top: Path, name: Name, command: [Text]) -> u8 {
   words = if command.first() == "--" { command[1..] } else { command }

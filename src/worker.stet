@@ -79,7 +79,30 @@ fn run(take assignment: Assignment) {
   claim before launch.run(_, started, _) { last Attempt.has_results(started) returned false }
 
   // Only a job that exited with 0 has its output saved as results.
-  claim before Attempt.publish_results(_) { last launch.run returned :succeeded }
+  claim before Attempt.publish_results(published) {
+    last launch.run(_, published, _) returned :succeeded
+      and last is_stopped_within returned false
+      and Attempt.remove_note(published) returned _
+  }
+
+  // A failure is only written down as it was seen, and once a shutdown has been ruled out.
+  claim before Attempt.write_note(blamed, note) {
+    if note is :failed(failure) {
+      last launch.run(_, blamed, _) returned :failed(failure)
+        and last is_stopped_within returned false
+    }
+  }
+
+  // Unless the worker is stopped, every success is saved and every failure is written down.
+  claim if succeeds and not is_stopped_within returned true {
+    after launch.run(_, ran, _) returned outcome {
+      match outcome {
+        :succeeded => Attempt.publish_results(ran) returned _
+        :failed(failure) => Attempt.write_note(ran, :failed(failure)) returned _
+        :stopped | :refused(_) => true
+      }
+    }
+  }
 
   attempt = assignment.attempt
   if attempt.has_results() { return }  // The results can outlast the board.
