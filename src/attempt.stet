@@ -10,6 +10,7 @@
 //
 // Anyone may write in those places, so output gets a stamp just before it's moved to one. That's a
 // file inside it, which names the queue and the place.
+import backoff
 import file_details
 import file_trees
 import io
@@ -51,7 +52,13 @@ pub fn Attempt.is_alive(self) -> Bool {
 pub fn Attempt.write_note(self, note: Note) { io.save(@note_file(), json.encode(note)) }
 
 // This needs no room on the disk, so it works when nothing else can be saved.
-pub fn Attempt.remove_note(self) { io.remove(@note_file()) }
+pub fn Attempt.remove_note(self) {
+  io.remove(@note_file()) catch e {
+    // A note that stayed would have the job blamed for the disk's error.
+    backoff.retry_any_failure(() => io.remove(@note_file()), max_attempts: 6)
+    fail e
+  }
+}
 
 pub fn Attempt.evidence(self) -> Evidence {
   Evidence { has_results: @has_results(), note: @read_note() }

@@ -1,14 +1,14 @@
 // Runs several workers at once, with a kill, a power cut or a bad disk at each of their steps.
-import exec
+import exec { Script }
 import io
 import system
 import tasks
 import server/scenarios {
-  becomes_true, power_loss, read_file, run_command, set_disk_fault, start_command, wait, write_file,
+  becomes_true, main_host, power_loss, read_file, run_command, set_disk_fault, start_command, wait,
+  write_file,
 }
+import ./helpers { add_job, boot_file, on_machine, read_report }
 import ./main
-
-const boot_file = "/proc/sys/kernel/random/boot_id"
 
 // This stands in for a job's program, which writes its result in two parts and syncs neither.
 fn experiment(name: Str) -> u8 {
@@ -111,5 +111,40 @@ test "a dead worker's results are on the disk before its job is called finished"
     write_file(boot_file, "second\n")
     is_finished = run_command("q report").stdout.starts_with("Finished")
     expect read_file("q/results/a/files/answer") == if is_finished { "whole" } else { none }
+  })
+}
+
+// This isn't a simulation, since one of those would also kill the job, which does count.
+test "a disk error at any step doesn't count against a job" with scenarios {
+  set_time_limit(120s)
+  run_as_written()
+  step = each(0..=450)
+  on_machine(() => {
+    Exec.register("solve", Script { steps: [:sleep(1s)] })
+    add_job("a", "solve")
+    main_host().edit_disk((edit disk) => disk.failing_calls = [step])
+    first = run_command("q work")
+    unmet = main_host().edit_disk((edit disk) => replace(edit disk.failing_calls, []))
+    if step == 450 { expect not unmet.is_empty() }  // So no step was left out.
+    expect first.exit_code == if first.stderr.contains("culprit: ") { 1 } else { 0 }
+
+    second = run_command("q work")
+    expect second.exit_code == 0 and not (first.stderr + second.stderr).contains("solo")
+    expect read_report() == "Finished, with output in results/ (1)\n  a\n"
+  })
+}
+
+test "a job isn't blamed for a few disk errors as it succeeds or is stopped" with scenarios {
+  is_stopped = each(true, false)
+  errors = each(1..=6)
+  on_machine(() => {
+    Exec.register("solve", Script { steps: [:sleep(10s)] })
+    add_job("a", "solve")
+    worker = start_command("q work")
+    wait(1s)
+    main_host().edit_disk((edit disk) => disk.failing_changes = List.filled(errors, 0))
+    if is_stopped { worker.signal(:term) }
+    expect worker.wait_for_exit(1m) == if is_stopped { 143 } else { 1 }
+    expect read_report() == "Waiting (1)\n  a\n"
   })
 }

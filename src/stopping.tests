@@ -67,6 +67,7 @@ test "how a job exited is only believed once a shutdown has had time to show" wi
 
 test "stopping a worker at any step doesn't count against its job" with scenarios {
   set_time_limit(120s)
+  run_as_written()
   step = each(1..=200)
   on_machine(() => {
     Exec.register("solve", Script { steps: [:sleep(1s)] })
