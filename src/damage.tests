@@ -1,0 +1,70 @@
+// Damages the files that a queue's decisions rest on. None of them may be taken for a missing one.
+import exec { Script }
+import server/scenarios { read_file, run_command, start_command, wait, write_file }
+import ./helpers { add_job, cut_power, on_machine, read_report, refusal }
+
+const suspect = `{"suspect":{"failure":"worker_died","company":[]}}`
+
+// The job `a` has this standing, and `b` is waiting.
+fn write_board(standing: Str, rest: Str) {
+  experiment = `"experiment":{"program":"solve","arguments":[],"folder":"/here"}`
+  jobs = "\"a\":\{{experiment},\"standing\":{standing}},\"b\":\{{experiment}}"
+  write_file("q/lock", "")
+  write_file("q/board.json", "\{\"jobs\":\{{jobs}},{rest}}")
+}
+
+// Each pair is a job's name, and its company as JSON.
+fn claims(held: [(Str, Str)]) -> Text {
+  entries = held.map(((name, company)) => "\"{name}\":\{\"boot\":\"old\",\"company\":{company}}")
+  "\"claims\":\{{entries.join(",")}}"
+}
+
+fn kept_apart(members: Str) -> Text {
+  "\"kept_apart\":[\{\"members\":{members},\"failure\":\"worker_died\"}]"
+}
+
+test "a saved board is only used if it keeps the rules" with scenarios {
+  together = claims([("a", `["b"]`), ("b", `["a"]`)])
+  (standing, rest, is_sound) = each(
+    (`"waiting"`, together, true),
+    (suspect, claims([("a", "[]")]), true),
+    (suspect, kept_apart(`["a","b"]`), true),
+    (suspect, together, false),
+    (`"finished"`, together, false),
+    (`"waiting"`, claims([("a", "[]"), ("b", `["a"]`)]), false),
+    (`"waiting"`, claims([("c", "[]")]), false),
+    (`"waiting"`, kept_apart(`["a"]`), false),
+    (`"waiting"`, kept_apart(`["a","../b"]`), false),
+  )
+
+  on_machine(() => {
+    Exec.register("solve", Script {})
+    write_board(standing, rest)
+    before = read_file("q/board.json")
+    worked = run_command("q work")
+    if is_sound {
+      expect worked.exit_code == 0 and Exec.calls.size == 2
+    } else {
+      expect worked.exit_code == 1 and worked.stderr.contains("board.json can't be read")
+      expect Exec.calls.is_empty() and read_file("q/board.json") == before
+    }
+  })
+}
+
+test "a damaged note or id stops the queue until it's mended" with scenarios {
+  path = each("q/running/a/note", "q/.culprit.json")
+  on_machine(() => {
+    Exec.register("solve", Script { steps: [:sleep(10s)] })
+    add_job("a", "solve")
+    _ = start_command("q work")
+    wait(1s)
+    cut_power()
+    sound = read_file(path) else panic("it was saved")
+    write_file(path, "\{")
+    refused = run_command("q work")
+    expect refused.exit_code == 1 and refused.stderr.contains(path)
+    expect Exec.calls.size == 1 and read_file(path) == "\{"
+    write_file(path, sound)
+    expect read_report().ends_with("  a: 1 time\nWaiting (1)\n  a\n")
+  })
+}
