@@ -7,7 +7,7 @@ import server/scenarios {
   becomes_true, main_host, power_loss, read_file, run_command, set_disk_fault, start_command, wait,
   write_file,
 }
-import ./helpers { add_job, boot_file, on_machine, read_report }
+import ./helpers { add_job, boot_file, kill_before_board_is_told, on_machine, read_report }
 import ./main
 
 // This stands in for a job's program, which writes its result in two parts and syncs neither.
@@ -146,5 +146,38 @@ test "a job isn't blamed for a few disk errors as it succeeds or is stopped" wit
     if is_stopped { worker.signal(:term) }
     expect worker.wait_for_exit(1m) == if is_stopped { 143 } else { 1 }
     expect read_report() == "Waiting (1)\n  a\n"
+  })
+}
+
+table Leftover | report: Str {
+  running_job  | "Running (1)\n  a\n"
+  failure      | "Waiting for a solo trial (1)\n  a: exited with code 3\n"
+  results      | "Finished, with output in results/ (1)\n  a\n"
+}
+
+test "a disk error while a claim is examined doesn't change what it's found to show"
+    with scenarios {
+  set_time_limit(120s)
+  run_as_written()
+  leftover = each(Leftover.all)
+  step = each(0..=200)
+  on_machine(() => {
+    Exec.register("solve", Script {
+      steps: [:sleep(2s)],
+      code: if leftover is :failure { 3 } else { 0 },
+    })
+
+    add_job("a", "solve")
+    _ = start_command("q work")
+    wait(1s)
+    if leftover is not :running_job { kill_before_board_is_told(5s) }
+    identity = read_file("q/.culprit.json")
+    main_host().edit_disk((edit disk) => disk.failing_calls = [step])
+    first = run_command("q report")
+    unmet = main_host().edit_disk((edit disk) => replace(edit disk.failing_calls, []))
+    if step == 200 { expect not unmet.is_empty() }  // So no step was left out.
+    expect (first.exit_code, first.stdout)
+      == if first.stderr.contains("culprit: ") { (1, "") } else { (0, leftover.report) }
+    expect read_report() == leftover.report and read_file("q/.culprit.json") == identity
   })
 }

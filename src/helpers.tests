@@ -1,5 +1,8 @@
 // A simulated machine, for the tests that run the real main.
-import server/scenarios { CommandResult, power_loss, read_file, run_command, write_file }
+import io
+import server/scenarios {
+  CommandResult, main_host, power_loss, read_file, run_command, wait, write_file,
+}
 import ./main
 
 pub const boot_file = "/proc/sys/kernel/random/boot_id"
@@ -16,6 +19,15 @@ pub fn change_boot() {
 pub fn cut_power() {
   power_loss()
   change_boot()
+}
+
+// Keeps the queue locked while the running jobs end, and then kills their workers.
+pub fn kill_before_board_is_told(after: Duration) {
+  main_host().run_function(() => {
+    _lock = io.lock("q/lock") catch e { panic("{e}") }
+    wait(after)
+    main_host().kill()
+  })
 }
 
 pub fn add_job(name: Str, command: Str) {

@@ -1,13 +1,15 @@
 // These tests run the real main on a simulated machine.
 import exec { Script }
 import file_details
-import io
 import unix
 import server/scenarios {
   CommandResult, check_all_or_nothing, check_concurrent, main_host, power_loss, read_file,
   remove_file, run_command, start_command, wait, write_file,
 }
-import ./helpers { add_job, boot_file, change_boot, cut_power, on_machine, read_report, refusal }
+import ./helpers {
+  add_job, boot_file, change_boot, cut_power, kill_before_board_is_told, on_machine, read_report,
+  refusal,
+}
 
 test "jobs wait in the order that they were added" with scenarios {
   on_machine(() => {
@@ -373,14 +375,7 @@ test "a failure that was written down still counts after a power cut" with scena
     for expected in ["Waiting for a solo trial", set_aside] {
       _ = start_command("q work")
       wait(1s)
-
-      // The queue is kept locked, so that the worker can't take its failure to the board.
-      main_host().run_function(() => {
-        _lock = io.lock("q/lock") catch e { panic("{e}") }
-        wait(20s)
-        main_host().kill()
-      })
-
+      kill_before_board_is_told(20s)
       cut_power()
       expect read_report() == "{expected} (1)\n  a: exited with code 3\n"
     }
