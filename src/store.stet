@@ -119,12 +119,25 @@ fn Store.examine_claims(self, edit board: Board) {
       and after Board.settle(_, _, _) returned _ { save returned _ }
   }
 
+  // That's never the evidence of a claim that's still held, nor a folder that's not a job's.
+  claim before Attempt.discard(over) {
+    (old board).jobs.has(over.name)
+      and (not (old board).claims.has(over.name) or Board.settle(_, over.name, _) returned _)
+  }
+
   var endings = List<(Name, Ending)>()
   for name, held in board.claims {
     if @examine(name, held) is some(ending) { endings.push((name, ending)) }
   }
 
-  for (name, ending) in endings { board.settle(name, ending) }
+  for (name, ending) in endings {
+    invariant board.jobs.keys() == (old board).jobs.keys()
+    invariant every other, _ in (old board).claims {
+      board.claims.has(other) or Board.settle(_, other, _) returned _
+    }
+
+    board.settle(name, ending)
+  }
 
   // The last process to save may have died before its sync, and what follows relies on this board.
   if endings.is_empty() { io.sync_parent(board_file(@top)) } else { save(@top, board) }
