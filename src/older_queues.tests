@@ -1,5 +1,6 @@
 // Opens queues that were left by the version that put no stamps on its results.
 import exec { Script }
+import sim
 import server/scenarios { read_file, remove_file, run_command, write_file }
 import ./helpers { add_job, cut_power, on_machine, read_report }
 
@@ -52,5 +53,39 @@ test "what an older job wrote in its results' place doesn't count" with scenario
 
     expect run_command("q work").exit_code == 0
     expect Exec.calls.size == 1 and read_file("q/displaced/1/a/stdout") == "old"
+  })
+}
+
+test "older results that the owner has deleted don't count" with scenarios {
+  on_machine(() => {
+    Exec.register("solve", Script { code: 1 })
+    write_older_queue("finished")
+    expect read_report().starts_with("Finished")
+    for path in ["board.json", "results/a/stdout", "results/a/stderr"] { remove_file("q/{path}") }
+    add_job("a", "solve")
+    expect run_command("q work").exit_code == 0 and read_report().starts_with("Set aside")
+  })
+}
+
+test "two commands that open an older queue at once give it one id" with scenarios {
+  run_as_written()
+  step = each(1..=60)
+  on_machine(() => {
+    Exec.register("solve", Script {})
+    write_file("q/lock", "")
+    write_file("q/board.json", "\{\"jobs\":\{\"a\":\{{job}}}}")
+    (_, worked) = sim.pause_at_file_operation(
+      step,
+      1m,
+      () => run_command("q report"),
+      _ => run_command("q work"),
+    )
+
+    if step == 60 { expect worked is none }  // So no step was left out.
+
+    // Results that were stamped with a second id would now be rerun.
+    remove_file("q/board.json")
+    add_job("a", "solve")
+    expect run_command("q work").exit_code == 0 and Exec.calls.size == 1
   })
 }

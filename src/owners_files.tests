@@ -281,3 +281,47 @@ test "the queue's own leftovers are removed, and not displaced" with scenarios {
     expect describe_tree("q/running").size == 1 and describe_tree("q/displaced") == ["nothing"]
   })
 }
+
+test "a folder that only looks like an attempt is kept" with scenarios {
+  on_machine(() => {
+    Exec.register("solve", Script {})
+    add_job("a", "solve")
+    for (name, lock) in [("plots", ""), ("a", "4711")] {
+      write_file("q/running/{name}/lock", lock)
+      write_file("q/running/{name}/output/x", "mine")
+    }
+
+    expect run_command("q work").exit_code == 0
+    for place in ["running/plots", "displaced/1/a"] {
+      expect read_file("q/{place}/output/x") == "mine"
+    }
+  })
+}
+
+test "a failure's output doesn't become results by being moved there" with scenarios {
+  on_machine(() => {
+    Exec.register("solve", Script { code: 1 })
+    add_job("a", "solve")
+    expect run_command("q work").exit_code == 0
+    on_disk(() => {
+      io.make_folders("q/results")
+      io.rename("q/failed/a", "q/results/a")
+    })
+
+    expect run_command("q retry a").exit_code == 0 and run_command("q work").exit_code == 0
+    expect Exec.calls.size == 4 and read_report().ends_with(Fate.exits_with_1.report)
+  })
+}
+
+test "a crash while the queue clears up leaves nothing to displace" with scenarios {
+  set_time_limit(120s)
+  on_machine(() => {
+    Exec.register("solve", Fate.exits_with_1.script())
+    add_job("a", "solve")
+    Fate.loses_power.play(() => {})
+    simulate(only: [:power_loss], () => { _ = run_command("q work") })
+    cut_power()
+    expect run_command("q work").exit_code == 0
+    expect describe_tree("q/running").size == 1 and describe_tree("q/displaced") == ["nothing"]
+  })
+}
