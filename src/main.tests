@@ -286,8 +286,11 @@ test "a machine that can't start a process doesn't blame the job" with scenarios
     Exec.register("solve", Script {})
     add_job("a", "solve")
     for _ in 0..3 { Exec.spawn.answer_next(:failed(each(:other, :busy))) }
-    worked = run_command("q work")
-    expect worked.stderr.count("can't start it now") == 3 and not worked.stderr.contains("solo")
+    worker = start_command("q work")
+
+    // It pauses each time.
+    expect worker.wait_for_exit(15s) is none and worker.wait_for_exit(5s) == 0
+    expect worker.stderr().count("can't start it now") == 3 and not worker.stderr().contains("solo")
     expect read_report() == "{finished} (1)\n  a\n"
   })
 }

@@ -36,8 +36,10 @@ expect_status 137 $worker
 printf 'Finished, with output in results/ (1)\n  escaper\n' | expect_report killed
 
 # If the tracking process is killed instead, what's left of the job lives on. Its claim has to last
-# until that ends, or the solo trial would run beside it.
+# until that ends, or the solo trial would run beside it. That holds even if it reuses the low file
+# descriptors, as shell scripts do. The next job waits too, or it would be taken for its company.
 cat > orphan <<'END'
+exec 3>&- 4>&- 5>&- 6>&- 7>&- 8>&- 9>&-
 if [ -e orphaned ]; then exec flock -n held true; fi
 flock held sh -c 'touch orphaned; sleep 5' &
 while [ ! -e orphaned ]; do sleep 0.1; done
@@ -45,5 +47,6 @@ kill -KILL $PPID
 wait
 END
 "$PROGRAM" orphans add orphaner sh orphan
+"$PROGRAM" orphans add next true
 "$PROGRAM" orphans work
-printf 'Finished, with output in results/ (1)\n  orphaner\n' | expect_report orphans
+printf 'Finished, with output in results/ (2)\n  orphaner\n  next\n' | expect_report orphans
