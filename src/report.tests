@@ -1,0 +1,34 @@
+import ./board { Experiment }
+
+expect describe(Board.new()) == "The queue is empty.\n"
+
+test "a crash that took two jobs down shows as one combination" {
+  var board = Board.new()
+  for name in ["mesh.1", "fluid.1"] {
+    board.add(name, Experiment { program: "solve", arguments: [], folder: "/" })
+    expect board.claim_next("boot") == name
+  }
+
+  board.settle("mesh.1", :failed(:killed(32)))
+  board.settle("fluid.1", :failed(:worker_died))
+  expect board.claim_next("boot") == "mesh.1"
+  expect describe(board) == """
+    Running (1)
+      mesh.1: in its solo trial
+    Waiting for a solo trial (1)
+      fluid.1: its worker died beside mesh.1
+
+    """
+
+  board.settle("mesh.1", :finished)
+  expect board.claim_next("boot") == "fluid.1"
+  board.settle("fluid.1", :finished)
+  expect describe(board) == """
+    Finished, with output in results/ (2)
+      mesh.1
+      fluid.1
+    Kept apart after failing only in company (1)
+      fluid + mesh (mesh.1: was killed by signal 32 beside fluid.1)
+
+    """
+}
