@@ -101,12 +101,17 @@ fn kind_at(path: Path) -> system.FileKind? {
 }
 
 // The rename is the moment that a job becomes finished.
-pub fn Attempt.publish_results(self) {
+pub fn Attempt.publish_results(self, lock: io.File) {
   claim before Attempt.move_output(_, from, _) {
     io.sync_tree(from) returned _ or FileControl.sync_filesystem returned :done
   }
 
   claim never uses io.rename_new except [Attempt.move_output]
+
+  // If the attempt's folder was deleted, what's there now is a later attempt's unfinished output.
+  if not (io.stat(@lock_file()) is some(found) and found.is_same_file(lock.stat())) {
+    fail io.error(@lock_file(), :changed)
+  }
 
   output = @output()
   io.save("{output}/{stamp_name}", @stamp("results"), durable: false)

@@ -1,6 +1,7 @@
 // Damages the files that a queue's decisions rest on. None of them may be taken for a missing one.
 import exec { Script }
-import server/scenarios { read_file, run_command, start_command, wait, write_file }
+import io
+import server/scenarios { main_host, read_file, run_command, start_command, wait, write_file }
 import ./helpers { add_job, cut_power, on_machine, read_report, refusal }
 
 const suspect = `{"suspect":{"failure":"worker_died","company":[]}}`
@@ -66,5 +67,20 @@ test "a damaged note or id stops the queue until it's mended" with scenarios {
     expect Exec.calls.size == 1 and read_file(path) == "\{"
     write_file(path, sound)
     expect read_report().ends_with("  a: 1 time\nWaiting (1)\n  a\n")
+  })
+}
+
+test "a worker whose attempt was deleted doesn't publish the next one's output" with scenarios {
+  on_machine(() => {
+    Exec.register("solve", Script { steps: [:sleep(10s)] })
+    add_job("a", "solve")
+    first = start_command("q work")
+    wait(5s)
+    main_host().run_function(() => io.remove_tree("q/running") catch e { panic("{e}") })
+    second = start_command("q work")
+    wait(7s)
+    expect read_report() == "Running (1)\n  a\n" and read_file("q/results/a/stdout") is none
+    expect first.exit_code() == 1 and second.wait_for_exit(1m) == 0
+    expect read_report() == "Finished, with output in results/ (1)\n  a\n"
   })
 }

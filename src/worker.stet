@@ -79,7 +79,7 @@ fn run(take assignment: Assignment) {
   claim before launch.run(_, started, _) { last Attempt.has_results(started) returned false }
 
   // Only a job that exited with 0 has its output saved as results.
-  claim before Attempt.publish_results(published) {
+  claim before Attempt.publish_results(published, _) {
     last launch.run(_, published, _) returned :succeeded
       and last is_stopped_within returned false
       and Attempt.remove_note(published) returned _
@@ -97,7 +97,7 @@ fn run(take assignment: Assignment) {
   claim if succeeds and not is_stopped_within returned true {
     after launch.run(_, ran, _) returned outcome {
       match outcome {
-        :succeeded => Attempt.publish_results(ran) returned _
+        :succeeded => Attempt.publish_results(ran, _) returned _
         :failed(failure) => Attempt.write_note(ran, :failed(failure)) returned _
         :stopped | :refused(_) => true
       }
@@ -108,7 +108,7 @@ fn run(take assignment: Assignment) {
   if attempt.has_results() { return }  // The results can outlast the board.
   report.log(attempt.name, if assignment.is_solo { "starting its solo trial" } else { "starting" })
   match launch.run(assignment.experiment, attempt, assignment.lock) {
-    :succeeded => record_success(attempt)
+    :succeeded => record_success(attempt, assignment.lock)
     :failed(failure) => record_failure(attempt, failure)
     :stopped => {}
     :refused(reason) => {
@@ -120,10 +120,10 @@ fn run(take assignment: Assignment) {
 }
 
 // A job that's told to stop may exit with 0, and leave half a result.
-fn record_success(attempt: Attempt) {
+fn record_success(attempt: Attempt, lock: io.File) {
   tasks.uncanceled(forever, () => attempt.remove_note())
   if is_stopped_within(doubt_after_success) { return }
-  tasks.uncanceled(forever, () => attempt.publish_results())
+  tasks.uncanceled(forever, () => attempt.publish_results(lock))
 }
 
 fn record_failure(attempt: Attempt, failure: Failure) {
