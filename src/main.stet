@@ -51,12 +51,26 @@ fn add(top: Path, name: Name, command: [Text]) -> u8 {
   change_job(Store.create(top), name, (edit board) => board.add(name, experiment))
 }
 
-fn change_job(store: Store, name: Name, make_change: fn(edit Board) fails Refusal) -> u8 {
+fn change_job(
+  store: Store,
+  name: Name,
+  make_change: fn(edit Board) fails Refusal | io.Error,
+) -> u8 {
   store.change(make_change) catch Refusal(refusal) {
     return io.report(1, "culprit: {name} {refusal.message}")
   }
 
   0
+}
+
+fn remove(store: Store, name: Name) -> u8 {
+  change_job(store, name, (edit board) => {
+    board.remove(name)
+
+    // The job may be running with no claim, if the board was lost.
+    attempt = store.attempt(name)
+    if attempt.has_begun() and attempt.is_alive() { fail Refusal.running }
+  })
 }
 
 fn forget(top: Path) -> u8 {
@@ -88,7 +102,7 @@ fn main() -> u8 {
     :work => work(top)
     :report => print_report(top)
     :retry(name) => change_job(Store.open(top), name, (edit board) => board.retry(name))
-    :remove(name) => change_job(Store.open(top), name, (edit board) => board.remove(name))
+    :remove(name) => remove(Store.open(top), name)
     :forget => forget(top)
   } catch e {
     match e {

@@ -426,3 +426,18 @@ test "a solo trial waits for a job that a restored board has no claim for" with 
     expect read_report() == "{finished} (2)\n  a\n  b\n"
   })
 }
+
+test "a job whose claim was lost can't be removed while it's running" with scenarios {
+  on_machine(() => {
+    Exec.register("solve", Script { steps: [:sleep(10s)] })
+    add_job("a", "solve")
+    worker = start_command("q work")
+    wait(1s)
+    remove_file("q/board.json")
+    add_job("a", "solve")
+    expect run_command("q remove a") == refusal("a is running, so stop its worker first")
+    worker.signal(:term)
+    wait(1s)
+    expect run_command("q remove a") == CommandResult {}
+  })
+}
