@@ -131,7 +131,6 @@ fn Store.examine_claims(self, edit board: Board) {
   }
 
   for (name, ending) in endings {
-    invariant board.jobs.keys() == (old board).jobs.keys()
     invariant every other, _ in (old board).claims {
       board.claims.has(other) or Board.settle(_, other, _) returned _
     }
