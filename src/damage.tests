@@ -84,3 +84,15 @@ test "a worker whose attempt was deleted doesn't publish the next one's output" 
     expect read_report() == "Finished, with output in results/ (1)\n  a\n"
   })
 }
+
+test "a job that exits with 0 isn't blamed because its queue was moved" with scenarios {
+  on_machine(() => {
+    Exec.register("solve", Script { steps: [:sleep(10s)] })
+    add_job("a", "solve")
+    worker = start_command("q work")
+    wait(5s)
+    main_host().run_function(() => io.rename("q", "moved") catch e { panic("{e}") })
+    expect worker.wait_for_exit(1m) == 1
+    expect run_command("moved report").stdout == "Waiting (1)\n  a\n"
+  })
+}
