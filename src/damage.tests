@@ -96,3 +96,49 @@ test "a job that exits with 0 isn't blamed because its queue was moved" with sce
     expect run_command("moved report").stdout == "Waiting (1)\n  a\n"
   })
 }
+
+type Loss = delete_attempt | delete_running | delete_queue | move_queue
+
+fn Loss.inflict(self) {
+  main_host().run_function(() => {
+    match self {
+      :delete_attempt => io.remove_tree("q/running/a")
+      :delete_running => io.remove_tree("q/running")
+      :delete_queue => io.remove_tree("q")
+      :move_queue => io.rename("q", "moved")
+    } catch e {
+      panic("{e}")
+    }
+  })
+}
+
+test "however a worker that has lost its folder ends, it has no say in the next attempt"
+    with scenarios {
+  loss = each(Loss.all)
+  (code, is_stopped) = each((0, false), (3, false), (0, true))
+  is_power_cut = each(true, false)
+  on_machine(() => {
+    Exec.register("solve", Script { steps: [:sleep(10s)], code })
+    add_job("a", "solve")
+    first = start_command("q work")
+    wait(5s)
+    loss.inflict()
+    Exec.register("solve", Script { steps: [:sleep(1h)] })
+    expect run_command("q add a solve").exit_code == 0
+    second = start_command("q work")
+    wait(1s)
+    if is_stopped { first.signal(:term) }
+    wait(10s)
+
+    // The second attempt is judged by what happens to it, and by nothing else.
+    if is_power_cut { cut_power() } else { second.signal(:kill) }
+    wait(1s)
+    expected = if is_power_cut {
+      "Cut off by a reboot, and not blamed for it (1)\n  a: 1 time\nWaiting (1)\n  a\n"
+    } else {
+      "Waiting for a solo trial (1)\n  a: its worker died\n"
+    }
+
+    expect read_report() == expected
+  })
+}
