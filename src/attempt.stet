@@ -24,17 +24,24 @@ import ./report
 
 pub data Attempt { top: Path, name: Name, queue_id: Text, has_unstamped_results: Bool = false }
 
-const stamp_name = ".culprit-stamp"
+// A worker's hold on its attempt, whose lock keeps the claim alive. The note is only changed
+// through the open folder, since the path may come to lead nowhere, or to a later attempt.
+pub type Hold { pub readonly attempt: Attempt, pub readonly lock: io.File, folder: io.Folder }
 
-// Clears away any earlier attempt, and returns the locked file that keeps this one's claim alive.
-pub fn Attempt.begin(self) -> io.File {
+const stamp_name = ".culprit-stamp"
+const note_name = "note"
+
+// Clears away any earlier attempt.
+pub fn Attempt.begin(self) -> Hold {
+  claim if succeeds { result.attempt == self }
+
   @discard()
   displaced.move_aside(@top, "running", @name)
   io.make_folders(@folder())
   lock = io.open_to_write(@lock_file())  // This comes first, since it marks the folder as ours.
   lock.lock(0s)
   io.make_folders(@files())
-  lock
+  Hold { attempt: self, lock, folder: io.Folder.open_to_edit(@folder()) }
 }
 
 // The kernel releases a lock when its last holder dies, however that happens. So unlike a heartbeat
@@ -49,13 +56,13 @@ pub fn Attempt.is_alive(self) -> Bool {
   false
 }
 
-pub fn Attempt.write_note(self, note: Note) { io.save(@note_file(), json.encode(note)) }
+pub fn Hold.write_note(self, note: Note) { @folder.save(note_name, json.encode(note)) }
 
 // This needs no room on the disk, so it works when nothing else can be saved.
-pub fn Attempt.remove_note(self) {
-  io.remove(@note_file()) catch e {
+pub fn Hold.remove_note(self) {
+  @folder.remove(note_name) catch e {
     // A note that stayed would have the job blamed for the disk's error.
-    backoff.retry_any_failure(() => io.remove(@note_file()), max_attempts: 6)
+    backoff.retry_any_failure(() => @folder.remove(note_name), max_attempts: 6)
     fail e
   }
 }
@@ -101,7 +108,7 @@ fn kind_at(path: Path) -> system.FileKind? {
 }
 
 // The rename is the moment that a job becomes finished.
-pub fn Attempt.publish_results(self, lock: io.File) {
+pub fn Hold.publish_results(self) {
   claim before Attempt.move_output(_, from, _) {
     io.sync_tree(from) returned _ or FileControl.sync_filesystem returned :done
   }
@@ -109,16 +116,17 @@ pub fn Attempt.publish_results(self, lock: io.File) {
   claim never uses io.rename_new except [Attempt.move_output]
 
   // If the attempt's folder was deleted, what's there now is a later attempt's unfinished output.
-  if not (io.stat(@lock_file()) is some(found) and found.is_same_file(lock.stat())) {
-    fail io.error(@lock_file(), :changed)
+  lock_file = @attempt.lock_file()
+  if not (io.stat(lock_file) is some(found) and found.is_same_file(@lock.stat())) {
+    fail io.error(lock_file, :changed)
   }
 
-  output = @output()
-  io.save("{output}/{stamp_name}", @stamp("results"), durable: false)
+  output = @attempt.output()
+  io.save("{output}/{stamp_name}", @attempt.stamp("results"), durable: false)
 
   // A job that ran in a container may have left files that only root can open.
   io.sync_tree(output) catch io.Error { reason: :denied, .. } { sync_whole_disk(output) }
-  @move_output(output, "results")
+  @attempt.move_output(output, "results")
 }
 
 // It tries again each time that the name is taken, since another job may be writing there too.
@@ -169,7 +177,7 @@ pub fn Attempt.discard(self) {
   claim before Attempt.throw_away(_, _, _, _) { last Attempt.is_alive returned false }
 
   if @has_begun() {
-    if not @is_alive() { @throw_away(@folder(), ["note", "output"], "lock") }
+    if not @is_alive() { @throw_away(@folder(), [note_name, "output"], "lock") }
   } else {
     // A crash may have come just before or after the lock.
     _ = io.remove_folder_if_empty(@folder())
@@ -213,5 +221,5 @@ fn Attempt.read_note(self) -> Note? {
 
 fn Attempt.folder(self) -> Path { "{@top}/running/{@name}" }
 fn Attempt.lock_file(self) -> Path { "{@folder()}/lock" }
-fn Attempt.note_file(self) -> Path { "{@folder()}/note" }
+fn Attempt.note_file(self) -> Path { "{@folder()}/{note_name}" }
 fn Attempt.results(self) -> Path { "{@top}/results/{@name}" }

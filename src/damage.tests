@@ -129,6 +129,7 @@ test "however a worker that has lost its folder ends, it has no say in the next 
     wait(1s)
     if is_stopped { first.signal(:term) }
     wait(10s)
+    if first.exit_code() is none { first.signal(:term) }
 
     // The second attempt is judged by what happens to it, and by nothing else.
     if is_power_cut { cut_power() } else { second.signal(:kill) }

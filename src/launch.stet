@@ -3,7 +3,7 @@ import exec
 import io
 import net
 import system
-import ./attempt { Attempt }
+import ./attempt { Hold }
 import ./board { Experiment, Failure }
 
 pub type Outcome =
@@ -19,21 +19,23 @@ pub const grace = 10s
 const lock_descriptor = 100
 
 // Canceling the task stops the job.
-pub fn run(experiment: Experiment, attempt: Attempt, lock: io.File) -> Outcome {
+pub fn run(experiment: Experiment, hold: Hold) -> Outcome {
   // A job has succeeded exactly when its process exited with 0, without being told to stop.
   claim if succeeds {
     (result is :succeeded) == (exec.wait_for_end returned :exited(0) and exec.stop never called)
   }
 
   // If its worker dies from here on, the note shows that the job was running.
-  claim before exec.start(_, _) { last Attempt.write_note(attempt, :running) returned _ }
+  claim before exec.start(_, _) { last Hold.write_note(hold, :running) returned _ }
   claim exec.start.calls.size <= 1
 
   // A job that's told to stop can't be blamed for how it ends.
-  claim before exec.stop(_, _, _) { Attempt.remove_note(attempt) returned _ }
+  claim before exec.stop(_, _, _) { Hold.remove_note(hold) returned _ }
+
+  attempt = hold.attempt
 
   // These are opened here, so that a fault of the queue's disk isn't taken for the job's.
-  lock_copy = share(lock)
+  lock_copy = share(hold.lock)
   stdout = share(io.open_to_write("{attempt.output()}/stdout"))
   stderr = share(io.open_to_write("{attempt.output()}/stderr"))
   options = exec.Start {
@@ -48,13 +50,13 @@ pub fn run(experiment: Experiment, attempt: Attempt, lock: io.File) -> Outcome {
     first_extra_fd: lock_descriptor,
   }
 
-  attempt.write_note(:running) catch e {
-    as_cleanup(() => attempt.remove_note())  // It may have been saved, and the job never ran.
+  hold.write_note(:running) catch e {
+    as_cleanup(() => hold.remove_note())  // It may have been saved, and the job never ran.
     fail e
   }
 
   match exec.start(exec.any_program(experiment.program, experiment.arguments), options) {
-    :started(child) => wait_for(child, attempt)
+    :started(child) => wait_for(child, hold)
     :not_runnable => :failed(:not_started("it isn't a program"))
     :failed(:not_folder) => :failed(:not_started("its working folder is missing"))
     :failed(reason) if is_commands_fault(reason) => :failed(:not_started("{reason}"))
@@ -73,14 +75,14 @@ fn share(file: io.File) -> net.Conn {
   }
 }
 
-fn wait_for(child: exec.Child, attempt: Attempt) -> Outcome {
+fn wait_for(child: exec.Child, hold: Hold) -> Outcome {
   match exec.wait_for_end(child) {
     :exited(0) => :succeeded
     :exited(code) => :failed(:exited(code))
     :killed(signal) => :failed(:killed(signal))
     :timed_out => {
       // The note goes first, since a shutdown may lose patience and kill this worker.
-      as_cleanup(() => attempt.remove_note())
+      as_cleanup(() => hold.remove_note())
       _ = exec.stop(child, :term, grace)
       :stopped
     }

@@ -3,7 +3,7 @@ import cli
 import io
 import sockets
 import system
-import ./attempt { Attempt }
+import ./attempt { Attempt, Hold }
 import ./board { Board, Experiment, Refusal }
 import ./launch
 import ./names { Name }
@@ -30,8 +30,8 @@ Culprit is cli.Cli { queue as "QUEUE", action as "COMMAND" }
 // Each of these steps is only taken by the function whose claims say when it may be.
 claim never uses Board.claim_next except [worker.take_turn]
 claim never uses launch.run except [worker.run]
-claim never uses Attempt.publish_results except [worker.run]
-claim never uses Attempt.write_note except [worker.run]
+claim never uses Hold.publish_results except [worker.run]
+claim never uses Hold.write_note except [worker.run]
 claim never uses Board.settle except [Store.examine_claims]
 claim never uses Board.new except [Store.create]
 

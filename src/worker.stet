@@ -1,7 +1,6 @@
 // A worker, which runs one job at a time until none is left.
-import io
 import tasks
-import ./attempt { Attempt }
+import ./attempt { Attempt, Hold }
 import ./board { Board, Experiment, Failure }
 import ./launch
 import ./report
@@ -17,7 +16,7 @@ const pause_after_refusal = 5s
 const doubt_after_failure = 2s
 const doubt_after_success = 100ms
 
-type Assignment { attempt: Attempt, experiment: Experiment, is_solo: Bool, lock: io.File }
+type Assignment { hold: Hold, experiment: Experiment, is_solo: Bool }
 type Turn = run(Assignment) | wait | all_done
 
 // Canceling the task gives its job back.
@@ -42,7 +41,7 @@ fn take_turn(store: Store, edit board: Board) -> Turn {
 
   // A worker only runs the job that it has just claimed, and holds that job's lock.
   claim if succeeds and result is :run(assignment) {
-    name = assignment.attempt.name
+    name = assignment.hold.attempt.name
     not (old board).claims.has(name)
       and board.claims.has(name)
       and assignment.experiment == board.jobs[name].experiment
@@ -65,54 +64,53 @@ fn take_turn(store: Store, edit board: Board) -> Turn {
   if store.has_unclaimed_job(board) { return :wait }
 
   name = board.claim_next(store.boot) else return :wait
-  attempt = store.attempt(name)
   job = board.jobs[name]
 
   // The lock is taken before the claim is saved, so nobody can find the claim unlocked too soon.
-  lock = attempt.begin()
-  :run(Assignment { attempt, experiment: job.experiment, is_solo: job.is_suspect(), lock })
+  hold = store.attempt(name).begin()
+  :run(Assignment { hold, experiment: job.experiment, is_solo: job.is_suspect() })
 }
 
 // This leaves evidence and drops the lock. The claim is then settled as an abandoned one would be,
 // by whoever next reads the board.
 fn run(take assignment: Assignment) {
-  claim before launch.run(_, started, _) { last Attempt.has_results(started) returned false }
+  claim before launch.run(_, started) { last Attempt.has_results(started.attempt) returned false }
 
   // Only a job that exited with 0 has its output saved as results.
-  claim before Attempt.publish_results(published, _) {
-    last launch.run(_, published, _) returned :succeeded
+  claim before Hold.publish_results(published) {
+    last launch.run(_, published) returned :succeeded
       and last is_stopped_within returned false
-      and Attempt.remove_note(published) returned _
+      and Hold.remove_note(published) returned _
   }
 
   // A failure is only written down as it was seen, and once a shutdown has been ruled out.
-  claim before Attempt.write_note(blamed, note) {
+  claim before Hold.write_note(blamed, note) {
     if note is :failed(failure) {
-      last launch.run(_, blamed, _) returned :failed(failure)
-        and last is_stopped_within returned false
+      last launch.run(_, blamed) returned :failed(failure) and last is_stopped_within returned false
     }
   }
 
   // Unless the worker is stopped, every success is saved and every failure is written down.
   claim if succeeds and not is_stopped_within returned true {
-    after launch.run(_, ran, _) returned outcome {
+    after launch.run(_, ran) returned outcome {
       match outcome {
-        :succeeded => Attempt.publish_results(ran, _) returned _
-        :failed(failure) => Attempt.write_note(ran, :failed(failure)) returned _
+        :succeeded => Hold.publish_results(ran) returned _
+        :failed(failure) => Hold.write_note(ran, :failed(failure)) returned _
         :stopped | :refused(_) => true
       }
     }
   }
 
-  attempt = assignment.attempt
+  hold = assignment.hold
+  attempt = hold.attempt
   if attempt.has_results() { return }  // The results can outlast the board.
   report.log(attempt.name, if assignment.is_solo { "starting its solo trial" } else { "starting" })
-  match launch.run(assignment.experiment, attempt, assignment.lock) {
-    :succeeded => record_success(attempt, assignment.lock)
-    :failed(failure) => record_failure(attempt, failure)
+  match launch.run(assignment.experiment, hold) {
+    :succeeded => record_success(hold)
+    :failed(failure) => record_failure(hold, failure)
     :stopped => {}
     :refused(reason) => {
-      as_cleanup(() => attempt.remove_note())
+      as_cleanup(() => hold.remove_note())
       report.log(attempt.name, "the machine can't start it now ({reason})")
       _ = tasks.sleep(pause_after_refusal)
     }
@@ -120,17 +118,17 @@ fn run(take assignment: Assignment) {
 }
 
 // A job that's told to stop may exit with 0, and leave half a result.
-fn record_success(attempt: Attempt, lock: io.File) {
-  tasks.uncanceled(forever, () => attempt.remove_note())
+fn record_success(hold: Hold) {
+  tasks.uncanceled(forever, () => hold.remove_note())
   if is_stopped_within(doubt_after_success) { return }
-  tasks.uncanceled(forever, () => attempt.publish_results(lock))
+  tasks.uncanceled(forever, () => hold.publish_results())
 }
 
-fn record_failure(attempt: Attempt, failure: Failure) {
-  tasks.uncanceled(forever, () => attempt.write_note(:failing))
+fn record_failure(hold: Hold, failure: Failure) {
+  tasks.uncanceled(forever, () => hold.write_note(:failing))
   is_shutdown = is_stopped_within(doubt_after_failure)
   tasks.uncanceled(forever, () => {
-    if is_shutdown { attempt.remove_note() } else { attempt.write_note(:failed(failure)) }
+    if is_shutdown { hold.remove_note() } else { hold.write_note(:failed(failure)) }
   })
 }
 
