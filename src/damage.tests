@@ -1,8 +1,10 @@
 // Damages the files that a queue's decisions rest on. None of them may be taken for a missing one.
 import exec { Script }
 import io
-import server/scenarios { main_host, read_file, run_command, start_command, wait, write_file }
-import ./helpers { add_job, cut_power, on_machine, read_report, refusal }
+import server/scenarios {
+  main_host, read_file, remove_file, run_command, start_command, wait, write_file,
+}
+import ./helpers { add_job, cut_power, kill_before_board_is_told, on_machine, read_report, refusal }
 
 const suspect = `{"suspect":{"failure":"worker_died","company":[]}}`
 
@@ -141,5 +143,37 @@ test "however a worker that has lost its folder ends, it has no say in the next 
     }
 
     expect read_report() == expected
+  })
+}
+
+test "results that are saved after the queue's id was lost aren't rerun" with scenarios {
+  on_machine(() => {
+    Exec.register("solve", Script { steps: [:sleep(10s)] })
+    add_job("a", "solve")
+    _ = start_command("q work")
+    wait(1s)
+    remove_file("q/.culprit.json")
+    expect read_report() == "Running (1)\n  a\n"
+    kill_before_board_is_told(20s)
+    expect run_command("q work").exit_code == 0 and Exec.calls.size == 1
+  })
+}
+
+test "a worker from a queue that was started over saves nothing under the old id" with scenarios {
+  on_machine(() => {
+    Exec.register("slow", Script { steps: [:sleep(1h)] })
+    Exec.register("solve", Script {})
+    add_job("a", "slow")
+    _ = start_command("q work")
+    wait(1s)
+    _ = start_command("q work")  // This one is idle, and next looks at the board in 500 ms.
+    wait(100ms)
+    Loss.delete_queue.inflict()
+    add_job("b", "solve")
+    wait(5s)
+    expect run_command("q work").exit_code == 0
+    remove_file("q/board.json")
+    add_job("b", "solve")
+    expect run_command("q work").exit_code == 0 and Exec.calls == [["slow"], ["solve"]]
   })
 }
