@@ -69,7 +69,17 @@ fn experiment(name: Str) -> u8 {
 }
 
 type Slot = Int where 0 <= it < 3
-type Event = nothing | kill(Slot) | stop(Slot) | power_cut | add_again | lose_board | retry
+
+type Event =
+  | nothing
+  | kill(Slot)
+  | stop(Slot)
+  | power_cut
+  | add_again
+  | lose_board
+  | lose_id
+  | retry
+
 type Tenths = Int where 0 <= it <= 60
 type History = List<(Tenths, Event)> where it.size <= 6
 
@@ -91,6 +101,10 @@ fn play(history: History) {
       :lose_board => {
         remove_file("q/board.json")
         add_jobs()
+      }
+      :lose_id => {
+        remove_file("q/.culprit.json")
+        expect run_command("q report").exit_code == 0
       }
       :retry => { _ = run_command("q retry bad") }
     }

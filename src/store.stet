@@ -95,6 +95,11 @@ pub fn Store.has_unclaimed_job(self, board: Board) -> Bool {
 // Settles the claims that have ended, and then makes the change. Other processes wait until that
 // has been saved. If the change fails, none of it is saved.
 pub fn Store.change<R, E>(self, make_change: fn(edit Board) -> R fails E) -> R {
+  // Results are only judged, and jobs only claimed, under the id that the queue has now.
+  claim before Store.examine_claims(_, _) {
+    last identity.load(@top) returned some(found) and found.id == @identity.id
+  }
+
   _lock = lock(@top)
   var board = load(@top)
   @examine_claims(edit board)
