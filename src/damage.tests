@@ -131,7 +131,7 @@ test "however a worker that has lost its folder ends, it has no say in the next 
     wait(1s)
     if is_stopped { first.signal(:term) }
     wait(10s)
-    if first.exit_code() is none { first.signal(:term) }
+    expect first.exit_code() == if is_stopped { 143 } else { 1 }
 
     // The second attempt is judged by what happens to it, and by nothing else.
     if is_power_cut { cut_power() } else { second.signal(:kill) }

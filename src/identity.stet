@@ -5,7 +5,7 @@ import ./names { Name }
 
 pub data Identity {
   id: Text,  // This is drawn at random, and goes in the stamp on each output that's saved.
-  unstamped: Set<Name>,  // These jobs' results were saved by a version that made no stamps.
+  unstamped: Set<Name>,  // These jobs ran before there was this id, so their results lack it.
 }
 
 pub Identity is Json { is_saved = true }

@@ -110,6 +110,9 @@ fn main() -> u8 {
       OpenError(:occupied) => {
         io.report(1, "culprit: {culprit.queue} isn't empty, and isn't a queue")
       }
+      OpenError(:replaced) => {
+        io.report(1, "culprit: {culprit.queue} has been deleted or replaced, or has lost its id")
+      }
       OpenError(:damaged(why)) => {
         io.report(1, "culprit: board.json can't be read: {system.unquoted_line(why)}")
       }

@@ -17,7 +17,7 @@ import ./report
 
 pub type Store { top: Path, identity: Identity, pub readonly boot: Text }
 
-pub type OpenError = no_queue | occupied | damaged(Text)
+pub type OpenError = no_queue | occupied | replaced | damaged(Text)
 
 pub fn Store.create(top: Path) -> Store {
   io.make_folders(top)
@@ -57,10 +57,18 @@ fn open_locked(top: Path) -> Store {
 fn make_identity(top: Path) -> Identity {
   _ = load(top)  // Nothing is saved beside a board that can't be read.
   id = "{uuid.v4(Random.bytes(16))}"
-  unstamped = names_in("{top}/results")
+
+  // A job that's running will be saved without this id too. These are listed first, so that one
+  // which finishes meanwhile is in one list or the other.
+  running = names_in(running_folder(top)).filter(name => {
+    attempt = Attempt { top, name, queue_id: id }
+    attempt.has_begun() and attempt.is_alive()
+  })
+
+  saved = names_in("{top}/results")
     .filter(name => { Attempt { top, name, queue_id: id }.seems_published() })
 
-  made = Identity { id, unstamped: Set.of(unstamped) }
+  made = Identity { id, unstamped: Set.of(running + saved) }
   made.save(top)
   made
 }
@@ -101,6 +109,9 @@ pub fn Store.change<R, E>(self, make_change: fn(edit Board) -> R fails E) -> R {
   }
 
   _lock = lock(@top)
+
+  // The queue may have been deleted and made again since it was opened.
+  if identity.load(@top)?.id != @identity.id { fail OpenError.replaced }
   var board = load(@top)
   @examine_claims(edit board)
 
