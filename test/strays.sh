@@ -22,8 +22,8 @@ END
 "$PROGRAM" pidof add a bash parent
 start_worker pidof
 wait_for test -e started
-kill -STOP "$(cat tracker)"
-kill -KILL $worker "$(cat tracker)"
+kill -STOP $worker
+kill -KILL "$(cat tracker)" $worker
 expect_status 137 $worker
 "$PROGRAM" pidof work
 test ! -e met

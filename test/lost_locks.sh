@@ -1,0 +1,44 @@
+#!/bin/bash
+# However a live job's lock is lost, nothing starts beside it, and the queue goes on once it ends.
+set -eu
+. "$(dirname "$0")/helpers.sh"
+
+# The first run leaves its work to a child that has none of its descriptors. Later runs look for it.
+cat > job <<'END'
+if [ -e started ]; then flock -n held true || touch met; exit 0; fi
+echo $PPID > tracker
+flock held sh -c 'touch started; sleep 3' 100>&- > /dev/null 2>&1
+END
+
+add_jobs() { for name in "$@"; do "$PROGRAM" q add "$name" bash ../job; done; }
+
+kill_tracker() { kill -KILL "$(cat tracker)"; }
+kill_both() { kill -STOP $worker; kill_tracker; kill -KILL $worker; }
+delete_lock() { rm q/running/a/lock; }
+delete_attempt() { rm -r q/running/a; }
+delete_running() { rm -r q/running; }
+delete_board() { rm q/board.json; }
+delete_queue() { rm -r q; }
+
+# try LOSS NAME...: loses the lock of the job `a`, and then adds these jobs and runs them.
+try() {
+  add_jobs a
+  start_worker q
+  wait_for test -e started
+  "$1"
+  add_jobs "${@:2}"
+  timeout 50 "$PROGRAM" q work
+  wait
+  if [ -e met ]; then echo "a job started beside the first, after $*"; exit 1; fi
+  for name in "${@:2}"; do test -d "q/results/$name"; done
+}
+
+cases=()
+for loss in kill_tracker kill_both delete_{lock,attempt,running,board,queue}; do
+  for names in "a b" b; do
+    mkdir "$loss $names"
+    (cd "$loss $names"; try $loss $names 2> log) &
+    cases+=($!)
+  done
+done
+for case in "${cases[@]}"; do expect_status 0 "$case"; done
