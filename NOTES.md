@@ -40,6 +40,5 @@ None.
   with whatever else was in its folder.
 - A failure's output replaces that of the job's last failure. If an earlier version saved that, it has
   no stamp, so it's displaced and not deleted.
-- If the board is lost while jobs are running, nothing new starts until they have ended.
 - A worker exits with 1 if its queue is deleted, moved or made again, or loses `.culprit.json`.
 - A name is 1 to 255 bytes, with no slash, space or control character, and no dot at the start.

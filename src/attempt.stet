@@ -212,7 +212,13 @@ fn Attempt.throw_away(self, folder: Path, parts: [Str], mark: Str) {
 pub fn Attempt.output(self) -> Path { "{@folder()}/output" }
 
 // The job may do as it likes with this folder, even remove it, so it isn't the one that's renamed.
-pub fn Attempt.files(self) -> Path { "{@output()}/files" }
+fn Attempt.files(self) -> Path { "{@output()}/files" }
+
+// The same folder, as the job is told of it.
+pub fn Attempt.real_files(self) -> Text { "{real_running_folder(@top)}/{@name}/output/files" }
+
+// This doesn't need running/ to be there.
+pub fn real_running_folder(top: Path) -> Text { "{io.real_path(top)}/running" }
 
 fn Attempt.read_note(self) -> Note? {
   saved = io.read(@note_file()) catch io.Error { reason: :missing, .. } { return none }

@@ -212,7 +212,7 @@ spec fn Board.may_start(self, name: Name) -> Bool {
     }
 }
 
-fn Board.next_job(self) -> Name? {
+pub fn Board.next_job(self) -> Name? {
   for name, job in @jobs {
     // The running jobs are left to end, and nothing takes their places.
     if job.is_suspect() {

@@ -5,6 +5,7 @@ import net
 import system
 import ./attempt { Hold }
 import ./board { Experiment, Failure }
+import ./processes
 
 pub type Outcome =
   | succeeded
@@ -42,7 +43,7 @@ pub fn run(experiment: Experiment, hold: Hold) -> Outcome {
     output: :conn(stdout.id()),
     error: :conn(stderr.id()),
     folder: system.any_path(experiment.folder),
-    env: [exec.Variable { name: "CULPRIT_OUT", value: io.real_path(attempt.files()) }],
+    env: [exec.Variable { name: processes.output_variable, value: attempt.real_files() }],
     // Everything that the job starts dies with it or with this worker. The lock is held until then,
     // so a solo trial can't begin beside what's left of another job.
     group: :tree(0s),

@@ -67,9 +67,7 @@ fn remove(store: Store, name: Name) -> u8 {
   change_job(store, name, (edit board) => {
     board.remove(name)
 
-    // The job may be running with no claim, if the board was lost.
-    attempt = store.attempt(name)
-    if attempt.has_begun() and attempt.is_alive() { fail Refusal.running }
+    if store.unclaimed_jobs(board).has(name) { fail Refusal.running }
   })
 }
 

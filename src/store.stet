@@ -8,11 +8,12 @@ import file_details
 import io
 import json
 import uuid
-import ./attempt { Attempt }
+import ./attempt { Attempt, real_running_folder }
 import ./board { Board, Claim, Ending }
 import ./boot
 import ./identity { Identity }
 import ./names { Name }
+import ./processes
 import ./report
 
 pub type Store { top: Path, identity: Identity, pub readonly boot: Text }
@@ -83,10 +84,10 @@ pub fn Store.attempt(self, name: Name) -> Attempt {
   Attempt { top: @top, name, queue_id: @identity.id, has_unstamped_results }
 }
 
-// A job can outlast the board that had its claim.
-pub fn Store.has_unclaimed_job(self, board: Board) -> Bool {
+// A job can outlast the board that had its claim, and its processes can outlast its lock.
+pub fn Store.unclaimed_jobs(self, board: Board) -> List<Name> {
   // Everything in running/ is looked at, whether or not the board knows of the job.
-  claim if succeeds and not result {
+  claim if succeeds and result.is_empty() {
     last names_in(running_folder(@top)) returned listed and every name in listed {
       board.claims.has(name)
         or Attempt.has_begun(@attempt(name)) returned false
@@ -94,10 +95,24 @@ pub fn Store.has_unclaimed_job(self, board: Board) -> Bool {
     }
   }
 
-  names_in(running_folder(@top)).any(name => {
+  // So are the machine's processes.
+  claim if succeeds and result.is_empty() {
+    last real_running_folder(@top) returned running
+      and last processes.jobs_in(running) returned seen
+      and every name in seen { board.claims.has(name) }
+  }
+
+  var found =
+    processes.jobs_in(real_running_folder(@top)).filter(name => not board.claims.has(name))
+
+  for name in names_in(running_folder(@top)) {
     attempt = @attempt(name)
-    not board.claims.has(name) and attempt.has_begun() and attempt.is_alive()
-  })
+    if not board.claims.has(name) and attempt.has_begun() and attempt.is_alive() {
+      found.push(name)
+    }
+  }
+
+  found
 }
 
 // Settles the claims that have ended, and then makes the change. Other processes wait until that

@@ -35,7 +35,8 @@ fn take_turn(store: Store, edit board: Board) -> Turn {
   // Nothing is claimed beside a job that the board has lost track of, not even a solo trial.
   claim before Board.claim_next(_, boot) {
     boot == store.boot
-      and last Store.has_unclaimed_job(_, seen) returned false
+      and last Store.unclaimed_jobs(_, seen) returned found
+      and found.is_empty()
       and identical(seen, old board)
   }
 
@@ -56,12 +57,15 @@ fn take_turn(store: Store, edit board: Board) -> Turn {
 
   if not board.has_pending_jobs() { return :all_done }
 
+  // This spares an idle worker the searches below.
+  if board.next_job() is none { return :wait }
+
   // A job that started now would be recorded as the company of one that has already died.
   if board.claims.any((name, _) => store.attempt(name).has_failed()) { return :wait }
 
   // The board can't keep a job from running twice, or beside a solo trial, if it has lost its
   // claim.
-  if store.has_unclaimed_job(board) { return :wait }
+  if not store.unclaimed_jobs(board).is_empty() { return :wait }
 
   name = board.claim_next(store.boot) else return :wait
   job = board.jobs[name]
