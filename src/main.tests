@@ -441,3 +441,22 @@ test "a job whose claim was lost can't be removed while it's running" with scena
     expect run_command("q remove a") == CommandResult {}
   })
 }
+
+test "the report shows a job that's running without a claim" with scenarios {
+  on_machine(() => {
+    Exec.register("solve", Script { steps: [:sleep(10s)] })
+    add_job("a", "solve")
+    _ = start_command("q work")
+    wait(1s)
+    remove_file("q/board.json")
+    add_job("b", "solve")
+    if each(true, false) { add_job("a", "solve") }
+    expect read_report() == """
+      Running without a claim, so nothing else can start (1)
+        a
+      Waiting (1)
+        b
+
+      """
+  })
+}
