@@ -5,7 +5,7 @@ set -eu
 
 # The first run leaves its work to a child that has none of its descriptors. Later runs look for it.
 cat > job <<'END'
-if [ -e started ]; then flock -n held true || touch met; exit 0; fi
+if [ -e started ]; then flock -ns held true || touch met; exit 0; fi
 echo $PPID > tracker
 flock held sh -c 'touch started; sleep 3' 100>&- > /dev/null 2>&1
 END
@@ -27,6 +27,9 @@ try() {
   wait_for test -e started
   "$1"
   add_jobs "${@:2}"
+  "$PROGRAM" q report > report
+  # If the job is still there after the report, the report has to show it as running.
+  flock -ns held true || grep -A1 '^Running' report | grep -qx '  a'
   timeout 50 "$PROGRAM" q work
   wait
   if [ -e met ]; then echo "a job started beside the first, after $*"; exit 1; fi
