@@ -88,7 +88,8 @@ fn work(top: Path) -> u8 {
 }
 
 fn print_report(top: Path) -> u8 {
-  io.write_stdout(Store.open(top).change((edit board) => report.describe(board)))
+  store = Store.open(top)
+  io.write_stdout(store.change((edit board) => report.describe(board, store.unclaimed_jobs(board))))
   0
 }
 

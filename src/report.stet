@@ -3,9 +3,11 @@ import system
 import unix
 import ./board { Board, Ending, Failure, Incident }
 import ./combinations
+import ./names { Name }
 
-pub fn describe(board: Board) -> Text {
-  if board.jobs.is_empty() { return "The queue is empty.\n" }
+// The `unclaimed` jobs are running, though the board doesn't know that.
+pub fn describe(board: Board, unclaimed: [Name] = []) -> Text {
+  if board.jobs.is_empty() and unclaimed.is_empty() { return "The queue is empty.\n" }
   var finished = List<Text>(), set_aside = List<Text>(), running = List<Text>()
   var suspects = List<Text>(), waiting = List<Text>(), rebooted = List<Text>()
   for name, job in board.jobs {
@@ -16,6 +18,7 @@ pub fn describe(board: Board) -> Text {
     match job.standing {
       :finished => finished.push(name)
       :set_aside(failure) => set_aside.push("{name}: {describe_failure(failure)}")
+      _ if unclaimed.has(name) => {}
       :suspect(_) if board.claims.has(name) => running.push("{name}: in its solo trial")
       :suspect(incident) => suspects.push("{name}: {describe_incident(incident)}")
       :waiting if board.claims.has(name) => running.push(name)
@@ -28,6 +31,7 @@ pub fn describe(board: Board) -> Text {
     + section("Kept apart after failing only in company", describe_kept_apart(board))
     + section("Cut off by a reboot, and not blamed for it", rebooted)
     + section("Running", running)
+    + section("Running without a claim, so nothing else can start", Set.of(unclaimed).keys())
     + section("Waiting for a solo trial", suspects)
     + section("Waiting", waiting)
 }
