@@ -460,3 +460,22 @@ test "the report shows a job that's running without a claim" with scenarios {
       """
   })
 }
+
+test "whatever the kernel says of a start, the job is blamed unless the machine is" with scenarios {
+  run_as_written()
+  cause = unix.SystemError { number: each(1..=133), at_working_folder: each(false, true) }
+  is_machines = cause.name() is some("EAGAIN" | "ENOMEM" | "EMFILE" | "ENFILE" | "ENOSPC" | "EINTR")
+    or (cause.name() == "EIO" and not cause.at_working_folder)
+
+  on_machine(() => {
+    Exec.register("solve", Script {})
+    add_job("a", "solve")
+    for _ in 0..2 {
+      Exec.spawn.answer_next(:failed(:other))
+      FileInfo.take_cause.answer_next(cause)
+    }
+
+    expect run_command("q work").exit_code == 0
+    expect read_report().starts_with(if is_machines { finished } else { set_aside })
+  })
+}
