@@ -31,8 +31,9 @@ None.
   goes down in the next 2 seconds, and nor does an exit with 0 if that happens in the next 0.1.
 - A job is finished once its results are saved. If it's cut off between its exit and that, it reruns.
 - Killing a worker with SIGKILL counts against its job, since that's what a memory shortage does.
-- A command that's missing or can't be run is a failure of the job. If the machine can't start any
-  process, the job is given back, and its worker pauses for 5 seconds.
+- A command that's missing or can't be run is a failure of the job, even if that's only because its
+  program is still being written. If the start fails for a shortage or a disk error, the job is given
+  back, and its worker pauses for 5 seconds.
 - A disk error ends a worker with exit code 1, and doesn't count against a job that hadn't failed.
 - A job has no time limit, so one that hangs holds up a solo trial and everything behind it.
 - A job gets its worker's environment and no input. What it leaves running is killed when it ends.

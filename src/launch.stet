@@ -3,6 +3,7 @@ import exec
 import io
 import net
 import system
+import unix
 import ./attempt { Hold }
 import ./board { Experiment, Failure }
 import ./processes
@@ -56,17 +57,38 @@ pub fn run(experiment: Experiment, hold: Hold) -> Outcome {
     fail e
   }
 
+  FileInfo.forget_causes()
   match exec.start(exec.any_program(experiment.program, experiment.arguments), options) {
     :started(child) => wait_for(child, hold)
     :not_runnable => :failed(:not_started("it isn't a program"))
-    :failed(:not_folder) => :failed(:not_started("its working folder is missing"))
-    :failed(reason) if is_commands_fault(reason) => :failed(:not_started("{reason}"))
-    :failed(reason) => :refused(reason)
+    :failed(reason) => match commands_fault(reason, FileInfo.take_cause(reason)) {
+      some(why) => :failed(:not_started(why))
+      none => :refused(reason)
+    }
   }
 }
 
-fn is_commands_fault(reason: system.FsError) -> Bool {
-  reason is :missing | :denied | :is_folder | :not_file | :link | :too_large | :invalid
+// Says what's wrong with a command that didn't start, unless the machine is to blame. A job that's
+// refused keeps its place and holds up the rest, so any error that's not known to pass is the
+// job's.
+fn commands_fault(reason: system.FsError, cause: unix.SystemError?) -> Text? {
+  // With no cause, the start was refused before the kernel was asked to run the command.
+  error = cause else {
+    is_commands = reason is :missing | :denied | :is_folder | :not_file | :link | :too_large
+    return if is_commands { "{reason}" } else { none }
+  }
+
+  if error.name() is some("EAGAIN" | "ENOMEM" | "EMFILE" | "ENFILE" | "ENOSPC" | "EINTR") {
+    return none
+  }
+
+  match reason {
+    :not_folder if error.at_working_folder => "its working folder is missing"
+    _ if error.at_working_folder => "its working folder can't be entered: {error}"
+    _ if error.name() == "EIO" => none
+    :other | :busy => "{error}"
+    else => "{reason}"
+  }
 }
 
 fn share(file: io.File) -> net.Conn {

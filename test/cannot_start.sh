@@ -12,14 +12,16 @@ chmod +x "$damaged" unloadable
 
 "$PROGRAM" q add unloadable ./unloadable
 "$PROGRAM" q add below ./unloadable/below
+"$PROGRAM" q add endless "$(printf 'x%.0s' $(seq 5000))"
 "$PROGRAM" q add next true
-timeout 30 "$PROGRAM" q work
+timeout 50 "$PROGRAM" q work
 expect_report q <<'END'
 Finished, with output in results/ (1)
   next
-Set aside after failing alone, with output in failed/ (2)
+Set aside after failing alone, with output in failed/ (3)
   unloadable: couldn't start (accessing a corrupted shared library)
   below: couldn't start (it isn't a folder)
+  endless: couldn't start (no such file or folder)
 END
 
 # With so few descriptors, no job can be given its lock.
