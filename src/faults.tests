@@ -7,12 +7,19 @@ import server/scenarios {
   becomes_true, main_host, power_loss, read_file, run_command, set_disk_fault, start_command, wait,
   write_file,
 }
-import ./helpers { add_job, boot_file, kill_before_board_is_told, on_machine, read_report }
+import ./helpers {
+  add_job, boot_file, cut_power, kill_before_board_is_told, on_machine, read_report,
+}
 import ./main
 
 // This stands in for a job's program, which writes its result in two parts and syncs neither.
 fn experiment(name: Str) -> u8 {
   if name == "bad" { return 1 }
+  if name == "diverges" {
+    write_result(name) catch e { panic("{e}") }
+    _ = tasks.sleep(5s)
+    return 1
+  }
 
   // A good job tries again after a disk error. Only a disk that stays full can make it fail.
   for _ in 0..5 {
@@ -93,6 +100,35 @@ test "a power cut at any step loses nothing that's in a job's way" with scenario
       expect List
         .filled_by(9, at => at + 1)
         .any(number => read_file("q/displaced/{number}/{name}/mine") == place)
+    }
+  })
+}
+
+table Downfall | report: Str {
+  exits_with_1 | "exited with code 1"
+  unexamined   | "exited with code 1"
+  kills_worker | "its worker died"
+}
+
+test "the output of a failure that counts outlasts a power cut" with scenarios {
+  downfall = each(Downfall.all)
+  with_jobs(["diverges"], () => {
+    for _ in 0..2 {
+      worker = start_command("q work")
+      wait(3s)
+      match downfall {
+        :exits_with_1 => { _ = worker.wait_for_exit(1m) }
+        :unexamined => kill_before_board_is_told(10s)
+        :kills_worker => {
+          worker.signal(:kill)
+          wait(1s)
+          _ = read_report()
+        }
+      }
+
+      cut_power()
+      expect read_report().ends_with("  diverges: {downfall.report}\n")
+      expect read_file("q/failed/diverges/files/answer") == "whole"
     }
   })
 }
