@@ -163,6 +163,11 @@ pub fn Attempt.keep_failed_output(self) {
   // What's at failed/NAME is only deleted if the queue put it there.
   claim before Attempt.throw_away(_, _, _, _) { last Attempt.is_stamped(_, "failed") returned true }
 
+  // The new output is on the disk before it takes that place.
+  claim before Attempt.move_output(_, from, _) {
+    io.sync_tree(from) returned _ or FileControl.sync_filesystem returned :done
+  }
+
   if not io.exists(@output()) { return }  // An earlier examiner got this far, and then died.
   if @is_stamped("failed") {
     @throw_away("{@top}/failed/{@name}", ["stdout", "stderr", "files"], stamp_name)
