@@ -123,9 +123,7 @@ pub fn Hold.publish_results(self) {
 
   output = @attempt.output()
   io.save("{output}/{stamp_name}", @attempt.stamp("results"), durable: false)
-
-  // A job that ran in a container may have left files that only root can open.
-  io.sync_tree(output) catch io.Error { reason: :denied, .. } { sync_whole_disk(output) }
+  @attempt.sync_output()
   @attempt.move_output(output, "results")
 }
 
@@ -140,6 +138,15 @@ fn Attempt.move_output(self, output: Path, area: Str) {
 
     return
   }
+}
+
+pub fn Attempt.sync_output(self) {
+  claim if succeeds {
+    io.sync_tree(@output()) returned _ or FileControl.sync_filesystem returned :done
+  }
+
+  // A job that ran in a container may have left files that only root can open.
+  io.sync_tree(@output()) catch io.Error { reason: :denied, .. } { sync_whole_disk(@output()) }
 }
 
 fn sync_whole_disk(path: Path) {
@@ -169,6 +176,7 @@ pub fn Attempt.keep_failed_output(self) {
   }
 
   if not io.exists(@output()) { return }  // An earlier examiner got this far, and then died.
+  @sync_output()
   if @is_stamped("failed") {
     @throw_away("{@top}/failed/{@name}", ["stdout", "stderr", "files"], stamp_name)
   }

@@ -1,4 +1,5 @@
 // A worker, which runs one job at a time until none is left.
+import io
 import tasks
 import ./attempt { Attempt, Hold }
 import ./board { Board, Experiment, Failure }
@@ -132,7 +133,11 @@ fn record_failure(hold: Hold, failure: Failure) {
   tasks.uncanceled(forever, () => hold.write_note(:failing))
   is_shutdown = is_stopped_within(doubt_after_failure)
   tasks.uncanceled(forever, () => {
-    if is_shutdown { hold.remove_note() } else { hold.write_note(:failed(failure)) }
+    if is_shutdown { return hold.remove_note() }
+
+    // From here on the failure counts even after a power cut, so its output has to last too.
+    if io.exists(hold.attempt.output()) { hold.attempt.sync_output() }
+    hold.write_note(:failed(failure))
   })
 }
 
