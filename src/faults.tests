@@ -185,6 +185,22 @@ test "a job isn't blamed for a few disk errors as it succeeds or is stopped" wit
   })
 }
 
+test "a solo trial that exits with 0 isn't set aside for a disk that's slow to recover"
+    with scenarios {
+  on_machine(() => {
+    Exec.register("solve", Script { steps: [:sleep(10s)] })
+    Exec.register_once("solve", Script { code: 1 })
+    add_job("a", "solve")
+    worker = start_command("q work")
+    wait(5s)
+    main_host().edit_disk((edit disk) => disk.failing_changes = List.filled(1000, 0))
+    wait(1m)
+    main_host().edit_disk((edit disk) => disk.failing_changes = [])
+    expect worker.wait_for_exit(1m) == 1
+    expect read_report() == "Waiting for a solo trial (1)\n  a: exited with code 1\n"
+  })
+}
+
 table Leftover | report: Str {
   running_job  | "Running (1)\n  a\n"
   failure      | "Waiting for a solo trial (1)\n  a: exited with code 3\n"
