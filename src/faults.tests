@@ -185,6 +185,28 @@ test "a job isn't blamed for a few disk errors as it succeeds or is stopped" wit
   })
 }
 
+test "however long the disk refuses, from whichever change on, a good job isn't blamed"
+    with scenarios {
+  set_time_limit(120s)
+  run_as_written()
+  step = each(0..=120)
+  outage = each(5s, 1m)
+  on_machine(() => {
+    Exec.register("solve", Script { steps: [:sleep(1s)] })
+    add_job("a", "solve")
+    main_host().edit_disk((edit disk) => disk.failing_changes = [step] + List.filled(1000, 0))
+    worker = start_command("q work")
+    wait(outage)
+    unmet = main_host().edit_disk((edit disk) => replace(edit disk.failing_changes, []))
+    if step == 120 { expect unmet.size == 1001 }  // So no step was left out.
+    expect worker.wait_for_exit(1m) == if unmet.size == 1001 { 0 } else { 1 }
+
+    second = run_command("q work")
+    expect second.exit_code == 0 and not (worker.stderr() + second.stderr).contains("solo")
+    expect read_report() == "Finished, with output in results/ (1)\n  a\n"
+  })
+}
+
 test "a solo trial that exits with 0 isn't set aside for a disk that's slow to recover"
     with scenarios {
   on_machine(() => {
