@@ -34,7 +34,8 @@ None.
 - A command that's missing or can't be run is a failure of the job, even if that's only because its
   program is still being written. If the start fails for a shortage or a disk error, the job is given
   back, and its worker pauses for 5 seconds.
-- A disk error ends a worker with exit code 1, and doesn't count against a job that hadn't failed.
+- A disk error ends a worker with exit code 1, and doesn't count against a job that hadn't failed. The
+  worker first waits for as long as the disk takes to let it show that.
 - A job has no time limit, so one that hangs holds up a solo trial and everything behind it.
 - A job gets its worker's environment and no input. What it leaves running is killed when it ends.
 - The output of an interrupted attempt is thrown away. Any that can't be removed goes in `trash/`,

@@ -10,12 +10,12 @@
 //
 // Anyone may write in those places, so output gets a stamp just before it's moved to one. That's a
 // file inside it, which names the queue and the place.
-import backoff
 import file_details
 import file_trees
 import io
 import json
 import system
+import tasks
 import unix
 import ./displaced
 import ./evidence { Evidence, Note }
@@ -61,10 +61,21 @@ pub fn Hold.write_note(self, note: Note) { @folder.save(note_name, json.encode(n
 // This needs no room on the disk, so it works when nothing else can be saved.
 pub fn Hold.remove_note(self) {
   @folder.remove(note_name) catch e {
-    // A note that stayed would have the job blamed for the disk's error.
-    backoff.retry_any_failure(() => @folder.remove(note_name), max_attempts: 6)
+    // A note that outlasted the lock would have the job blamed for the disk's error.
+    if @may_have_note() {
+      report.log(@attempt.name, "waiting for the disk to take a change")
+    }
+
+    while @may_have_note() and tasks.sleep(250ms) is :woke {
+      @folder.remove(note_name) catch _ {}
+    }
+
     fail e
   }
+}
+
+fn Hold.may_have_note(self) -> Bool {
+  @folder.exists(note_name) catch _ { true }
 }
 
 pub fn Attempt.evidence(self) -> Evidence {
