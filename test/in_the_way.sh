@@ -52,3 +52,10 @@ ln -s "$PWD/kept" linked/running/a
 ln -s "$PWD/kept" linked/failed/a
 "$PROGRAM" linked work
 test -f kept/output/x -a -L linked/displaced/1/a -a -L linked/displaced/2/a
+
+# She has linked results/ to a bigger disk, where the queue may not write. No work is wasted on that.
+"$PROGRAM" roomy add a touch ran
+ln -s "$PWD/kept" roomy/results
+start_worker roomy
+expect_status 1 $worker
+test ! -e ran
