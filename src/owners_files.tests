@@ -172,6 +172,19 @@ test "nothing at results/NAME has a say in a job's fate, or is lost" with scenar
   })
 }
 
+test "whatever is at results/ itself, a job only runs if its results can go there" with scenarios {
+  obstacle = each(Obstacle.file, Obstacle.empty_folder, Obstacle.folder, Obstacle.broken_link)
+  on_machine(() => {
+    Exec.register("solve", Script {})
+    add_job("a", "solve")
+    _ = obstacle.plant("q/results")
+    is_usable = obstacle is :empty_folder | :folder
+    expect run_command("q work").exit_code == if is_usable { 0 } else { 1 }
+    expect Exec.calls.size == if is_usable { 1 } else { 0 }
+    expect read_report().starts_with(if is_usable { "Finished" } else { "Waiting (1)" })
+  })
+}
+
 test "nothing is displaced onto something else" with scenarios {
   on_machine(() => {
     Exec.register("solve", Script { steps: [:sleep(10s)] })
