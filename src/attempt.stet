@@ -35,6 +35,7 @@ const note_name = "note"
 pub fn Attempt.begin(self) -> Hold {
   claim if succeeds { result.attempt == self }
 
+  @prepare_for_results()
   @discard()
   displaced.move_aside(@top, "running", @name)
   io.make_folders(@folder())
@@ -42,6 +43,13 @@ pub fn Attempt.begin(self) -> Hold {
   lock.lock(0s)
   io.make_folders(@files())
   Hold { attempt: self, lock, folder: io.Folder.open_to_edit(@folder()) }
+}
+
+// No work should be done if its results will have nowhere to go.
+fn Attempt.prepare_for_results(self) {
+  results: Path = "{@top}/results"
+  io.make_folders(results)
+  if not io.is_within(results, @top) { fail io.error(results, :link) }
 }
 
 // The kernel releases a lock when its last holder dies, however that happens. So unlike a heartbeat

@@ -68,7 +68,7 @@ test "how a job exited is only believed once a shutdown has had time to show" wi
 test "stopping a worker at any step doesn't count against its job" with scenarios {
   set_time_limit(120s)
   run_as_written()
-  step = each(1..=200)
+  step = each(1..=240)
   on_machine(() => {
     Exec.register("solve", Script { steps: [:sleep(1s)] })
     add_job("a", "solve")
@@ -80,7 +80,7 @@ test "stopping a worker at any step doesn't count against its job" with scenario
       _ => worker.signal(:term),
     )
 
-    if step == 200 { expect stop is none }  // So no step was left out.
+    if step == 240 { expect stop is none }  // So no step was left out.
     expect exit_code is some(0 | 143)
     expect read_report() == if read_file("q/results/a/stdout") is none { waiting } else { finished }
   })
