@@ -27,6 +27,18 @@ pub fn run(experiment: Experiment, hold: Hold) -> Outcome {
     (result is :succeeded) == (exec.wait_for_end returned :exited(0) and exec.stop never called)
   }
 
+  // It has failed exactly as its process did, and never because it was told to stop.
+  claim if succeeds { (result is :stopped) == (exec.stop called) }
+  claim if succeeds and result is not :stopped {
+    after exec.wait_for_end(_) returned end {
+      match end {
+        :exited(code) => code == 0 or result == :failed(:exited(code))
+        :killed(signal) => result == :failed(:killed(signal))
+        :timed_out | :gone => false
+      }
+    }
+  }
+
   // If its worker dies from here on, the note shows that the job was running.
   claim before exec.start(_, _) { last Hold.write_note(hold, :running) returned _ }
   claim exec.start.calls.size <= 1
