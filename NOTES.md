@@ -1,7 +1,21 @@
 # Notes
 
 ## Open questions
-None.
+1. Should a job keep the `PATH` that it was added with? It gets its worker's, so a worker that cron
+   starts after a reboot sets aside every job whose program isn't on cron's short `PATH`.
+2. Should a job's death by SIGKILL count even if its worker is stopped just afterward? It doesn't,
+   since a shutdown looks the same. But systemd can stop a whole service when one process runs out of
+   memory, and then that job is retried without end and never found out.
+3. Should results belong to a command as well as a name? If the board is lost and a name is added
+   again with another command, it's called finished, with the old command's results.
+4. Should a success be kept when its results can't be moved into place, as when `displaced` is a file?
+   It's thrown away, so a worker that's restarted runs that job again and again.
+5. Should the queue go on when a failure's output can't be saved, as on a full disk or when `failed` is
+   a file? Every command exits with 1 until that's mended, even `report`. The alternative loses the log.
+6. Must queues from before the stamps still open? For their sake, any folder with an empty `lock` is a
+   queue, and its `results/NAME` with a `stdout` and a `stderr` makes a job finished without running.
+7. Is 0.1 seconds long enough to doubt an exit with 0? A job that exits with 0 on SIGTERM, more than
+   that before its worker is stopped, has half a result saved. A longer wait slows every job.
 
 ## Rules that always hold
 1. An interruption that only a reboot explains never counts against a job, even one that may have
@@ -43,4 +57,4 @@ None.
 - A failure's output replaces that of the job's last failure. If an earlier version saved that, it has
   no stamp, so it's displaced and not deleted.
 - A worker exits with 1 if its queue is deleted, moved or made again, or loses `.culprit.json`.
-- A name is 1 to 255 bytes, with no slash, space or control character, and no dot at the start.
+- A name is 1 to 255 bytes, with no slash, no ASCII space or control character, and no dot at the start.

@@ -81,8 +81,7 @@ pub fn run(experiment: Experiment, hold: Hold) -> Outcome {
 }
 
 // Says what's wrong with a command that didn't start, unless the machine is to blame. A job that's
-// refused keeps its place and holds up the rest, so any error that's not known to pass is the
-// job's.
+// refused keeps its place and holds up the rest, so only a shortage or a disk error is excused.
 fn commands_fault(reason: system.FsError, cause: unix.SystemError?) -> Text? {
   // With no cause, the start was refused before the kernel was asked to run the command.
   error = cause else {

@@ -7,7 +7,8 @@ set -eu
 cat > job <<'END'
 if [ -e started ]; then flock -ns held true || touch met; exit 0; fi
 echo $PPID > tracker
-flock held sh -c 'touch started; sleep 3' 100>&- > /dev/null 2>&1
+flock held timeout 40 sh -c 'touch started; until [ -e lost ]; do sleep 0.1; done; sleep 3' \
+  100>&- > /dev/null 2>&1
 END
 
 add_jobs() { for name in "$@"; do "$PROGRAM" q add "$name" bash ../job; done; }
@@ -26,6 +27,7 @@ try() {
   start_worker q
   wait_for test -e started
   "$1"
+  touch lost
   add_jobs "${@:2}"
   "$PROGRAM" q report > report
   # If the job is still there after the report, the report has to show it as running.
