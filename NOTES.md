@@ -1,8 +1,6 @@
 # Notes
 
 ## Open questions
-1. Should a job keep the `PATH` that it was added with? It gets its worker's, so a worker that cron
-   starts after a reboot sets aside every job whose program isn't on cron's short `PATH`.
 2. Should a job's death by SIGKILL count even if its worker is stopped just afterward? It doesn't,
    since a shutdown looks the same. But systemd can stop a whole service when one process runs out of
    memory, and then that job is retried without end and never found out.
@@ -51,7 +49,8 @@
 - A disk error ends a worker with exit code 1, and doesn't count against a job that hadn't failed. The
   worker first waits for as long as the disk takes to let it show that.
 - A job has no time limit, so one that hangs holds up a solo trial and everything behind it.
-- A job gets its worker's environment and no input. What it leaves running is killed when it ends.
+- A job gets no input. What it leaves running is killed when it ends.
+- An empty `PATH` is kept like any other. A relative folder in one starts from the job's folder.
 - The output of an interrupted attempt is thrown away. Any that can't be removed goes in `trash/`,
   with whatever else was in its folder.
 - A failure's output replaces that of the job's last failure. If an earlier version saved that, it has

@@ -4,7 +4,12 @@ import ./combinations
 import ./names { Name }
 
 // What to run, and the folder to run it in.
-pub data Experiment { program: Text, arguments: List<Text>, folder: Text }
+pub data Experiment {
+  program: Text,
+  arguments: List<Text>,
+  folder: Text,
+  search_path: Text? = none,  // This is its PATH. With none, it gets its worker's.
+}
 
 pub type Failure = exited(Int) | killed(Int) | not_started(Text) | worker_died
 
@@ -89,8 +94,14 @@ pub fn Job.is_pending(self) -> Bool { @standing is :waiting | :suspect(_) }
 pub fn Board.new() -> Board { Board {} }
 
 // Adding the same job again changes nothing, so a script of adds can be rerun after a power cut.
+// That may be from another shell, so its PATH isn't compared.
 pub fn Board.add(edit self, name: Name, experiment: Experiment) {
-  claim fails == ((old @jobs).get(name) is some(job) and job.experiment != experiment)
+  claim fails
+    == ((old @jobs).get(name) is some(job)
+      and (job.experiment.program != experiment.program
+        or job.experiment.arguments != experiment.arguments
+        or job.experiment.folder != experiment.folder))
+
   claim if (old @jobs).has(name) { identical(self, old self) }
 
   // A new job waits at the end of the queue, and the others are as they were.
@@ -102,7 +113,8 @@ pub fn Board.add(edit self, name: Name, experiment: Experiment) {
   claim same_apart_from(name, @jobs, old @jobs)
 
   if @jobs.get(name) is some(job) {
-    if job.experiment != experiment { fail Refusal.name_taken }
+    repeated = Experiment { ..experiment, search_path: job.experiment.search_path }
+    if job.experiment != repeated { fail Refusal.name_taken }
     return
   }
 

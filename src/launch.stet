@@ -57,6 +57,8 @@ pub fn run(experiment: Experiment, hold: Hold) -> Outcome {
     error: :conn(stderr.id()),
     folder: system.any_path(experiment.folder),
     env: [exec.Variable { name: processes.output_variable, value: attempt.real_files() }],
+    // The program is looked for in this PATH too.
+    settings: if experiment.search_path is some(path) { [exec.any_env("PATH", path)] } else { [] },
     // Everything that the job starts dies with it or with this worker. The lock is held until then,
     // so a solo trial can't begin beside what's left of another job.
     group: :tree(0s),

@@ -47,7 +47,13 @@ fn add(top: Path, name: Name, command: [Text]) -> u8 {
   program = words.first()
     else return cli.report(cli.invalid("culprit", "add needs a command after the job's name"))
 
-  experiment = Experiment { program, arguments: words[1..], folder: io.real_path(".") }
+  experiment = Experiment {
+    program,
+    arguments: words[1..],
+    folder: io.real_path("."),
+    search_path: Env.get("PATH").map(path => "{path}"),
+  }
+
   change_job(Store.create(top), name, (edit board) => board.add(name, experiment))
 }
 
