@@ -20,6 +20,26 @@ kill -TERM $(cat pids) $worker
 expect_status 143 $worker
 printf 'Waiting (1)\n  victim\n' | expect_report down
 
+# systemd stops a service just after the kernel has killed one of its processes for its memory.
+"$PROGRAM" oom add hog sh -c 'touch hog.ran; kill -KILL $$'
+"$PROGRAM" oom add next true
+for _ in 1 2; do
+  rm -f hog.ran
+  start_worker oom
+  wait_for test -e hog.ran
+  sleep 0.5
+  kill -TERM $worker
+  expect_status 143 $worker
+  "$PROGRAM" oom report | grep -qx '  hog: was killed by SIGKILL'
+done
+"$PROGRAM" oom work
+expect_report oom <<'END'
+Finished, with output in results/ (1)
+  next
+Set aside after failing alone, with output in failed/ (1)
+  hog: was killed by SIGKILL
+END
+
 # A job dies with its worker, even a part of it that has left for a session of its own. That part
 # holds a lock, so the solo trial fails if it's still there.
 cat > escape <<'END'
