@@ -3,10 +3,11 @@ import exec { Script }
 import sim
 import unix { SignalKind }
 import server/scenarios { HostProcess, read_file, start_command, wait }
-import ./helpers { add_job, on_machine, read_report }
+import ./helpers { add_job, change_boot, cut_power, on_machine, read_report }
 
 const waiting = "Waiting (1)\n  a\n"
 const finished = "Finished, with output in results/ (1)\n  a\n"
+const rebooted = "Cut off by a reboot, and not blamed for it (1)\n  a: 1 time\n"
 const suspect = "Waiting for a solo trial (1)\n  a: "
 
 // Returns a few milliseconds before the job starts.
@@ -62,6 +63,40 @@ test "how a job exited is only believed once a shutdown has had time to show" wi
     worker.signal(timing.signal)
     wait(1s)
     expect read_report() == timing.report
+  })
+}
+
+type Sequel = stop | stop_and_kill | kill | stop_and_reboot | stop_report_and_reboot | power_cut
+
+test "whatever follows a job's death, SIGKILL is only excused by a reboot" with scenarios {
+  signal = each(SignalKind.kill, SignalKind.term, SignalKind.hup, SignalKind.segv)
+  sequel = each(Sequel.all)
+  delay = each(50ms, 700ms, 1.9s)
+  on_machine(() => {
+    Exec.register("solve", Script { steps: [:sleep(1h)] })
+    Exec.wait.answer_next(:killed(signal.number))
+    worker = start_job()
+    wait(delay)
+    if sequel is not :kill | :power_cut { worker.signal(:term) }
+    wait(20ms)
+    match sequel {
+      :stop => {}
+      :stop_and_kill | :kill => worker.signal(:kill)
+      :stop_and_reboot => change_boot()
+      :stop_report_and_reboot => {
+        _ = read_report()
+        cut_power()
+      }
+      :power_cut => cut_power()
+    }
+
+    wait(1s)
+    expect read_report() == match sequel {
+      :stop_and_reboot | :power_cut => "{rebooted}{waiting}"
+      _ if signal is :kill => "{suspect}was killed by SIGKILL\n"
+      :kill => "{suspect}its worker died\n"
+      else => waiting
+    }
   })
 }
 
