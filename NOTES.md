@@ -1,9 +1,6 @@
 # Notes
 
 ## Open questions
-2. Should a job's death by SIGKILL count even if its worker is stopped just afterward? It doesn't,
-   since a shutdown looks the same. But systemd can stop a whole service when one process runs out of
-   memory, and then that job is retried without end and never found out.
 3. Should results belong to a command as well as a name? If the board is lost and a name is added
    again with another command, it's called finished, with the old command's results.
 4. Should a success be kept when its results can't be moved into place, as when `displaced` is a file?
@@ -41,6 +38,9 @@
 - SIGTERM, SIGINT or SIGHUP stops a worker. Its job gets SIGTERM, and SIGKILL 10 seconds later.
 - A shutdown may reach a job first. So a failure doesn't count if the worker is stopped or the machine
   goes down in the next 2 seconds, and nor does an exit with 0 if that happens in the next 0.1.
+- A death by SIGKILL is the exception. If the worker is stopped or killed in those 2 seconds, the job
+  "was killed by SIGKILL" all the same, unless the machine reboots before the claim is examined.
+- A stop comes first if the worker hears of it before the last of the job's processes has gone.
 - A job is finished once its results are saved. If it's cut off between its exit and that, it reruns.
 - Killing a worker with SIGKILL counts against its job, since that's what a memory shortage does.
 - A command that's missing or can't be run is a failure of the job, even if that's only because its

@@ -90,7 +90,7 @@ pub fn Attempt.evidence(self) -> Evidence {
   Evidence { has_results: @has_results(), note: @read_note() }
 }
 
-pub fn Attempt.has_failed(self) -> Bool { @read_note() is some(:failing | :failed(_)) }
+pub fn Attempt.has_failed(self) -> Bool { @read_note() is some(:failing | :killed | :failed(_)) }
 
 pub fn Attempt.has_results(self) -> Bool {
   @is_stamped("results") or (@has_unstamped_results and @seems_published())

@@ -7,9 +7,13 @@ import ./board { Claim, Ending, Failure }
 pub type Note =
   | running
   | failing  // The job has died, but a shutdown may yet turn out to be the cause.
+  | killed   // It has died by SIGKILL, which a reboot excuses and its worker's stop doesn't.
   | failed(Failure)
 
 pub Note is Json { is_saved = true }
+
+// This is how the kernel ends a process when memory runs out.
+pub const sigkill: Failure = :killed(9)
 
 pub data Evidence { has_results: Bool, note: Note? }
 
@@ -28,6 +32,11 @@ pub fn Evidence.ending(self, held: Claim, boot: Str) -> Ending {
     result is :failed(:worker_died)
   }
 
+  // Short of a reboot, a death by SIGKILL counts whatever became of the worker.
+  claim if held.boot == boot and @note is some(:killed) and not @has_results {
+    result == :failed(:killed(9))
+  }
+
   // A job that hadn't started or had succeeded is never blamed, and only a new boot is a reboot.
   claim if @note is none { result is not :failed(_) }
   claim (result is :rebooted)
@@ -37,6 +46,7 @@ pub fn Evidence.ending(self, held: Claim, boot: Str) -> Ending {
   match @note {
     some(:failed(failure)) => :failed(failure)
     _ if held.boot != boot => :rebooted
+    some(:killed) => :failed(sigkill)
     some(:running | :failing) => :failed(:worker_died)
     none => :given_back
   }

@@ -3,6 +3,7 @@ import io
 import tasks
 import ./attempt { Attempt, Hold }
 import ./board { Board, Experiment, Failure }
+import ./evidence { sigkill }
 import ./launch
 import ./report
 import ./store { Store }
@@ -95,6 +96,17 @@ fn run(take assignment: Assignment) {
     }
   }
 
+  // A death by SIGKILL is noted exactly when one was seen, and no stop takes that back.
+  claim before Hold.write_note(blamed, note) {
+    if note is :killed { last launch.run(_, blamed) returned :failed(:killed(9)) }
+  }
+
+  claim if succeeds {
+    after launch.run(_, ran) returned :failed(:killed(9)) {
+      Hold.write_note(ran, :killed) returned _ and Hold.remove_note never called
+    }
+  }
+
   // Unless the worker is stopped, every success is saved and every failure is written down.
   claim if succeeds and not is_stopped_within returned true {
     after launch.run(_, ran) returned outcome {
@@ -130,8 +142,11 @@ fn record_success(hold: Hold) {
 }
 
 fn record_failure(hold: Hold, failure: Failure) {
-  tasks.uncanceled(forever, () => hold.write_note(:failing))
+  // A shutdown starts with SIGTERM. A stop that follows SIGKILL is more likely to be its effect.
+  is_killed = failure == sigkill
+  tasks.uncanceled(forever, () => hold.write_note(if is_killed { :killed } else { :failing }))
   is_shutdown = is_stopped_within(doubt_after_failure)
+  if is_shutdown and is_killed { return }
   tasks.uncanceled(forever, () => {
     if is_shutdown { return hold.remove_note() }
 
