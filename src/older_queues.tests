@@ -89,3 +89,18 @@ test "two commands that open an older queue at once give it one id" with scenari
     expect run_command("q work").exit_code == 0 and Exec.calls.size == 1
   })
 }
+
+test "older results count for any command, with a stamp or without" with scenarios {
+  on_machine(() => {
+    write_older_queue("finished")
+    if each(true, false) {
+      write_file("q/.culprit.json", `{"id":"old","unstamped":[]}`)
+      write_file("q/results/a/.culprit-stamp", "old results/a\n")
+      if each(true, false) { remove_file("q/.culprit.json") }
+    }
+
+    remove_file("q/board.json")
+    add_job("a", "plot")
+    expect run_command("q work").stderr == "a: finished\n"
+  })
+}

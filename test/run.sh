@@ -33,3 +33,9 @@ test "$(cat q/results/hello/files/at)" = "$(pwd -P)/lab"
 test "$(cat q/results/سلام/stdout)" = "$(printf 'not UTF-8: \377')"
 test "$(cat q/failed/segfault/stdout)" = dying
 test -z "$(ls q/running)"
+
+# Results still count when their project has been moved, and its jobs added from the new place.
+mv lab moved
+rm q/board.json
+(cd moved && "$PROGRAM" ../q add سلام ./local "$(printf 'not UTF-8: \377')")
+test "$("$PROGRAM" q work 2>&1)" = 'سلام: finished'
