@@ -1,8 +1,6 @@
 # Notes
 
 ## Open questions
-3. Should results belong to a command as well as a name? If the board is lost and a name is added
-   again with another command, it's called finished, with the old command's results.
 4. Should a success be kept when its results can't be moved into place, as when `displaced` is a file?
    It's thrown away, so a worker that's restarted runs that job again and again.
 5. Should the queue go on when a failure's output can't be saved, as on a full disk or when `failed` is
@@ -23,6 +21,7 @@
 7. A job is called finished only if it exited with 0 and its results were saved whole.
 8. The queue never deletes or overwrites a file of the owner's, apart from the output of a job's own
    attempts.
+9. No job is called finished on results that are known to be another command's.
 
 ## Other rules
 - Combinations are kept apart by kind, so what is learned from `fluid.1` and `mesh.1` protects
@@ -55,5 +54,6 @@
   with whatever else was in its folder.
 - A failure's output replaces that of the job's last failure. If an earlier version saved that, it has
   no stamp, so it's displaced and not deleted.
+- A command is compared word for word, so `./sim` isn't `sim`, and editing a program changes nothing.
 - A worker exits with 1 if its queue is deleted, moved or made again, or loses `.culprit.json`.
 - A name is 1 to 255 bytes, with no slash, no ASCII space or control character, and no dot at the start.

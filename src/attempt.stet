@@ -9,7 +9,7 @@
 //   trash/               output that this user isn't allowed to remove
 //
 // Anyone may write in those places, so output gets a stamp just before it's moved to one. That's a
-// file inside it, which names the queue and the place.
+// file inside it, which names the queue and the place, and for results, the command that made them.
 import file_details
 import file_trees
 import io
@@ -17,10 +17,12 @@ import json
 import system
 import tasks
 import unix
+import ./board { Experiment }
 import ./displaced
 import ./evidence { Evidence, Note }
 import ./names { Name }
 import ./report
+import ./stamps { Stamp }
 
 pub data Attempt { top: Path, name: Name, queue_id: Text, has_unstamped_results: Bool = false }
 
@@ -86,14 +88,26 @@ fn Hold.may_have_note(self) -> Bool {
   @folder.exists(note_name) catch _ { true }
 }
 
-pub fn Attempt.evidence(self) -> Evidence {
-  Evidence { has_results: @has_results(), note: @read_note() }
+pub fn Attempt.evidence(self, experiment: Experiment) -> Evidence {
+  claim if succeeds {
+    Attempt.has_results(self, experiment) returned result.has_results
+  }
+
+  Evidence { has_results: @has_results(experiment), note: @read_note() }
 }
 
 pub fn Attempt.has_failed(self) -> Bool { @read_note() is some(:failing | :killed | :failed(_)) }
 
-pub fn Attempt.has_results(self) -> Bool {
-  @is_stamped("results") or (@has_unstamped_results and @seems_published())
+pub fn Attempt.has_results(self, experiment: Experiment) -> Bool {
+  // Results that name a command count for no other, even if the queue has lost its id since.
+  claim if succeeds and result {
+    last read_stamp(@results()) returned found
+      and (found?.command is none or found?.command == [experiment.program] + experiment.arguments)
+  }
+
+  found = read_stamp(@results())
+  if found?.command is some(command) and command != experiment.command() { return false }
+  @is_own(found, "results") or (@has_unstamped_results and @seems_published())
 }
 
 // Results from before there were stamps can only be known by their shape. They aren't the queue's
@@ -106,18 +120,27 @@ pub fn Attempt.seems_published(self) -> Bool {
     and not io.exists(@note_file())
 }
 
-fn Attempt.stamp(self, area: Str) -> Text { "{@queue_id} {area}/{@name}\n" }
+fn Attempt.stamp(self, area: Str) -> Stamp {
+  Stamp { queue_id: @queue_id, place: "{area}/{@name}" }
+}
+
+fn Attempt.results_stamp(self, experiment: Experiment) -> Stamp {
+  Stamp { ..@stamp("results"), command: experiment.command() }
+}
+
+fn Attempt.is_own(self, found: Stamp?, area: Str) -> Bool {
+  found is some(stamp) and Stamp { ..stamp, command: none } == @stamp(area)
+}
 
 fn Attempt.is_stamped(self, area: Str) -> Bool {
-  folder: Path = "{@top}/{area}/{@name}"
-  file: Path = "{folder}/{stamp_name}"
-  if kind_at(folder) != :folder or kind_at(file) != :file { return false }
-  stamp = @stamp(area)
-  found = io.read(file, stamp.size) catch io.Error { reason: :too_large | :denied, .. } {
-    return false
-  }
+  @is_own(read_stamp("{@top}/{area}/{@name}"), area)
+}
 
-  found == stamp.bytes
+fn read_stamp(folder: Path) -> Stamp? {
+  file: Path = "{folder}/{stamp_name}"
+  if kind_at(folder) != :folder or kind_at(file) != :file { return none }
+  saved = io.read(file) catch io.Error { reason: :denied, .. } { return none }
+  stamps.decode(saved)
 }
 
 // A link isn't followed. What the queue may not look at isn't something that it saved.
@@ -127,7 +150,7 @@ fn kind_at(path: Path) -> system.FileKind? {
 }
 
 // The rename is the moment that a job becomes finished.
-pub fn Hold.publish_results(self) {
+pub fn Hold.publish_results(self, experiment: Experiment) {
   claim before Attempt.move_output(_, from, _) {
     io.sync_tree(from) returned _ or FileControl.sync_filesystem returned :done
   }
@@ -141,7 +164,7 @@ pub fn Hold.publish_results(self) {
   }
 
   output = @attempt.output()
-  io.save("{output}/{stamp_name}", @attempt.stamp("results"), durable: false)
+  io.save("{output}/{stamp_name}", @attempt.results_stamp(experiment).encode(), durable: false)
   @attempt.sync_output()
   @attempt.move_output(output, "results")
 }
@@ -200,7 +223,7 @@ pub fn Attempt.keep_failed_output(self) {
     @throw_away("{@top}/failed/{@name}", ["stdout", "stderr", "files"], stamp_name)
   }
 
-  io.save("{@output()}/{stamp_name}", @stamp("failed"))
+  io.save("{@output()}/{stamp_name}", @stamp("failed").encode())
   @move_output(@output(), "failed")
 }
 

@@ -87,6 +87,9 @@ pub table Refusal | message: LogLine {
   finished        | "has finished, and its results are kept"
 }
 
+// Results belong to this much of an experiment, since a project may be moved.
+pub fn Experiment.command(self) -> List<Text> { [@program] + @arguments }
+
 pub fn Job.is_suspect(self) -> Bool { @standing is :suspect(_) }
 
 pub fn Job.is_pending(self) -> Bool { @standing is :waiting | :suspect(_) }

@@ -9,7 +9,7 @@ import io
 import json
 import uuid
 import ./attempt { Attempt, real_running_folder }
-import ./board { Board, Claim, Ending }
+import ./board { Board, Claim, Ending, Experiment }
 import ./boot
 import ./identity { Identity }
 import ./names { Name }
@@ -139,8 +139,11 @@ pub fn Store.change<R, E>(self, make_change: fn(edit Board) -> R fails E) -> R {
 fn Store.examine_claims(self, edit board: Board) {
   // A claim is only ended in the way that its examination showed.
   claim before Board.settle(_, name, ending) {
-    any Store.examine(_, examined, held) returned found {
-      examined == name and (old board).claims.get(name) == held and found == ending
+    any Store.examine(_, examined, held, experiment) returned found {
+      examined == name
+        and (old board).claims.get(name) == held
+        and (old board).jobs.get(name)?.experiment == experiment
+        and found == ending
     }
   }
 
@@ -158,7 +161,9 @@ fn Store.examine_claims(self, edit board: Board) {
 
   var endings = List<(Name, Ending)>()
   for name, held in board.claims {
-    if @examine(name, held) is some(ending) { endings.push((name, ending)) }
+    if @examine(name, held, board.jobs[name].experiment) is some(ending) {
+      endings.push((name, ending))
+    }
   }
 
   for (name, ending) in endings {
@@ -179,15 +184,16 @@ fn Store.examine_claims(self, edit board: Board) {
 }
 
 // Says how a claim ended, if it has, and leaves the job's output where the board will say it is.
-fn Store.examine(self, name: Name, held: Claim) -> Ending? {
+fn Store.examine(self, name: Name, held: Claim, experiment: Experiment) -> Ending? {
   // A claim lasts as long as its lock, and until then its worker may still be writing.
   claim if succeeds {
     last Attempt.is_alive(@attempt(name)) returned is_alive and is_alive == (result is none)
   }
 
-  claim before Attempt.evidence(ended) { last Attempt.is_alive(ended) returned false }
+  claim before Attempt.evidence(ended, _) { last Attempt.is_alive(ended) returned false }
   claim if succeeds and result is some(ending) {
-    last Attempt.evidence(@attempt(name)) returned found and ending == found.ending(held, @boot)
+    last Attempt.evidence(@attempt(name), experiment) returned found
+      and ending == found.ending(held, @boot)
   }
 
   // A power cut can't leave a finished job without its results.
@@ -197,7 +203,7 @@ fn Store.examine(self, name: Name, held: Claim) -> Ending? {
 
   attempt = @attempt(name)
   if attempt.is_alive() { return none }
-  ending = attempt.evidence().ending(held, @boot)
+  ending = attempt.evidence(experiment).ending(held, @boot)
   if ending is :finished { attempt.sync_results() }
   if ending is :failed(_) { attempt.keep_failed_output() }
   ending

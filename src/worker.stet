@@ -80,11 +80,13 @@ fn take_turn(store: Store, edit board: Board) -> Turn {
 // This leaves evidence and drops the lock. The claim is then settled as an abandoned one would be,
 // by whoever next reads the board.
 fn run(take assignment: Assignment) {
-  claim before launch.run(_, started) { last Attempt.has_results(started.attempt) returned false }
+  claim before launch.run(experiment, started) {
+    last Attempt.has_results(started.attempt, experiment) returned false
+  }
 
-  // Only a job that exited with 0 has its output saved as results.
-  claim before Hold.publish_results(published) {
-    last launch.run(_, published) returned :succeeded
+  // Only a job that exited with 0 has its output saved as results, and as that command's.
+  claim before Hold.publish_results(published, experiment) {
+    last launch.run(experiment, published) returned :succeeded
       and last is_stopped_within returned false
       and Hold.remove_note(published) returned _
   }
@@ -111,7 +113,7 @@ fn run(take assignment: Assignment) {
   claim if succeeds and not is_stopped_within returned true {
     after launch.run(_, ran) returned outcome {
       match outcome {
-        :succeeded => Hold.publish_results(ran) returned _
+        :succeeded => Hold.publish_results(ran, _) returned _
         :failed(failure) => Hold.write_note(ran, :failed(failure)) returned _
         :stopped | :refused(_) => true
       }
@@ -120,10 +122,10 @@ fn run(take assignment: Assignment) {
 
   hold = assignment.hold
   attempt = hold.attempt
-  if attempt.has_results() { return }  // The results can outlast the board.
+  if attempt.has_results(assignment.experiment) { return }  // The results can outlast the board.
   report.log(attempt.name, if assignment.is_solo { "starting its solo trial" } else { "starting" })
   match launch.run(assignment.experiment, hold) {
-    :succeeded => record_success(hold)
+    :succeeded => record_success(hold, assignment.experiment)
     :failed(failure) => record_failure(hold, failure)
     :stopped => {}
     :refused(reason) => {
@@ -135,10 +137,10 @@ fn run(take assignment: Assignment) {
 }
 
 // A job that's told to stop may exit with 0, and leave half a result.
-fn record_success(hold: Hold) {
+fn record_success(hold: Hold, experiment: Experiment) {
   tasks.uncanceled(forever, () => hold.remove_note())
   if is_stopped_within(doubt_after_success) { return }
-  tasks.uncanceled(forever, () => hold.publish_results())
+  tasks.uncanceled(forever, () => hold.publish_results(experiment))
 }
 
 fn record_failure(hold: Hold, failure: Failure) {

@@ -1,0 +1,29 @@
+// What the queue writes inside a job's output, to know it by.
+import json
+
+pub data Stamp {
+  queue_id: Text,
+  place: Text,                  // This is results/NAME or failed/NAME.
+  command: List<Text>? = none,  // Only results have this, and an earlier version's don't.
+}
+
+pub fn Stamp.encode(self) -> Text {
+  second_line = if @command is some(words) { "{json.encode(words)}\n" } else { "" }
+  "{@queue_id} {@place}\n{second_line}"
+}
+
+pub fn decode(saved: [u8]) -> Stamp? {
+  (first_line, some(rest)) = (try saved.utf8()).cut('\n') else return none
+  (queue_id, some(place)) = first_line.cut(' ') else return none
+  if rest.is_empty() { return Stamp { queue_id, place } }
+  Stamp { queue_id, place, command: try json.try_decode<List<Text>>(rest) }
+}
+
+expect decode("id results/a\n") == Stamp { queue_id: "id", place: "results/a" }
+expect decode("id results/a\n[\"solve\",\"1\"]\n")?.command == ["solve", "1"]
+expect decode(each("", "id results/a", "id\n", "id results/a\n[\"solve\",")) is none
+
+test "any command can be read back from its stamp" (command: List<Text>?) {
+  stamp = Stamp { queue_id: "id", place: "results/a", command }
+  expect decode(stamp.encode()) == stamp
+}
