@@ -59,3 +59,18 @@ ln -s "$PWD/kept" roomy/results
 start_worker roomy
 expect_status 1 $worker
 test ! -e ran
+
+# A success waits until there's somewhere to put her folder. This job would fail if it ran twice.
+"$PROGRAM" blocked add once sh -c 'mkdir once.ran && echo done'
+mkdir -p blocked/results/once
+touch blocked/results/once/mine blocked/displaced
+for _ in 1 2; do
+  start_worker blocked 2> log
+  expect_status 1 $worker
+  grep -q '^culprit: .*displaced' log
+  printf 'Waiting (1)\n  once\n' | expect_report blocked
+done
+rm blocked/displaced
+"$PROGRAM" blocked work
+printf 'Finished, with output in results/ (1)\n  once\n' | expect_report blocked
+test "$(cat blocked/results/once/stdout)" = done -a -f blocked/displaced/1/once/mine
