@@ -11,6 +11,10 @@ pub fn on_machine(scene: fn()) {
   scenarios.run(main.main, autostart: false, files: [(boot_file, "first\n")], scene)
 }
 
+pub fn on_disk<R>(act: fn() -> R fails io.Error) -> R {
+  main_host().run_function(() => act() catch e { panic("{e}") })
+}
+
 pub fn change_boot() {
   last = read_file(boot_file) else panic("the machine has a boot id")
   write_file(boot_file, "after {last}")

@@ -3,14 +3,8 @@ import exec { Script }
 import file_details
 import io
 import system
-import server/scenarios {
-  main_host, read_file, remove_file, run_command, start_command, wait, write_file,
-}
-import ./helpers { add_job, cut_power, on_machine, read_report, refusal }
-
-fn on_disk<R>(act: fn() -> R fails io.Error) -> R {
-  main_host().run_function(() => act() catch e { panic("{e}") })
-}
+import server/scenarios { read_file, remove_file, run_command, start_command, wait, write_file }
+import ./helpers { add_job, cut_power, on_disk, on_machine, read_report, refusal }
 
 // What's at a path, and everything below it.
 fn describe_tree(top: Path) -> List<Text> {
