@@ -1,8 +1,6 @@
 # Notes
 
 ## Open questions
-4. Should a success be kept when its results can't be moved into place, as when `displaced` is a file?
-   It's thrown away, so a worker that's restarted runs that job again and again.
 5. Should the queue go on when a failure's output can't be saved, as on a full disk or when `failed` is
    a file? Every command exits with 1 until that's mended, even `report`. The alternative loses the log.
 6. Must queues from before the stamps still open? For their sake, any folder with an empty `lock` is a
@@ -22,6 +20,7 @@
 8. The queue never deletes or overwrites a file of the owner's, apart from the output of a job's own
    attempts.
 9. No job is called finished on results that are known to be another command's.
+10. A job whose whole output was kept is never run again, unless the owner removes it.
 
 ## Other rules
 - Combinations are kept apart by kind, so what is learned from `fluid.1` and `mesh.1` protects
@@ -40,7 +39,10 @@
 - A death by SIGKILL is the exception. If the worker is stopped or killed in those 2 seconds, the job
   "was killed by SIGKILL" all the same, unless the machine reboots before the claim is examined.
 - A stop comes first if the worker hears of it before the last of the job's processes has gone.
-- A job is finished once its results are saved. If it's cut off between its exit and that, it reruns.
+- A job's output is whole once it has been synced and stamped, just after its exit with 0. If it's cut
+  off before that, or the sync fails, it reruns.
+- A job whose output is kept is reported as waiting, or as waiting for its solo trial, and keeps its
+  place. So each worker that reaches it exits with 1 until the way is clear.
 - Killing a worker with SIGKILL counts against its job, since that's what a memory shortage does.
 - A command that's missing or can't be run is a failure of the job, even if that's only because its
   program is still being written. If the start fails for a shortage or a disk error, the job is given

@@ -2,6 +2,7 @@
 //
 //   running/NAME/lock    held by the worker and by the job's processes
 //   running/NAME/note    an evidence.Note
+//   running/NAME/stamp   the stamp that the output will get if the job succeeds
 //   running/NAME/output  the job's stdout, stderr and files/
 //   results/NAME         the output of the attempt that succeeded
 //   failed/NAME          the output of the latest attempt that failed
@@ -10,6 +11,7 @@
 //
 // Anyone may write in those places, so output gets a stamp just before it's moved to one. That's a
 // file inside it, which names the queue and the place, and for results, the command that made them.
+// Output that has such a stamp is whole, so it's *kept* in running/ until it can be moved.
 import file_details
 import file_trees
 import io
@@ -28,23 +30,52 @@ pub data Attempt { top: Path, name: Name, queue_id: Text, has_unstamped_results:
 
 // A worker's hold on its attempt, whose lock keeps the claim alive. The note is only changed
 // through the open folder, since the path may come to lead nowhere, or to a later attempt.
-pub type Hold { pub readonly attempt: Attempt, pub readonly lock: io.File, folder: io.Folder }
+pub type Hold {
+  pub readonly attempt: Attempt,
+  pub readonly lock: io.File,
+  pub readonly has_kept_output: Bool,
+  folder: io.Folder,
+}
 
 const stamp_name = ".culprit-stamp"
 const note_name = "note"
+const unused_stamp_name = "stamp"
 
-// Clears away any earlier attempt.
-pub fn Attempt.begin(self) -> Hold {
+// Clears away any earlier attempt, unless that has this command's kept output.
+pub fn Attempt.begin(self, experiment: Experiment) -> Hold {
   claim if succeeds { result.attempt == self }
+  claim if succeeds {
+    any Attempt.kept_command(looked_at) returned kept {
+      looked_at == self
+        and result.has_kept_output == (kept == [experiment.program] + experiment.arguments)
+    }
+  }
 
   @prepare_for_results()
-  @discard()
-  displaced.move_aside(@top, "running", @name)
-  io.make_folders(@folder())
+  has_kept_output = @kept_command() == experiment.command()
+  if not has_kept_output {
+    @discard()
+    displaced.move_aside(@top, "running", @name)
+    io.make_folders(@folder())
+  }
+
   lock = io.open_to_write(@lock_file())  // This comes first, since it marks the folder as ours.
   lock.lock(0s)
-  io.make_folders(@files())
-  Hold { attempt: self, lock, folder: io.Folder.open_to_edit(@folder()) }
+  if not has_kept_output {
+    io.make_folders(@files())
+
+    // The job may leave no room on the disk for this.
+    io.save(@unused_stamp(), @results_stamp(experiment).encode())
+  }
+
+  Hold { attempt: self, lock, has_kept_output, folder: io.Folder.open_to_edit(@folder()) }
+}
+
+// The command that made the kept output, if there is any. The queue's id may have been lost since.
+fn Attempt.kept_command(self) -> List<Text>? {
+  if kind_at(@folder()) != :folder { return none }
+  found = try read_stamp(@output())
+  if found.place == @stamp("results").place { found.command } else { none }
 }
 
 // No work should be done if its results will have nowhere to go.
@@ -149,13 +180,15 @@ fn kind_at(path: Path) -> system.FileKind? {
   found?.kind
 }
 
-// The rename is the moment that a job becomes finished.
-pub fn Hold.publish_results(self, experiment: Experiment) {
-  claim before Attempt.move_output(_, from, _) {
-    io.sync_tree(from) returned _ or FileControl.sync_filesystem returned :done
+// Once the output has its stamp, the job won't be run again. The move is what makes it finished.
+pub fn Hold.publish_results(self) {
+  claim before io.rename_new(_, _) {
+    io.sync_tree(@attempt.output()) returned _ or FileControl.sync_filesystem returned :done
   }
 
-  claim never uses io.rename_new except [Attempt.move_output]
+  claim before Attempt.move_output(_, from, _) {
+    from == @attempt.output() and io.rename_new(_, @attempt.output_stamp()) returned _
+  }
 
   // If the attempt's folder was deleted, what's there now is a later attempt's unfinished output.
   lock_file = @attempt.lock_file()
@@ -163,10 +196,22 @@ pub fn Hold.publish_results(self, experiment: Experiment) {
     fail io.error(lock_file, :changed)
   }
 
-  output = @attempt.output()
-  io.save("{output}/{stamp_name}", @attempt.results_stamp(experiment).encode(), durable: false)
+  io.remove(@attempt.output_stamp(), durable: false)  // The job may have copied other results.
   @attempt.sync_output()
-  @attempt.move_output(output, "results")
+  io.rename_new(@attempt.unused_stamp(), @attempt.output_stamp())
+  @attempt.move_output(@attempt.output(), "results")
+}
+
+pub fn Hold.publish_kept_output(self, experiment: Experiment) {
+  claim before Attempt.move_output(_, from, _) {
+    io.sync_tree(from) returned _ or FileControl.sync_filesystem returned :done
+  }
+
+  // The queue may have a new id, and the last worker may have died before it synced the stamp.
+  stamp = @attempt.results_stamp(experiment)
+  if read_stamp(@attempt.output()) != stamp { io.save(@attempt.output_stamp(), stamp.encode()) }
+  @attempt.sync_output()
+  @attempt.move_output(@attempt.output(), "results")
 }
 
 // It tries again each time that the name is taken, since another job may be writing there too.
@@ -223,7 +268,7 @@ pub fn Attempt.keep_failed_output(self) {
     @throw_away("{@top}/failed/{@name}", ["stdout", "stderr", "files"], stamp_name)
   }
 
-  io.save("{@output()}/{stamp_name}", @stamp("failed").encode())
+  io.save(@output_stamp(), @stamp("failed").encode())
   @move_output(@output(), "failed")
 }
 
@@ -231,12 +276,24 @@ pub fn Attempt.discard(self) {
   // A running job's output is never thrown away, whatever the board says.
   claim before Attempt.throw_away(_, _, _, _) { last Attempt.is_alive returned false }
 
+  // Nor is output that's kept.
+  claim before Attempt.throw_away(_, _, _, _) { last Attempt.kept_command(self) returned none }
+
   if @has_begun() {
-    if not @is_alive() { @throw_away(@folder(), [note_name, "output"], "lock") }
+    if not @is_alive() and @kept_command() is none {
+      @throw_away(@folder(), [note_name, unused_stamp_name, "output"], "lock")
+    }
   } else {
     // A crash may have come just before or after the lock.
     _ = io.remove_folder_if_empty(@folder())
   }
+}
+
+// The stamp goes first, so that a crash can't leave it on a part of the output.
+pub fn Attempt.discard_kept_output(self, experiment: Experiment) {
+  if @kept_command() != experiment.command() { return }
+  io.remove(@output_stamp())
+  @discard()
 }
 
 pub fn Attempt.has_begun(self) -> Bool {
@@ -283,4 +340,6 @@ fn Attempt.read_note(self) -> Note? {
 fn Attempt.folder(self) -> Path { "{@top}/running/{@name}" }
 fn Attempt.lock_file(self) -> Path { "{@folder()}/lock" }
 fn Attempt.note_file(self) -> Path { "{@folder()}/{note_name}" }
+fn Attempt.unused_stamp(self) -> Path { "{@folder()}/{unused_stamp_name}" }
+fn Attempt.output_stamp(self) -> Path { "{@output()}/{stamp_name}" }
 fn Attempt.results(self) -> Path { "{@top}/results/{@name}" }

@@ -18,7 +18,12 @@ pub fn move_aside(top: Path, area: Str, name: Name) {
   // Linux only moves a folder to another parent if it's writable.
   is_read_only = found.kind is :folder and found.mode & owner_may_write == 0
   if is_read_only { file_details.chmod(from, found.mode | owner_may_write) }
-  io.rename_new(from, to)
+  io.rename_new(from, to) catch e {
+    // A worker that's restarted may try this every few seconds.
+    _ = io.remove_folder_if_empty("{top}/displaced/{number}")
+    fail e
+  }
+
   report.log(name, "{area}/{name} was in the way, so it's now displaced/{number}/{name}")
   if is_read_only { file_details.chmod(to, found.mode) }
 }

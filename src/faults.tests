@@ -234,7 +234,7 @@ test "a disk error while a claim is examined doesn't change what it's found to s
   set_time_limit(120s)
   run_as_written()
   leftover = each(Leftover.all)
-  step = each(0..=200)
+  step = each(0..=240)
   on_machine(() => {
     Exec.register("solve", Script {
       steps: [:sleep(2s)],
@@ -249,7 +249,7 @@ test "a disk error while a claim is examined doesn't change what it's found to s
     main_host().edit_disk((edit disk) => disk.failing_calls = [step])
     first = run_command("q report")
     unmet = main_host().edit_disk((edit disk) => replace(edit disk.failing_calls, []))
-    if step == 200 { expect not unmet.is_empty() }  // So no step was left out.
+    if step == 240 { expect not unmet.is_empty() }  // So no step was left out.
     expect (first.exit_code, first.stdout)
       == if first.stderr.contains("culprit: ") { (1, "") } else { (0, leftover.report) }
     expect read_report() == leftover.report and read_file("q/.culprit.json") == identity

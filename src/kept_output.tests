@@ -14,7 +14,7 @@ table Blockage      | complaint: Str {
   file_at_displaced | "q/displaced"
   file_at_results   | "q/results"
   read_only_results | "q/results"
-  full_disk         | "space"
+  full_disk         | "the disk is full"
 }
 
 fn Blockage.impose(self) {
@@ -84,8 +84,15 @@ test "whatever is in the way, and whatever happens next, a success isn't run aga
     for event in events {
       match event {
         :work => {
+          // A board that's lost on a full disk can't be made again.
+          complaint = if read_file("q/board.json") is none {
+            "no queue"
+          } else {
+            blockage.complaint
+          }
+
           worked = run_command("q work")
-          expect worked.exit_code == 1 and worked.stderr.contains(blockage.complaint)
+          expect worked.exit_code == 1 and worked.stderr.contains(complaint)
         }
         :two_workers => for worker in [start_command("q work"), start_command("q work")] {
           expect worker.wait_for_exit(1m) == 1
@@ -112,10 +119,25 @@ test "whatever is in the way, and whatever happens next, a success isn't run aga
 
 test "a success is saved even if it leaves no room on the disk" {
   on_machine(() => {
-    succeed_while(() => set_disk_fault(:full), "space")
+    succeed_while(() => set_disk_fault(:full), "the disk is full")
     cut_power()
     set_disk_fault(:ok)
     expect_finished_without_a_rerun()
+  })
+}
+
+test "a job that's only moved isn't the company of the next one" {
+  on_machine(() => {
+    succeed_behind(:file_at_displaced)
+    Blockage.file_at_displaced.clear()
+    Exec.register("flaky", Script {})
+    Exec.register_once("flaky", Script { steps: [:sleep(5s)], code: 1 })
+    expect run_command("q add b flaky").exit_code == 0
+    for worker in [start_command("q work"), start_command("q work")] {
+      expect worker.wait_for_exit(1m) == 0
+    }
+
+    expect read_report() == "Finished, with output in results/ (2)\n  a\n  b\n"
   })
 }
 

@@ -31,6 +31,8 @@ Culprit is cli.Cli { queue as "QUEUE", action as "COMMAND" }
 claim never uses Board.claim_next except [worker.take_turn]
 claim never uses launch.run except [worker.run]
 claim never uses Hold.publish_results except [worker.run]
+claim never uses Hold.publish_kept_output except [worker.take_turn]
+claim never uses Attempt.discard_kept_output except [Store.change]
 claim never uses Hold.write_note except [worker.run]
 claim never uses Board.settle except [Store.examine_claims]
 claim never uses Board.new except [Store.create]

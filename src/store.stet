@@ -123,6 +123,11 @@ pub fn Store.change<R, E>(self, make_change: fn(edit Board) -> R fails E) -> R {
     last identity.load(@top) returned some(found) and found.id == @identity.id
   }
 
+  // Kept output is only given up for a job that has left the board on the disk.
+  claim before Attempt.discard_kept_output(over, _) {
+    last save(_, saved) returned _ and not saved.jobs.has(over.name)
+  }
+
   _lock = lock(@top)
 
   // The queue may have been deleted and made again since it was opened.
@@ -133,6 +138,14 @@ pub fn Store.change<R, E>(self, make_change: fn(edit Board) -> R fails E) -> R {
   before = copy board
   answer = make_change(edit board)
   if board != before { save(@top, board) }
+
+  // A job that's removed takes its kept output with it.
+  if board.jobs.size < before.jobs.size {
+    for name, job in before.jobs {
+      if not board.jobs.has(name) { @attempt(name).discard_kept_output(job.experiment) }
+    }
+  }
+
   answer
 }
 

@@ -48,7 +48,18 @@ fn take_turn(store: Store, edit board: Board) -> Turn {
     not (old board).claims.has(name)
       and board.claims.has(name)
       and assignment.experiment == board.jobs[name].experiment
-      and Attempt.begin(store.attempt(name)) returned _
+      and Attempt.begin(store.attempt(name), assignment.experiment) returned _
+  }
+
+  // A job whose output was kept isn't run again, and no other job has that output moved for it.
+  claim if succeeds and result is :run(_) {
+    every Attempt.begin(_, _) returned begun { not begun.has_kept_output }
+  }
+
+  claim before Hold.publish_kept_output(published, experiment) {
+    published.has_kept_output
+      and (old board).jobs.get(published.attempt.name)?.experiment == experiment
+      and Attempt.begin(published.attempt, experiment) returned _
   }
 
   // It only leaves when every job has finished or been set aside.
@@ -73,7 +84,14 @@ fn take_turn(store: Store, edit board: Board) -> Turn {
   job = board.jobs[name]
 
   // The lock is taken before the claim is saved, so nobody can find the claim unlocked too soon.
-  hold = store.attempt(name).begin()
+  hold = store.attempt(name).begin(job.experiment)
+
+  // If this fails, the claim isn't saved. Either way, no job that starts later has it for company.
+  if hold.has_kept_output {
+    hold.publish_kept_output(job.experiment)
+    return :wait
+  }
+
   :run(Assignment { hold, experiment: job.experiment, is_solo: job.is_suspect() })
 }
 
@@ -84,9 +102,9 @@ fn run(take assignment: Assignment) {
     last Attempt.has_results(started.attempt, experiment) returned false
   }
 
-  // Only a job that exited with 0 has its output saved as results, and as that command's.
-  claim before Hold.publish_results(published, experiment) {
-    last launch.run(experiment, published) returned :succeeded
+  // Only a job that exited with 0 has its output saved as results.
+  claim before Hold.publish_results(published) {
+    last launch.run(assignment.experiment, published) returned :succeeded
       and last is_stopped_within returned false
       and Hold.remove_note(published) returned _
   }
@@ -113,7 +131,7 @@ fn run(take assignment: Assignment) {
   claim if succeeds and not is_stopped_within returned true {
     after launch.run(_, ran) returned outcome {
       match outcome {
-        :succeeded => Hold.publish_results(ran, _) returned _
+        :succeeded => Hold.publish_results(ran) returned _
         :failed(failure) => Hold.write_note(ran, :failed(failure)) returned _
         :stopped | :refused(_) => true
       }
@@ -125,7 +143,7 @@ fn run(take assignment: Assignment) {
   if attempt.has_results(assignment.experiment) { return }  // The results can outlast the board.
   report.log(attempt.name, if assignment.is_solo { "starting its solo trial" } else { "starting" })
   match launch.run(assignment.experiment, hold) {
-    :succeeded => record_success(hold, assignment.experiment)
+    :succeeded => record_success(hold)
     :failed(failure) => record_failure(hold, failure)
     :stopped => {}
     :refused(reason) => {
@@ -137,10 +155,10 @@ fn run(take assignment: Assignment) {
 }
 
 // A job that's told to stop may exit with 0, and leave half a result.
-fn record_success(hold: Hold, experiment: Experiment) {
+fn record_success(hold: Hold) {
   tasks.uncanceled(forever, () => hold.remove_note())
   if is_stopped_within(doubt_after_success) { return }
-  tasks.uncanceled(forever, () => hold.publish_results(experiment))
+  tasks.uncanceled(forever, () => hold.publish_results())
 }
 
 fn record_failure(hold: Hold, failure: Failure) {
