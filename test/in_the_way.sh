@@ -74,3 +74,21 @@ rm blocked/displaced
 "$PROGRAM" blocked work
 printf 'Finished, with output in results/ (1)\n  once\n' | expect_report blocked
 test "$(cat blocked/results/once/stdout)" = done -a -f blocked/displaced/1/once/mine
+
+# A failure's output has nowhere to go. She can still read the report, and nothing else goes on.
+"$PROGRAM" nolog add a sh -c 'echo dying; exit 3'
+"$PROGRAM" nolog add b true
+touch nolog/failed
+start_worker nolog
+expect_status 1 $worker
+"$PROGRAM" nolog report > blocked.report 2> log &
+expect_status 1 $!
+printf 'Waiting for a solo trial (1)\n  a: exited with code 3\nWaiting (1)\n  b\n' | diff - blocked.report
+test "$(cat log)" = "culprit: \"nolog/failed\": it isn't a folder"
+for command in work forget 'add c true' 'remove b'; do
+  "$PROGRAM" nolog $command &
+  expect_status 1 $!
+done
+rm nolog/failed
+expect_report nolog < blocked.report
+test "$(cat nolog/failed/a/stdout)" = dying
