@@ -250,8 +250,8 @@ test "a disk error while a claim is examined doesn't change what it's found to s
     first = run_command("q report")
     unmet = main_host().edit_disk((edit disk) => replace(edit disk.failing_calls, []))
     if step == 240 { expect not unmet.is_empty() }  // So no step was left out.
-    expect (first.exit_code, first.stdout)
-      == if first.stderr.contains("culprit: ") { (1, "") } else { (0, leftover.report) }
+    expect first.exit_code == if first.stderr.contains("culprit: ") { 1 } else { 0 }
+    expect first.stdout == leftover.report
     expect read_report() == leftover.report and read_file("q/.culprit.json") == identity
   })
 }
