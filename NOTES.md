@@ -1,8 +1,6 @@
 # Notes
 
 ## Open questions
-5. Should the queue go on when a failure's output can't be saved, as on a full disk or when `failed` is
-   a file? Every command exits with 1 until that's mended, even `report`. The alternative loses the log.
 6. Must queues from before the stamps still open? For their sake, any folder with an empty `lock` is a
    queue, and its `results/NAME` with a `stdout` and a `stderr` makes a job finished without running.
 7. Is 0.1 seconds long enough to doubt an exit with 0? A job that exits with 0 on SIGTERM, more than
@@ -49,6 +47,8 @@
   back, and its worker pauses for 5 seconds.
 - A disk error ends a worker with exit code 1, and doesn't count against a job that hadn't failed. The
   worker first waits for as long as the disk takes to let it show that.
+- A report that can't save what it found doesn't count as examining a claim, so a reboot can still
+  excuse a worker's death or a SIGKILL that it showed.
 - A job has no time limit, so one that hangs holds up a solo trial and everything behind it.
 - A job gets no input. What it leaves running is killed when it ends.
 - An empty `PATH` is kept like any other. A relative folder in one starts from the job's folder.

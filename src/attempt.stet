@@ -89,12 +89,18 @@ fn Attempt.prepare_for_results(self) {
 // or a process id, this can't mistake a slow worker for a dead one, or a new process for an old
 // one.
 pub fn Attempt.is_alive(self) -> Bool {
-  _lock = io.lock(@lock_file(), 0s) catch e {
+  @try_lock() catch e {
     if e.reason is :busy | :missing { return e.reason is :busy }
     fail e
   }
 
   false
+}
+
+fn Attempt.try_lock(self) {
+  _lock = io.lock(@lock_file(), 0s) catch io.Error { reason: :denied | :read_only | :full, .. } {
+    return io.open(@lock_file()).lock(0s, shared: true)  // This only has to read the disk.
+  }
 }
 
 pub fn Hold.write_note(self, note: Note) { @folder.save(note_name, json.encode(note)) }

@@ -10,11 +10,11 @@ import ./helpers { add_job, change_boot, cut_power, on_disk, on_machine, read_re
 
 with scenarios
 
-table Blockage      | complaint: Str {
-  file_at_displaced | "q/displaced"
-  file_at_results   | "q/results"
-  read_only_results | "q/results"
-  full_disk         | "the disk is full"
+table Blockage       | complaint: Str {
+  file_at_displaced  | "q/displaced"
+  file_at_results    | "q/results"
+  read_only_results  | "q/results"
+  file_and_full_disk | "q/displaced"
 }
 
 fn Blockage.impose(self) {
@@ -28,9 +28,8 @@ fn Blockage.impose(self) {
       write_file("q/results/a/mine", "")
       set_results_mode(0o500)
     }
-    :full_disk => {
-      // Moving this takes a new folder, so it needs room.
-      write_file("q/results/a/mine", "")
+    :file_and_full_disk => {
+      Blockage.file_at_displaced.impose()
       set_disk_fault(:full)
     }
   }
@@ -41,7 +40,10 @@ fn Blockage.clear(self) {
     :file_at_displaced => remove_file("q/displaced")
     :file_at_results => remove_file("q/results")
     :read_only_results => set_results_mode(0o700)
-    :full_disk => set_disk_fault(:ok)
+    :file_and_full_disk => {
+      set_disk_fault(:ok)
+      Blockage.file_at_displaced.clear()
+    }
   }
 }
 
@@ -84,9 +86,11 @@ test "whatever is in the way, and whatever happens next, a success isn't run aga
     for event in events {
       match event {
         :work => {
-          // A board that's lost on a full disk can't be made again.
+          // A full disk has no room for a new board, nor for a change to this one.
           complaint = if read_file("q/board.json") is none {
             "no queue"
+          } else if blockage is :file_and_full_disk {
+            "the disk is full"
           } else {
             blockage.complaint
           }

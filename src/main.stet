@@ -8,7 +8,7 @@ import ./board { Board, Experiment, Refusal }
 import ./launch
 import ./names { Name }
 import ./report
-import ./store { OpenError, Store }
+import ./store { OpenError, Store, look }
 import ./worker
 
 // Runs a queue of experiments through power cuts and crashes, and finds the jobs that are to blame.
@@ -34,7 +34,7 @@ claim never uses Hold.publish_results except [worker.run]
 claim never uses Hold.publish_kept_output except [worker.take_turn]
 claim never uses Attempt.discard_kept_output except [Store.change]
 claim never uses Hold.write_note except [worker.run]
-claim never uses Board.settle except [Store.examine_claims]
+claim never uses Board.settle except [Store.examine_claims, look]
 claim never uses Board.new except [Store.create]
 
 // What has been learned is only undone by the command that asks for that.
@@ -95,9 +95,20 @@ fn work(top: Path) -> u8 {
   0
 }
 
-fn print_report(top: Path) -> u8 {
+fn examine_and_describe(top: Path) -> Text {
   store = Store.open(top)
-  io.write_stdout(store.change((edit board) => report.describe(board, store.unclaimed_jobs(board))))
+  store.change((edit board) => report.describe(board, store.unclaimed_jobs(board)))
+}
+
+fn print_report(top: Path) -> u8 {
+  text = examine_and_describe(top) catch io.Error(trouble) {
+    // The queue may still be readable. If it isn't, the first trouble is the one to mend.
+    (board, unclaimed) = look(top) catch _ { fail trouble }
+    io.write_stdout(report.describe(board, unclaimed))
+    fail trouble
+  }
+
+  io.write_stdout(text)
   0
 }
 

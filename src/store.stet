@@ -40,6 +40,38 @@ pub fn Store.open(top: Path) -> Store {
   open_locked(top)
 }
 
+// The board as the next change would find it, and the jobs that are running without a claim.
+// What's found isn't saved, so this works on a disk that takes no changes.
+pub fn look(top: Path) -> (Board, List<Name>) {
+  claim never uses files except [files.read, io.lock, io.File.lock]
+
+  // A claim is ended here just as an examination would end it.
+  claim before Board.settle(_, name, ending) {
+    last load(top) returned loaded
+      and any Store.find_ending(_, examined, held, experiment) returned found {
+        examined == name
+          and loaded.claims.get(name) == held
+          and loaded.jobs.get(name)?.experiment == experiment
+          and found == ending
+      }
+  }
+
+  // Whoever is changing the board has made the lock, if it was missing.
+  lock_to_read: io.File? = io.open(lock_file(top)) catch io.Error { reason: :missing, .. } { none }
+  if lock_to_read is some(file) { file.lock(shared: true) }
+
+  store = Store { top, boot: boot.current(), identity: identity.load(top) else new_identity(top) }
+  saved = load(top)
+  var board = copy saved
+  for name, held in saved.claims {
+    if store.find_ending(name, held, saved.jobs[name].experiment) is some(ending) {
+      board.settle(name, ending)
+    }
+  }
+
+  (board, store.unclaimed_jobs(board))
+}
+
 // The lock is there even if the board was lost or never saved. A board alone may be a restored
 // copy.
 fn is_queue(top: Path) -> Bool {
@@ -54,9 +86,15 @@ fn open_locked(top: Path) -> Store {
   Store { top, boot: boot.current(), identity: identity.load(top) else make_identity(top) }
 }
 
-// A queue from an earlier version has none either, and this is its one chance to list its results.
 fn make_identity(top: Path) -> Identity {
   _ = load(top)  // Nothing is saved beside a board that can't be read.
+  made = new_identity(top)
+  made.save(top)
+  made
+}
+
+// A queue from an earlier version has none either, and this is its one chance to list its results.
+fn new_identity(top: Path) -> Identity {
   id = "{uuid.v4(Random.bytes(16))}"
 
   // A job that's running will be saved without this id too. These are listed first, so that one
@@ -69,9 +107,7 @@ fn make_identity(top: Path) -> Identity {
   saved = names_in("{top}/results")
     .filter(name => { Attempt { top, name, queue_id: id }.seems_published() })
 
-  made = Identity { id, unstamped: Set.of(running + saved) }
-  made.save(top)
-  made
+  Identity { id, unstamped: Set.of(running + saved) }
 }
 
 fn names_in(folder: Path) -> List<Name> {
@@ -214,12 +250,16 @@ fn Store.examine(self, name: Name, held: Claim, experiment: Experiment) -> Endin
     Attempt.sync_results(@attempt(name)) returned _
   }
 
+  ending = try @find_ending(name, held, experiment)
+  if ending is :finished { @attempt(name).sync_results() }
+  if ending is :failed(_) { @attempt(name).keep_failed_output() }
+  ending
+}
+
+fn Store.find_ending(self, name: Name, held: Claim, experiment: Experiment) -> Ending? {
   attempt = @attempt(name)
   if attempt.is_alive() { return none }
-  ending = attempt.evidence(experiment).ending(held, @boot)
-  if ending is :finished { attempt.sync_results() }
-  if ending is :failed(_) { attempt.keep_failed_output() }
-  ending
+  attempt.evidence(experiment).ending(held, @boot)
 }
 
 fn board_file(top: Path) -> Path { "{top}/board.json" }

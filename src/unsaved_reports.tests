@@ -2,10 +2,11 @@
 import exec { Script }
 import file_details
 import io
+import sim
 import server/scenarios {
   main_host, read_file, remove_file, run_command, set_disk_fault, start_command, wait, write_file,
 }
-import ./helpers { add_job, on_disk, on_machine }
+import ./helpers { add_job, on_disk, on_machine, read_report }
 
 with scenarios
 
@@ -89,5 +90,25 @@ test "whatever can't be saved, the report is the one that a sound disk would giv
     mended = run_command("q report")
     expect mended.exit_code == 0 and mended.stdout == report
     expect read_file("q/failed/bad/files/log") == "dying" and Exec.calls.size == 3
+  })
+}
+
+test "a report isn't misled by a command that clears the evidence away meanwhile" {
+  set_time_limit(120s)
+  run_as_written()
+  step = each(1..=300)
+  suspect = "Waiting for a solo trial (1)\n  a: exited with code 3\n"
+  on_machine(() => {
+    Exec.register("solve", Script { code: 3 })
+    add_job("a", "solve")
+    Trouble.file_at_failed.set(true)
+    expect run_command("q work").exit_code == 1
+    (first, second) = sim.pause_at_file_operation(step, 1s, read_report, _ => {
+      Trouble.file_at_failed.set(false)
+      read_report()
+    })
+
+    if step == 300 { expect second is none }  // So no step was left out.
+    expect first == suspect and (second is none or second == suspect)
   })
 }
