@@ -1,10 +1,9 @@
 # Notes
 
 ## Open questions
-6. Must queues from before the stamps still open? For their sake, any folder with an empty `lock` is a
-   queue, and its `results/NAME` with a `stdout` and a `stderr` makes a job finished without running.
-7. Is 0.1 seconds long enough to doubt an exit with 0? A job that exits with 0 on SIGTERM, more than
-   that before its worker is stopped, has half a result saved. A longer wait slows every job.
+1. Should a restored copy of `board.json` be checked against the results? A job that it has as finished
+   stays finished, and its stamp isn't read again. So if another command has used that name since the
+   copy was made, `results/NAME` is that command's, and the job's own results are in `displaced/`.
 
 ## Rules that always hold
 1. An interruption that only a reboot explains never counts against a job, even one that may have
