@@ -196,6 +196,8 @@ pub fn Hold.publish_results(self) {
     from == @attempt.output() and io.rename_new(_, @attempt.output_stamp()) returned _
   }
 
+  claim never uses io.rename_new except [Attempt.stamp_as_whole, Attempt.move_output]
+
   // If the attempt's folder was deleted, what's there now is a later attempt's unfinished output.
   lock_file = @attempt.lock_file()
   if not (io.stat(lock_file) is some(found) and found.is_same_file(@lock.stat())) {
@@ -204,9 +206,11 @@ pub fn Hold.publish_results(self) {
 
   io.remove(@attempt.output_stamp(), durable: false)  // The job may have copied other results.
   @attempt.sync_output()
-  io.rename_new(@attempt.unused_stamp(), @attempt.output_stamp())
+  @attempt.stamp_as_whole()
   @attempt.move_output(@attempt.output(), "results")
 }
+
+fn Attempt.stamp_as_whole(self) { io.rename_new(@unused_stamp(), @output_stamp()) }
 
 pub fn Hold.publish_kept_output(self, experiment: Experiment) {
   claim before Attempt.move_output(_, from, _) {
