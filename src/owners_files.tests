@@ -138,6 +138,7 @@ fn Fate.play(self, meanwhile: fn()) {
 type Arrival = before_add | during_job | before_board_is_lost
 
 test "nothing at results/NAME has a say in a job's fate, or is lost" with scenarios {
+  set_time_limit(120s)
   obstacle = each(Obstacle.all)
   arrival = each(Arrival.all)
   fate = each(Fate.all)
