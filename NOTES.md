@@ -1,9 +1,8 @@
 # Notes
 
 ## Open questions
-1. Should a restored copy of `board.json` be checked against the results? A job that it has as finished
-   stays finished, and its stamp isn't read again. So if another command has used that name since the
-   copy was made, `results/NAME` is that command's, and the job's own results are in `displaced/`.
+1. Should `checkpoint` say when it displaces something? The ticket has it print nothing, and its
+   standard error is the job's, so it doesn't. Look in `displaced/` for what was at `checkpoints/NAME`.
 
 ## Rules that always hold
 1. An interruption that only a reboot explains never counts against a job, even one that may have
@@ -18,6 +17,9 @@
    attempts.
 9. No job is called finished on results that are known to be another command's.
 10. A job whose whole output was kept is never run again, unless the owner removes it.
+11. Wherever a power cut or a kill falls, a job carries on from one whole checkpoint of its own, no
+    older than the last that it was told was saved, unless the owner has dropped that.
+12. A checkpoint never makes a job finished, and making way for a solo trial never counts against one.
 
 ## Other rules
 - Combinations are kept apart by kind, so what is learned from `fluid.1` and `mesh.1` protects
@@ -48,13 +50,30 @@
   worker first waits for as long as the disk takes to let it show that.
 - A report that can't save what it found doesn't count as examining a claim, so a reboot can still
   excuse a worker's death or a SIGKILL that it showed.
-- A job has no time limit, so one that hangs holds up a solo trial and everything behind it.
+- A job has no time limit, so one that saves no more checkpoints holds up a solo trial and everything
+  behind it.
 - A job gets no input. What it leaves running is killed when it ends.
 - An empty `PATH` is kept like any other. A relative folder in one starts from the job's folder.
-- The output of an interrupted attempt is thrown away. Any that can't be removed goes in `trash/`,
-  with whatever else was in its folder.
+- The output of an interrupted attempt is thrown away, apart from its checkpoint. Any that can't be
+  removed goes in `trash/`, with whatever else was in its folder.
 - A failure's output replaces that of the job's last failure. If an earlier version saved that, it has
   no stamp, so it's displaced and not deleted.
 - A command is compared word for word, so `./sim` isn't `sim`, and editing a program changes nothing.
 - A worker exits with 1 if its queue is deleted, moved or made again, or loses `.culprit.json`.
 - A name is 1 to 255 bytes, with no slash, no ASCII space or control character, and no dot at the start.
+- An attempt has ended, as far as `checkpoint` goes, once its worker has died or seen the job end. It
+  needs no claim, so a job can go on saving while the board is lost.
+- Two `checkpoint` commands of one job take turns, and each gets a number.
+- A `checkpoint` that's under way gets the job's SIGTERM too, and ends. One that's cut short, or meets a
+  disk error at its very end, may have been saved without the job being told.
+- A checkpoint can't be saved if the job has removed `$CULPRIT_OUT`, or left a file there that it can't read.
+- A checkpoint keeps hard links within the output, and owners where the user may set them. Where it may
+  not, a file loses its set-user-ID and set-group-ID bits. Extended attributes aren't kept.
+- A checkpoint's number is one more than that of the one it replaces, so deleting one by hand starts the
+  numbers again.
+- A job makes way for a suspect whose claim nobody has examined yet, but not for a failure that's still
+  in its 2 seconds of doubt. If the board can't be read, the job runs on until its next checkpoint.
+- `retry` and `remove` delete the checkpoint before they save the board. If one is cut short, the job
+  may be where it was, without its checkpoint.
+- A file of the owner's beside a checkpoint's `files`, `stdout` and `stderr` stays when the checkpoint
+  is deleted, and is displaced when it's replaced.
