@@ -12,11 +12,9 @@
 // Anyone may write in those places, so output gets a stamp just before it's moved to one. That's a
 // file inside it, which names the queue and the place, and for results, the command that made them.
 // Output that has such a stamp is whole, so it's *kept* in running/ until it can be moved.
-import file_details
 import file_trees
 import io
 import json
-import system
 import tasks
 import unix
 import ./board { Experiment }
@@ -24,7 +22,7 @@ import ./displaced
 import ./evidence { Evidence, Note }
 import ./names { Name }
 import ./report
-import ./stamps { Stamp }
+import ./stamps { Stamp, kind_at, read_stamp, stamp_name }
 
 pub data Attempt { top: Path, name: Name, queue_id: Text, has_unstamped_results: Bool = false }
 
@@ -37,7 +35,6 @@ pub type Hold {
   folder: io.Folder,
 }
 
-const stamp_name = ".culprit-stamp"
 const note_name = "note"
 const unused_stamp_name = "stamp"
 
@@ -171,19 +168,6 @@ fn Attempt.is_own(self, found: Stamp?, area: Str) -> Bool {
 
 fn Attempt.is_stamped(self, area: Str) -> Bool {
   @is_own(read_stamp("{@top}/{area}/{@name}"), area)
-}
-
-fn read_stamp(folder: Path) -> Stamp? {
-  file: Path = "{folder}/{stamp_name}"
-  if kind_at(folder) != :folder or kind_at(file) != :file { return none }
-  saved = io.read(file) catch io.Error { reason: :denied, .. } { return none }
-  stamps.decode(saved)
-}
-
-// A link isn't followed. What the queue may not look at isn't something that it saved.
-fn kind_at(path: Path) -> system.FileKind? {
-  found = file_details.metadata(path, follow: false) catch io.Error { reason: :denied, .. } { none }
-  found?.kind
 }
 
 // Once the output has its stamp, the job won't be run again. The move is what makes it finished.

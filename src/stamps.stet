@@ -1,5 +1,10 @@
 // What the queue writes inside a job's output, to know it by.
+import file_details
+import io
 import json
+import system
+
+pub const stamp_name = ".culprit-stamp"
 
 pub data Stamp {
   queue_id: Text,
@@ -17,6 +22,19 @@ pub fn decode(saved: [u8]) -> Stamp? {
   (queue_id, some(place)) = first_line.cut(' ') else return none
   if rest.is_empty() { return Stamp { queue_id, place } }
   Stamp { queue_id, place, command: try json.try_decode<List<Text>>(rest) }
+}
+
+pub fn read_stamp(folder: Path) -> Stamp? {
+  file: Path = "{folder}/{stamp_name}"
+  if kind_at(folder) != :folder or kind_at(file) != :file { return none }
+  saved = io.read(file) catch io.Error { reason: :denied, .. } { return none }
+  decode(saved)
+}
+
+// A link isn't followed. What the queue may not look at isn't something that it saved.
+pub fn kind_at(path: Path) -> system.FileKind? {
+  found = file_details.metadata(path, follow: false) catch io.Error { reason: :denied, .. } { none }
+  found?.kind
 }
 
 expect decode("id results/a\n") == Stamp { queue_id: "id", place: "results/a" }
