@@ -3,6 +3,7 @@
 //   running/NAME/lock    held by the worker and by the job's processes
 //   running/NAME/note    an evidence.Note
 //   running/NAME/stamp   the stamp that the output will get if the job succeeds
+//   running/NAME/pass    a passes.Pass, which lets the job save checkpoints
 //   running/NAME/output  the job's stdout, stderr and files/
 //   results/NAME         the output of the attempt that succeeded
 //   failed/NAME          the output of the latest attempt that failed
@@ -18,9 +19,11 @@ import json
 import tasks
 import unix
 import ./board { Experiment }
+import ./checkpoints
 import ./displaced
 import ./evidence { Evidence, Note }
 import ./names { Name }
+import ./passes { Pass }
 import ./report
 import ./stamps { Stamp, kind_at, read_stamp, stamp_name }
 
@@ -36,7 +39,7 @@ pub type Hold {
 }
 
 const note_name = "note"
-const unused_stamp_name = "stamp"
+pub const unused_stamp_name = "stamp"
 
 // Clears away any earlier attempt, unless that has this command's kept output.
 pub fn Attempt.begin(self, experiment: Experiment) -> Hold {
@@ -99,6 +102,8 @@ fn Attempt.try_lock(self) {
     return io.open(@lock_file()).lock(0s, shared: true)  // This only has to read the disk.
   }
 }
+
+pub fn Hold.issue_pass(self) -> Pass { passes.issue(@folder, @attempt.name) }
 
 pub fn Hold.write_note(self, note: Note) { @folder.save(note_name, json.encode(note)) }
 
@@ -226,8 +231,12 @@ pub fn Attempt.sync_output(self) {
     io.sync_tree(@output()) returned _ or FileControl.sync_filesystem returned :done
   }
 
+  sync_folder(@output())
+}
+
+pub fn sync_folder(folder: Path) {
   // A job that ran in a container may have left files that only root can open.
-  io.sync_tree(@output()) catch io.Error { reason: :denied, .. } { sync_whole_disk(@output()) }
+  io.sync_tree(folder) catch io.Error { reason: :denied, .. } { sync_whole_disk(folder) }
 }
 
 fn sync_whole_disk(path: Path) {
@@ -275,11 +284,19 @@ pub fn Attempt.discard(self) {
 
   if @has_begun() {
     if not @is_alive() and @kept_command() is none {
-      @throw_away(@folder(), [note_name, unused_stamp_name, "output"], "lock")
+      @clear_draft()
+      @throw_away(@folder(), [note_name, unused_stamp_name, passes.file_name, "output"], "lock")
     }
   } else {
     // A crash may have come just before or after the lock.
     _ = io.remove_folder_if_empty(@folder())
+  }
+}
+
+// One that can't be removed is displaced with the folder, when the job next needs that.
+fn Attempt.clear_draft(self) {
+  checkpoints.clear_draft(@top, @name, io.Folder.open_to_edit(@folder())) catch e {
+    if e.reason is not :denied { fail e }
   }
 }
 

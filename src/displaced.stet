@@ -10,8 +10,13 @@ pub fn move_aside(top: Path, area: Str, name: Name) {
   claim never uses io.remove
   claim never uses io.remove_tree
 
-  from: Path = "{top}/{area}/{name}"
-  found = file_details.metadata(from, follow: false) else return
+  number = move_quietly(top, "{top}/{area}/{name}", name) else return
+  report.log(name, "{area}/{name} was in the way, so it's now displaced/{number}/{name}")
+}
+
+// Returns the number, or none if nothing was there.
+pub fn move_quietly(top: Path, from: Path, name: Name) -> Int? {
+  found = try file_details.metadata(from, follow: false)
   number = make_numbered_folder("{top}/displaced")
   to: Path = "{top}/displaced/{number}/{name}"
 
@@ -24,8 +29,8 @@ pub fn move_aside(top: Path, area: Str, name: Name) {
     fail e
   }
 
-  report.log(name, "{area}/{name} was in the way, so it's now displaced/{number}/{name}")
   if is_read_only { file_details.chmod(to, found.mode) }
+  number
 }
 
 const owner_may_write = 0o200

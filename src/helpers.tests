@@ -1,9 +1,13 @@
 // A simulated machine, for the tests that run the real main.
+import exec { Script }
 import io
 import server/scenarios {
-  CommandResult, main_host, power_loss, read_file, run_command, wait, write_file,
+  CommandResult, HostProcess, start_command, main_host, power_loss, read_file, run_command, wait,
+  write_file,
 }
 import ./main
+
+with scenarios
 
 pub const boot_file = "/proc/sys/kernel/random/boot_id"
 
@@ -42,4 +46,28 @@ pub fn read_report() -> Text { run_command("q report").stdout }
 
 pub fn refusal(message: Str) -> CommandResult {
   CommandResult { exit_code: 1, stderr: "culprit: {message}\n" }
+}
+
+// Returns the worker of a new job, `a`, which has been running for about a second.
+pub fn start_long_job(script: Script = Script { steps: [:sleep(1m)] }) -> HostProcess {
+  Exec.register("solve", script)
+  add_job("a", "solve")
+  worker = start_command("q work")
+  wait(1s)
+  worker
+}
+
+pub fn pass_of(name: Str) -> Text {
+  read_file("q/running/{name}/pass") else panic("the job is running")
+}
+
+pub fn save_as(pass: Str) -> CommandResult { run_command("CULPRIT_ATTEMPT={pass} q checkpoint") }
+
+// Writes the step in each part of a job's output, and saves a checkpoint as that job would.
+pub fn save_step(step: Str, name: Str = "a") -> CommandResult {
+  for part in ["stdout", "stderr", "files/step"] {
+    write_file("q/running/{name}/output/{part}", step)
+  }
+
+  save_as(pass_of(name))
 }

@@ -6,6 +6,7 @@ import system
 import unix
 import ./attempt { Hold }
 import ./board { Experiment, Failure }
+import ./passes
 import ./processes
 
 pub type Outcome =
@@ -52,11 +53,16 @@ pub fn run(experiment: Experiment, hold: Hold) -> Outcome {
   lock_copy = share(hold.lock)
   stdout = share(io.open_to_write("{attempt.output()}/stdout"))
   stderr = share(io.open_to_write("{attempt.output()}/stderr"))
+  pass = hold.issue_pass()
   options = exec.Start {
     output: :conn(stdout.id()),
     error: :conn(stderr.id()),
     folder: system.any_path(experiment.folder),
-    env: [exec.Variable { name: processes.output_variable, value: attempt.real_files() }],
+    env: [
+      exec.Variable { name: processes.output_variable, value: attempt.real_files() },
+      exec.Variable { name: "CULPRIT_QUEUE", value: io.real_path(attempt.top) },
+      exec.Variable { name: passes.variable, value: pass.text },
+    ],
     // The program is looked for in this PATH too.
     settings: if experiment.search_path is some(path) { [exec.any_env("PATH", path)] } else { [] },
     // Everything that the job starts dies with it or with this worker. The lock is held until then,

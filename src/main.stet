@@ -7,7 +7,9 @@ import ./attempt { Attempt, Hold }
 import ./board { Board, Experiment, Refusal }
 import ./launch
 import ./names { Name }
+import ./passes
 import ./report
+import ./saving { NotRunning }
 import ./store { OpenError, Store, look }
 import ./worker
 
@@ -24,6 +26,7 @@ type Action =
   | retry(name: Name)  // put a job that was set aside back in the queue
   | remove(name: Name)  // take out a job that hasn't finished
   | forget  // let the combinations that are kept apart run together again
+  | checkpoint  // from inside a job, save its output so far, for its next attempt to carry on from
 
 Culprit is cli.Cli { queue as "QUEUE", action as "COMMAND" }
 
@@ -84,6 +87,12 @@ fn forget(top: Path) -> u8 {
   0
 }
 
+fn checkpoint(top: Path) -> u8 {
+  pass = Env.get(passes.variable) else fail NotRunning {}
+  saving.save_checkpoint(top, pass)
+  0
+}
+
 fn work(top: Path) -> u8 {
   store = Store.open(top)
   (_, received) = sockets.until_signal([:int, :term, :hup], launch.grace * 2, () => {
@@ -122,6 +131,7 @@ fn main() -> u8 {
     :retry(name) => change_job(Store.open(top), name, (edit board) => board.retry(name))
     :remove(name) => remove(Store.open(top), name)
     :forget => forget(top)
+    :checkpoint => checkpoint(top)
   } catch e {
     match e {
       OpenError(:no_queue) => io.report(1, "culprit: there's no queue in {culprit.queue}")
@@ -133,6 +143,9 @@ fn main() -> u8 {
       }
       OpenError(:damaged(why)) => {
         io.report(1, "culprit: board.json can't be read: {system.unquoted_line(why)}")
+      }
+      NotRunning(_) => {
+        io.report(1, "culprit: only a running job of this queue can save a checkpoint")
       }
       io.Error(failure) => io.report(1, "culprit: {failure}")
     }

@@ -8,8 +8,8 @@ pub const stamp_name = ".culprit-stamp"
 
 pub data Stamp {
   queue_id: Text,
-  place: Text,                  // This is results/NAME or failed/NAME.
-  command: List<Text>? = none,  // Only results have this, and an earlier version's don't.
+  place: Text,                  // This is results/NAME, failed/NAME or checkpoints/NAME/NUMBER.
+  command: List<Text>? = none,  // A failure has none, and nor do an earlier version's results.
 }
 
 pub fn Stamp.encode(self) -> Text {

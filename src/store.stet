@@ -3,7 +3,7 @@
 //   board.json  the board
 //   lock        held by whoever is reading or changing the board. It's empty, and is made first
 //
-// The identity and attempt modules have the rest of the folder.
+// The identity, attempt and checkpoints modules have the rest of the folder.
 import file_details
 import io
 import json
@@ -268,7 +268,7 @@ fn running_folder(top: Path) -> Path { "{top}/running" }
 
 fn lock_file(top: Path) -> Path { "{top}/lock" }
 
-fn lock(top: Path) -> io.Lock { io.lock(lock_file(top)) }
+pub fn lock(top: Path, wait: Duration = forever) -> io.Lock { io.lock(lock_file(top), wait) }
 
 fn load(top: Path) -> Board {
   saved = io.read(board_file(top))

@@ -1,0 +1,73 @@
+// A job's checkpoint, in a queue's folder.
+//
+//   checkpoints/NAME    a copy of the job's stdout, stderr and files/, and a stamp with its number
+//   running/NAME/draft  the next checkpoint while it's being made, and then the one that it replaced
+//
+// The two change places in one step, so checkpoints/NAME is always whole.
+import io
+import ./displaced
+import ./names { Name }
+import ./stamps { Stamp, kind_at, read_stamp, stamp_name }
+import ./trees
+
+pub const draft_name = "draft"
+const parts: [Str] = ["stdout", "stderr", "files"]
+
+// Where a job's checkpoint goes, and what shows that one is its own.
+pub data Slot { top: Path, name: Name, queue_id: Text, command: List<Text> }
+
+// This is 0 if the job has no checkpoint.
+pub fn Slot.number(self) -> Size {
+  if kind_at(area(@top)) != :folder { return 0 }
+  found = read_stamp(@folder()) else return 0
+  @number_in(found) else 0
+}
+
+fn Slot.number_in(self, found: Stamp) -> Size? {
+  if found.queue_id != @queue_id or found.command != @command { return none }
+  Size.of(try (try found.place.strip_prefix(@place())).parse_digits(10))
+}
+
+// Copies the attempt's output as the next checkpoint, which isn't yet synced or in place.
+pub fn Slot.make_draft(self, attempt_folder: io.Folder) {
+  clear_draft(@top, @name, attempt_folder)
+  attempt_folder.make_folders(draft_name)
+  draft = attempt_folder.subfolder(draft_name)
+  trees.copy_parts(attempt_folder.subfolder("output"), draft, parts)
+  stamp = Stamp { queue_id: @queue_id, place: "{@place()}{@number() + 1}", command: @command }
+  draft.create_new(stamp_name, none).add(stamp.encode())
+}
+
+pub fn Slot.put_draft_in_place(self) {
+  io.make_folders(area(@top))
+  if kind_at(area(@top)) != :folder { fail io.error(area(@top), :link) }
+  draft = draft_folder(@top, @name)
+  if @number() > 0 {
+    if not io.swap(draft, @folder()) { fail io.error(@folder(), :unsupported) }
+  } else {
+    _ = displaced.move_quietly(@top, @folder(), @name)
+    io.rename_new(draft, @folder())
+  }
+}
+
+pub fn clear_draft(top: Path, name: Name, attempt_folder: io.Folder) {
+  found = attempt_folder.stat(draft_name) else return
+  if found.kind is :folder {
+    // This may be the last checkpoint, and a power cut mustn't put it back half deleted.
+    if kind_at(area(top)) == :folder { io.sync(area(top)) }
+    trees.remove_parts(attempt_folder.subfolder(draft_name), parts + [stamp_name])
+    if attempt_folder.remove_folder_if_empty(draft_name) { return }
+  }
+
+  // The owner put something in that checkpoint.
+  _ = displaced.move_quietly(top, draft_folder(top, name), name)
+}
+
+pub fn draft_folder(top: Path, name: Name) -> Path { "{top}/running/{name}/{draft_name}" }
+
+fn area(top: Path) -> Path { "{top}/checkpoints" }
+
+fn Slot.folder(self) -> Path { "{area(@top)}/{@name}" }
+
+// A stamp's place is this, and then the checkpoint's number.
+fn Slot.place(self) -> Text { "checkpoints/{@name}/" }

@@ -1,0 +1,60 @@
+// The checkpoint command, which a job's own processes run. Its standard error is the job's, so
+// nothing here may log.
+import io
+import ./attempt { sync_folder, unused_stamp_name }
+import ./checkpoints { Slot, clear_draft, draft_folder }
+import ./passes
+import ./stamps { Stamp }
+import ./store
+
+pub data NotRunning {}
+
+// A wait for a lock logs that it's waiting, unless it has an end.
+const patience = 24h * 365
+
+pub fn save_checkpoint(top: Path, pass: Str) {
+  name = passes.job_of(pass) else fail NotRunning {}
+
+  // The folder is kept open, since its path may come to lead to a later attempt.
+  attempt_folder = io.Folder.open_to_edit("{top}/running/{name}") catch e {
+    if e.reason is :missing | :not_folder | :denied { fail NotRunning {} }
+    fail e
+  }
+
+  check_pass(attempt_folder, pass)
+  _turn = attempt_folder.lock(patience)  // Another of the job's processes may be saving.
+
+  // The board may be lost, but the attempt knows whose it is.
+  some(Stamp { queue_id, command: some(command), .. }) = stamps.decode(
+    attempt_folder.read(unused_stamp_name)
+  ) else fail attempt_folder.error(unused_stamp_name, :invalid)
+
+  slot = Slot { top, name, queue_id, command }
+  replace_checkpoint(slot, attempt_folder, pass) catch e {
+    tidy(slot, attempt_folder)        // The job may need the room.
+    check_pass(attempt_folder, pass)  // If the attempt has ended, that's the cause.
+    fail e
+  }
+
+  tidy(slot, attempt_folder)
+}
+
+fn replace_checkpoint(slot: Slot, attempt_folder: io.Folder, pass: Str) {
+  slot.make_draft(attempt_folder)
+  sync_folder(draft_folder(slot.top, slot.name))
+
+  // If the attempt has ended, its output may have been cleared away during the copy. Nothing is
+  // cleared while the queue is locked.
+  _lock = store.lock(slot.top, patience)
+  check_pass(attempt_folder, pass)
+  slot.put_draft_in_place()
+}
+
+fn check_pass(attempt_folder: io.Folder, pass: Str) {
+  if not passes.is_valid(attempt_folder, pass) { fail NotRunning {} }
+}
+
+// This has no bearing on what was saved. What it leaves goes at the next save, or with the attempt.
+fn tidy(slot: Slot, attempt_folder: io.Folder) {
+  clear_draft(slot.top, slot.name, attempt_folder) catch _ {}
+}
