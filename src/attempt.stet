@@ -19,7 +19,7 @@ import json
 import tasks
 import unix
 import ./board { Experiment }
-import ./checkpoints
+import ./checkpoints { Slot }
 import ./displaced
 import ./evidence { Evidence, Note }
 import ./names { Name }
@@ -101,6 +101,26 @@ fn Attempt.try_lock(self) {
   _lock = io.lock(@lock_file(), 0s) catch io.Error { reason: :denied | :read_only | :full, .. } {
     return io.open(@lock_file()).lock(0s, shared: true)  // This only has to read the disk.
   }
+}
+
+pub fn Attempt.slot(self, experiment: Experiment) -> Slot {
+  Slot { top: @top, name: @name, queue_id: @queue_id, command: experiment.command() }
+}
+
+// Returns the checkpoint's number, or 0 if there's none.
+pub fn Hold.restore_checkpoint(self, experiment: Experiment) -> Size {
+  slot = @attempt.slot(experiment)
+  number = slot.number()
+  if number == 0 { return 0 }
+  slot.restore(number, @folder.subfolder("output")) catch e {
+    if e.reason is not :canceled {
+      report.log(slot.name, "checkpoint {number} can't be restored")
+    }
+
+    fail e
+  }
+
+  number
 }
 
 pub fn Hold.issue_pass(self) -> Pass { passes.issue(@folder, @attempt.name) }

@@ -50,6 +50,19 @@ pub fn Slot.put_draft_in_place(self) {
   }
 }
 
+// Fills a new attempt's output from the checkpoint with this number.
+pub fn Slot.restore(self, number: Size, output: io.Folder) {
+  output.remove("files", durable: false)  // The job may have made this a link.
+  trees.copy_parts(io.Folder.open_to_read(@folder()), output, parts) catch e {
+    // Nothing else can be saved while it fills the disk.
+    trees.remove_parts(output, parts) catch _ {}
+    fail e
+  }
+
+  // If it was dropped meanwhile, some of its files may have been missed.
+  if @number() != number { fail io.error(@folder(), :changed) }
+}
+
 pub fn clear_draft(top: Path, name: Name, attempt_folder: io.Folder) {
   found = attempt_folder.stat(draft_name) else return
   if found.kind is :folder {

@@ -22,7 +22,7 @@ pub const grace = 10s
 const lock_descriptor = 100
 
 // Canceling the task stops the job.
-pub fn run(experiment: Experiment, hold: Hold) -> Outcome {
+pub fn run(experiment: Experiment, hold: Hold, checkpoint: Size) -> Outcome {
   // A job has succeeded exactly when its process exited with 0, without being told to stop.
   claim if succeeds {
     (result is :succeeded) == (exec.wait_for_end returned :exited(0) and exec.stop never called)
@@ -61,6 +61,7 @@ pub fn run(experiment: Experiment, hold: Hold) -> Outcome {
     env: [
       exec.Variable { name: processes.output_variable, value: attempt.real_files() },
       exec.Variable { name: "CULPRIT_QUEUE", value: io.real_path(attempt.top) },
+      exec.Variable { name: "CULPRIT_CHECKPOINT", value: "{checkpoint}" },
       exec.Variable { name: passes.variable, value: pass.text },
     ],
     // The program is looked for in this PATH too.
@@ -110,8 +111,9 @@ fn commands_fault(reason: system.FsError, cause: unix.SystemError?) -> Text? {
   }
 }
 
+// The job goes on from the end of what was restored.
 fn share(file: io.File) -> net.Conn {
-  match Exec.from_file(file.handle, 0) {
+  match Exec.from_file(file.handle, file.size()) {
     :ok(conn) => conn
     :failed(reason) => fail file.error(reason)
   }

@@ -38,6 +38,11 @@ pub fn describe(board: Board, unclaimed: [Name] = []) -> Text {
 
 pub fn log(name: Str, event: Str) { Log.line(system.unquoted_line("{name}: {event}")) }
 
+pub fn describe_start(is_solo: Bool, checkpoint: Size) -> Text {
+  start = if is_solo { "starting its solo trial" } else { "starting" }
+  if checkpoint == 0 { start } else { "{start} from checkpoint {checkpoint}" }
+}
+
 pub fn describe_ending(ending: Ending) -> Text {
   match ending {
     :finished => "finished"
