@@ -18,7 +18,7 @@ pub data Slot { top: Path, name: Name, queue_id: Text, command: List<Text> }
 
 // This is 0 if the job has no checkpoint.
 pub fn Slot.number(self) -> Size {
-  if kind_at(area(@top)) != :folder { return 0 }
+  if not has_area(@top) { return 0 }
   found = read_stamp(@folder()) else return 0
   @number_in(found) else 0
 }
@@ -40,7 +40,7 @@ pub fn Slot.make_draft(self, attempt_folder: io.Folder) {
 
 pub fn Slot.put_draft_in_place(self) {
   io.make_folders(area(@top))
-  if kind_at(area(@top)) != :folder { fail io.error(area(@top), :link) }
+  if not has_area(@top) { fail io.error(area(@top), :link) }
   draft = draft_folder(@top, @name)
   if @number() > 0 {
     if not io.swap(draft, @folder()) { fail io.error(@folder(), :unsupported) }
@@ -67,7 +67,7 @@ pub fn clear_draft(top: Path, name: Name, attempt_folder: io.Folder) {
   found = attempt_folder.stat(draft_name) else return
   if found.kind is :folder {
     // This may be the last checkpoint, and a power cut mustn't put it back half deleted.
-    if kind_at(area(top)) == :folder { io.sync(area(top)) }
+    if has_area(top) { io.sync(area(top)) }
     trees.remove_parts(attempt_folder.subfolder(draft_name), parts + [stamp_name])
     if attempt_folder.remove_folder_if_empty(draft_name) { return }
   }
@@ -78,7 +78,16 @@ pub fn clear_draft(top: Path, name: Name, attempt_folder: io.Folder) {
 
 pub fn draft_folder(top: Path, name: Name) -> Path { "{top}/running/{name}/{draft_name}" }
 
+// These may or may not be checkpoints.
+pub fn list_names(top: Path) -> List<Text> {
+  if not has_area(top) { return [] }
+  io.list_names(area(top)) catch io.Error { reason: :denied, .. } { [] }
+}
+
 fn area(top: Path) -> Path { "{top}/checkpoints" }
+
+// The owner may have a file or a link by that name.
+fn has_area(top: Path) -> Bool { kind_at(area(top)) == :folder }
 
 fn Slot.folder(self) -> Path { "{area(@top)}/{@name}" }
 

@@ -106,14 +106,16 @@ fn work(top: Path) -> u8 {
 
 fn examine_and_describe(top: Path) -> Text {
   store = Store.open(top)
-  store.change((edit board) => report.describe(board, store.unclaimed_jobs(board)))
+  store.change((edit board) => {
+    report.describe(board, store.unclaimed_jobs(board), store.checkpoint_numbers(board))
+  })
 }
 
 fn print_report(top: Path) -> u8 {
   text = examine_and_describe(top) catch io.Error(trouble) {
     // The queue may still be readable. If it isn't, the first trouble is the one to mend.
-    (board, unclaimed) = look(top) catch _ { fail trouble }
-    io.write_stdout(report.describe(board, unclaimed))
+    (board, unclaimed, checkpoints) = look(top) catch _ { fail trouble }
+    io.write_stdout(report.describe(board, unclaimed, checkpoints))
     fail trouble
   }
 

@@ -6,13 +6,22 @@ import ./combinations
 import ./names { Name }
 
 // The `unclaimed` jobs are running, though the board doesn't know that.
-pub fn describe(board: Board, unclaimed: [Name] = []) -> Text {
+pub fn describe(
+  board: Board,
+  unclaimed: [Name] = [],
+  checkpoints: Map<Name, Size> = Map(),
+) -> Text {
   if board.jobs.is_empty() and unclaimed.is_empty() { return "The queue is empty.\n" }
   var finished = List<Text>(), set_aside = List<Text>(), running = List<Text>()
   var suspects = List<Text>(), waiting = List<Text>(), rebooted = List<Text>()
+  var saved = List<Text>()
   for name, job in board.jobs {
     if job.reboots > 0 {
       rebooted.push("{name}: {job.reboots.with_noun("time", "times")}")
+    }
+
+    if checkpoints.get(name) is some(number) and job.standing is not :finished {
+      saved.push("{name}: checkpoint {number}")
     }
 
     match job.standing {
@@ -34,6 +43,7 @@ pub fn describe(board: Board, unclaimed: [Name] = []) -> Text {
     + section("Running without a claim, so nothing else can start", Set.of(unclaimed).keys())
     + section("Waiting for a solo trial", suspects)
     + section("Waiting", waiting)
+    + section("Saved at a checkpoint", saved)
 }
 
 pub fn log(name: Str, event: Str) { Log.line(system.unquoted_line("{name}: {event}")) }

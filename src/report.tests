@@ -32,3 +32,25 @@ test "a crash that took two jobs down shows as one combination" {
 
     """
 }
+
+test "checkpoints come last, in the order that their jobs were added, unless those have finished" {
+  var board = Board.new()
+  for name in ["done", "mesh", "plot", "fluid"] {
+    board.add(name, Experiment { program: "solve", arguments: [], folder: "/" })
+  }
+
+  expect board.claim_next("boot") == "done"
+  board.settle("done", :finished)
+  expect describe(board, [], Map.of_pairs([("done", 1), ("fluid", 12), ("mesh", 2)])) == """
+    Finished, with output in results/ (1)
+      done
+    Waiting (3)
+      mesh
+      plot
+      fluid
+    Saved at a checkpoint (2)
+      mesh: checkpoint 2
+      fluid: checkpoint 12
+
+    """
+}

@@ -87,6 +87,7 @@ test "a checkpoint counts for no other command" {
     remove_file("q/board.json")
     Exec.register("other", Script { steps: [:sleep(1m)] })
     add_job("a", each("solve --fine", "other"))
+    expect read_report() == "Waiting (1)\n  a\n"
     expect start_next_attempt() == "a: starting\n"
     expect read_file("q/running/a/output/files/step") is none
     expect read_file("q/checkpoints/a/files/step") == "one"
@@ -118,7 +119,8 @@ test "a checkpoint that can't be restored stays, and its job isn't blamed" {
     expect save_step(step) == CommandResult {}
     worker.signal(:term)
     wait(1s)
-    before = read_report()
+    before = "Waiting (1)\n  a\nSaved at a checkpoint (1)\n  a: checkpoint 1\n"
+    expect read_report() == before
     trouble.set(true)
     for _ in 0..2 {
       worked = run_command("q work")

@@ -11,6 +11,7 @@ import uuid
 import ./attempt { Attempt, real_running_folder }
 import ./board { Board, Claim, Ending, Experiment }
 import ./boot
+import ./checkpoints
 import ./identity { Identity }
 import ./names { Name }
 import ./processes
@@ -40,9 +41,9 @@ pub fn Store.open(top: Path) -> Store {
   open_locked(top)
 }
 
-// The board as the next change would find it, and the jobs that are running without a claim.
+// The board as the next change would find it, the jobs without a claim, and the checkpoints.
 // What's found isn't saved, so this works on a disk that takes no changes.
-pub fn look(top: Path) -> (Board, List<Name>) {
+pub fn look(top: Path) -> (Board, List<Name>, Map<Name, Size>) {
   claim never uses files except [files.read, io.lock, io.File.lock]
 
   // A claim is ended here just as an examination would end it.
@@ -69,7 +70,7 @@ pub fn look(top: Path) -> (Board, List<Name>) {
     }
   }
 
-  (board, store.unclaimed_jobs(board))
+  (board, store.unclaimed_jobs(board), store.checkpoint_numbers(board))
 }
 
 // The lock is there even if the board was lost or never saved. A board alone may be a restored
@@ -149,6 +150,18 @@ pub fn Store.unclaimed_jobs(self, board: Board) -> List<Name> {
   }
 
   found
+}
+
+// Only the jobs that have a checkpoint are included.
+pub fn Store.checkpoint_numbers(self, board: Board) -> Map<Name, Size> {
+  var numbers = Map<Name, Size>()
+  for name in checkpoints.list_names(@top).filter_map(name => Name.of(name)) {
+    job = board.jobs.get(name) else continue
+    number = @attempt(name).slot(job.experiment).number()
+    if number > 0 { numbers[name] = number }
+  }
+
+  numbers
 }
 
 // Settles the claims that have ended, and then makes the change. Other processes wait until that

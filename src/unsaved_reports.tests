@@ -4,9 +4,10 @@ import file_details
 import io
 import sim
 import server/scenarios {
-  main_host, read_file, remove_file, run_command, set_disk_fault, start_command, wait, write_file,
+  CommandResult, main_host, read_file, remove_file, run_command, set_disk_fault, start_command,
+  wait, write_file,
 }
-import ./helpers { add_job, on_disk, on_machine, read_report }
+import ./helpers { add_job, cut_power, on_disk, on_machine, read_report, save_step, start_long_job }
 
 with scenarios
 
@@ -110,5 +111,17 @@ test "a report isn't misled by a command that clears the evidence away meanwhile
 
     if step == 300 { expect second is none }  // So no step was left out.
     expect first == suspect and (second is none or second == suspect)
+  })
+}
+
+test "a report that can't be saved still lists the checkpoints" {
+  on_machine(() => {
+    _ = start_long_job()
+    expect save_step("one") == CommandResult {}
+    cut_power()
+    Trouble.full_disk.set(true)
+    troubled = run_command("q report")
+    expect troubled.exit_code == 1
+    expect troubled.stdout.ends_with("Saved at a checkpoint (1)\n  a: checkpoint 1\n")
   })
 }
