@@ -13,17 +13,20 @@ import ./trees
 pub const draft_name = "draft"
 const parts: [Str] = ["stdout", "stderr", "files"]
 
+// A checkpoint's stamp has this name while the rest is being deleted.
+const dropped_name = ".culprit-dropped"
+
 // Where a job's checkpoint goes, and what shows that one is its own.
 pub data Slot { top: Path, name: Name, queue_id: Text, command: List<Text> }
 
 // This is 0 if the job has no checkpoint.
-pub fn Slot.number(self) -> Size {
-  if not has_area(@top) { return 0 }
-  found = read_stamp(@folder()) else return 0
-  @number_in(found) else 0
-}
+pub fn Slot.number(self) -> Size { @number_in(stamp_name) else 0 }
 
-fn Slot.number_in(self, found: Stamp) -> Size? {
+fn Slot.is_half_deleted(self) -> Bool { @number_in(dropped_name) is not none }
+
+fn Slot.number_in(self, stamp_file: Str) -> Size? {
+  if not has_area(@top) { return none }
+  found = try read_stamp(@folder(), stamp_file)
   if found.queue_id != @queue_id or found.command != @command { return none }
   Size.of(try (try found.place.strip_prefix(@place())).parse_digits(10))
 }
@@ -42,7 +45,7 @@ pub fn Slot.put_draft_in_place(self) {
   io.make_folders(area(@top))
   if not has_area(@top) { fail io.error(area(@top), :link) }
   draft = draft_folder(@top, @name)
-  if @number() > 0 {
+  if @number() > 0 or @is_half_deleted() {
     if not io.swap(draft, @folder()) { fail io.error(@folder(), :unsupported) }
   } else {
     _ = displaced.move_quietly(@top, @folder(), @name)
@@ -63,12 +66,26 @@ pub fn Slot.restore(self, number: Size, output: io.Folder) {
   if @number() != number { fail io.error(@folder(), :changed) }
 }
 
+// The stamp is renamed first, so that what a crash leaves doesn't count, but is known as the job's.
+pub fn Slot.discard(self) {
+  if @number() > 0 {
+    io.rename_new("{@folder()}/{stamp_name}", "{@folder()}/{dropped_name}")
+  } else if @is_half_deleted() {
+    io.sync(@folder())
+  } else {
+    return
+  }
+
+  trees.remove_parts(io.Folder.open_to_edit(@folder()), parts + [dropped_name])
+  _ = io.remove_folder_if_empty(@folder())
+}
+
 pub fn clear_draft(top: Path, name: Name, attempt_folder: io.Folder) {
   found = attempt_folder.stat(draft_name) else return
   if found.kind is :folder {
     // This may be the last checkpoint, and a power cut mustn't put it back half deleted.
     if has_area(top) { io.sync(area(top)) }
-    trees.remove_parts(attempt_folder.subfolder(draft_name), parts + [stamp_name])
+    trees.remove_parts(attempt_folder.subfolder(draft_name), parts + [stamp_name, dropped_name])
     if attempt_folder.remove_folder_if_empty(draft_name) { return }
   }
 

@@ -23,11 +23,16 @@ type Action =
   | add(name: Name, command: cli.Rest)  // add a job, which will run in the current folder
   | work  // run jobs, one at a time, until none is left
   | report  // say what has become of each job
-  | retry(name: Name)  // put a job that was set aside back in the queue
+  | retry(name: Name, Retry)  // put a job that was set aside back in the queue
   | remove(name: Name)  // take out a job that hasn't finished
   | forget  // let the combinations that are kept apart run together again
   | checkpoint  // from inside a job, save its output so far, for its next attempt to carry on from
 
+data Retry {
+  resume: Bool,  // keep the job's checkpoint, and carry on from it
+}
+
+Retry is cli.Cli
 Culprit is cli.Cli { queue as "QUEUE", action as "COMMAND" }
 
 // Each of these steps is only taken by the function whose claims say when it may be.
@@ -74,11 +79,25 @@ fn change_job(
   0
 }
 
+// The checkpoint goes before the board is saved. Afterward the command couldn't be repeated, so a
+// crash would leave a changed program to carry on from the old one's checkpoint.
+fn retry(store: Store, name: Name, resume: Bool) -> u8 {
+  change_job(store, name, (edit board) => {
+    board.retry(name)
+    if not resume {
+      store.attempt(name).slot(board.jobs[name].experiment).discard()
+    }
+  })
+}
+
+// The checkpoint goes first here too.
 fn remove(store: Store, name: Name) -> u8 {
   change_job(store, name, (edit board) => {
+    job = board.jobs.get(name) else fail Refusal.unknown
     board.remove(name)
 
     if store.unclaimed_jobs(board).has(name) { fail Refusal.running }
+    store.attempt(name).slot(job.experiment).discard()
   })
 }
 
@@ -130,7 +149,7 @@ fn main() -> u8 {
     :add(name, command) => add(top, name, command.texts())
     :work => work(top)
     :report => print_report(top)
-    :retry(name) => change_job(Store.open(top), name, (edit board) => board.retry(name))
+    :retry(name, options) => retry(Store.open(top), name, options.resume)
     :remove(name) => remove(Store.open(top), name)
     :forget => forget(top)
     :checkpoint => checkpoint(top)

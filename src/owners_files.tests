@@ -3,8 +3,10 @@ import exec { Script }
 import file_details
 import io
 import system
-import server/scenarios { read_file, remove_file, run_command, start_command, wait, write_file }
-import ./helpers { add_job, cut_power, on_disk, on_machine, read_report, refusal }
+import server/scenarios {
+  CommandResult, read_file, remove_file, run_command, start_command, wait, write_file,
+}
+import ./helpers { save_step, add_job, cut_power, on_disk, on_machine, read_report, refusal }
 
 // What's at a path, and everything below it.
 fn describe_tree(top: Path) -> List<Text> {
@@ -167,6 +169,48 @@ test "nothing at results/NAME has a say in a job's fate, or is lost" with scenar
   })
 }
 
+test "nothing else at checkpoints/NAME has a say, and it's only moved for a checkpoint"
+    with scenarios {
+  set_time_limit(120s)
+  obstacle = each(Obstacle.all)
+  saves = each(true, false)
+  fate = each(Fate.succeeds, Fate.exits_with_1)
+  on_machine(() => {
+    Exec.register("quick", Script {})
+    Exec.register("solve", fate.script())
+    run_earlier_jobs()
+    on_disk(() => io.make_folders("q/checkpoints"))
+    planted = obstacle.plant("q/checkpoints/a")
+    add_job("a", "solve")
+    expect read_report().ends_with("Waiting (1)\n  a\n")
+    fate.play(() => {
+      expect read_file("q/running/a/output/stdout") == ""
+      if saves { expect save_step("one") == CommandResult {} }
+    })
+
+    if fate is :exits_with_1 {
+      for command in ["retry", "remove"] { expect run_command("q {command} a") == CommandResult {} }
+    }
+
+    expect describe_tree("q/checkpoints/a") == if saves { ["nothing"] } else { planted }
+    expect describe_tree("q/displaced/1/a") == if saves { planted } else { ["nothing"] }
+  })
+}
+
+test "whatever is at checkpoints/ itself, a job that can't save there still runs" with scenarios {
+  obstacle = each(Obstacle.file, Obstacle.broken_link, Obstacle.link_to_results)
+  on_machine(() => {
+    Exec.register("quick", Script {})
+    Exec.register("solve", Fate.succeeds.script())
+    run_earlier_jobs()
+    planted = obstacle.plant("q/checkpoints")
+    add_job("a", "solve")
+    Fate.succeeds.play(() => { expect save_step("one").exit_code == 1 })
+    expect read_report().ends_with(Fate.succeeds.report)
+    expect describe_tree("q/checkpoints") == planted
+  })
+}
+
 test "whatever is at results/ itself, a job only runs if its results can go there" with scenarios {
   obstacle = each(Obstacle.file, Obstacle.empty_folder, Obstacle.folder, Obstacle.broken_link)
   on_machine(() => {
@@ -215,6 +259,9 @@ table Spot        | path: Str {
   in_attempt      | "running/a/mine"
   failure         | "failed/a"
   in_failure      | "failed/a/mine"
+  checkpoint      | "checkpoints/a"
+  in_checkpoint   | "checkpoints/a/mine"
+  draft           | "running/a/draft"
   results         | "results/a"
   in_results      | "results/a/mine"
   displaced       | "displaced/1/a"
@@ -224,6 +271,7 @@ table Spot        | path: Str {
 type Event =
   | write_before(Spot, Fate)
   | write_during(Spot, Fate)
+  | save_twice(Spot, Fate)
   | imitate_attempt
   | imitate_failure
   | lose_board
@@ -260,6 +308,15 @@ test "whatever happens in a queue, none of the owner's files is lost" (events: [
         :write_during(spot, fate) => {
           Exec.register("solve", fate.script())
           fate.play(() => write_if_free(spot.path, edit written))
+        }
+        :save_twice(spot, fate) => {
+          Exec.register("solve", fate.script())
+          fate.play(() => {
+            if read_file("q/running/a/pass") is none { return }
+            expect save_step("one") == CommandResult {}
+            write_if_free(spot.path, edit written)
+            expect save_step("two") == CommandResult {}
+          })
         }
         :imitate_attempt => for part in ["note", "output/stdout"] {
           write_if_free("running/a/{part}", edit written)

@@ -24,8 +24,8 @@ pub fn decode(saved: [u8]) -> Stamp? {
   Stamp { queue_id, place, command: try json.try_decode<List<Text>>(rest) }
 }
 
-pub fn read_stamp(folder: Path) -> Stamp? {
-  file: Path = "{folder}/{stamp_name}"
+pub fn read_stamp(folder: Path, name: Str = stamp_name) -> Stamp? {
+  file: Path = "{folder}/{name}"
   if kind_at(folder) != :folder or kind_at(file) != :file { return none }
   saved = io.read(file) catch io.Error { reason: :denied, .. } { return none }
   decode(saved)

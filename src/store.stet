@@ -264,7 +264,13 @@ fn Store.examine(self, name: Name, held: Claim, experiment: Experiment) -> Endin
   }
 
   ending = try @find_ending(name, held, experiment)
-  if ending is :finished { @attempt(name).sync_results() }
+  if ending is :finished {
+    @attempt(name).sync_results()
+    @attempt(name).slot(experiment).discard() catch io.Error { reason: :denied, .. } {
+      report.log(name, "checkpoints/{name} couldn't be deleted")  // That mustn't halt the queue.
+    }
+  }
+
   if ending is :failed(_) { @attempt(name).keep_failed_output() }
   ending
 }

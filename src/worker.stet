@@ -147,7 +147,7 @@ fn run(take assignment: Assignment) {
   checkpoint = hold.restore_checkpoint(assignment.experiment)
   report.log(attempt.name, report.describe_start(assignment.is_solo, checkpoint))
   match launch.run(assignment.experiment, hold, checkpoint) {
-    :succeeded => record_success(hold)
+    :succeeded => record_success(hold, assignment.experiment)
     :failed(failure) => record_failure(hold, failure)
     :stopped => {}
     :refused(reason) => {
@@ -159,10 +159,13 @@ fn run(take assignment: Assignment) {
 }
 
 // A job that's told to stop may exit with 0, and leave half a result.
-fn record_success(hold: Hold) {
+fn record_success(hold: Hold, experiment: Experiment) {
   tasks.uncanceled(forever, () => hold.remove_note())
   if is_stopped_within(doubt_after_success) { return }
   tasks.uncanceled(forever, () => hold.publish_results())
+
+  // Whoever ends the claim deletes what this doesn't, but keeps the queue locked meanwhile.
+  hold.attempt.slot(experiment).discard() catch _ {}
 }
 
 fn record_failure(hold: Hold, failure: Failure) {
