@@ -77,3 +77,5 @@
   may be where it was, without its checkpoint.
 - A file of the owner's beside a checkpoint's `files`, `stdout` and `stderr` stays when the checkpoint
   is deleted, and is displaced when it's replaced.
+- A checkpoint outlasts a lost `.culprit.json`. For the jobs that then have one or are running, another
+  queue's checkpoint of the same name and command would be believed too.

@@ -27,7 +27,13 @@ import ./passes { Pass }
 import ./report
 import ./stamps { Stamp, kind_at, read_stamp, stamp_name }
 
-pub data Attempt { top: Path, name: Name, queue_id: Text, has_unstamped_results: Bool = false }
+pub data Attempt {
+  top: Path,
+  name: Name,
+  queue_id: Text,
+  has_unstamped_results: Bool = false,
+  has_older_checkpoint: Bool = false,
+}
 
 // A worker's hold on its attempt, whose lock keeps the claim alive. The note is only changed
 // through the open folder, since the path may come to lead nowhere, or to a later attempt.
@@ -104,7 +110,13 @@ fn Attempt.try_lock(self) {
 }
 
 pub fn Attempt.slot(self, experiment: Experiment) -> Slot {
-  Slot { top: @top, name: @name, queue_id: @queue_id, command: experiment.command() }
+  Slot {
+    top: @top,
+    name: @name,
+    queue_id: @queue_id,
+    command: experiment.command(),
+    accepts_any_id: @has_older_checkpoint,
+  }
 }
 
 // Returns the checkpoint's number, or 0 if there's none.

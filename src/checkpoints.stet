@@ -17,7 +17,7 @@ const parts: [Str] = ["stdout", "stderr", "files"]
 const dropped_name = ".culprit-dropped"
 
 // Where a job's checkpoint goes, and what shows that one is its own.
-pub data Slot { top: Path, name: Name, queue_id: Text, command: List<Text> }
+pub data Slot { top: Path, name: Name, queue_id: Text, command: List<Text>, accepts_any_id: Bool }
 
 // This is 0 if the job has no checkpoint.
 pub fn Slot.number(self) -> Size { @number_in(stamp_name) else 0 }
@@ -27,7 +27,8 @@ fn Slot.is_half_deleted(self) -> Bool { @number_in(dropped_name) is not none }
 fn Slot.number_in(self, stamp_file: Str) -> Size? {
   if not has_area(@top) { return none }
   found = try read_stamp(@folder(), stamp_file)
-  if found.queue_id != @queue_id or found.command != @command { return none }
+  if found.command != @command { return none }
+  if found.queue_id != @queue_id and not @accepts_any_id { return none }
   Size.of(try (try found.place.strip_prefix(@place())).parse_digits(10))
 }
 
@@ -96,9 +97,10 @@ pub fn clear_draft(top: Path, name: Name, attempt_folder: io.Folder) {
 pub fn draft_folder(top: Path, name: Name) -> Path { "{top}/running/{name}/{draft_name}" }
 
 // These may or may not be checkpoints.
-pub fn list_names(top: Path) -> List<Text> {
+pub fn list_names(top: Path) -> List<Name> {
   if not has_area(top) { return [] }
-  io.list_names(area(top)) catch io.Error { reason: :denied, .. } { [] }
+  listed = io.list_names(area(top)) catch io.Error { reason: :denied, .. } { [] }
+  listed.filter_map(name => Name.of(name))
 }
 
 fn area(top: Path) -> Path { "{top}/checkpoints" }

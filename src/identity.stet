@@ -6,6 +6,7 @@ import ./names { Name }
 pub data Identity {
   id: Text,  // This is drawn at random, and goes in the stamp on each output that's saved.
   unstamped: Set<Name>,  // These jobs ran before there was this id, so their results lack it.
+  older_checkpoints: Set<Name> = Set(),  // These jobs' checkpoints may have an id that was lost.
 }
 
 pub Identity is Json { is_saved = true }

@@ -27,6 +27,7 @@ table Interruption | start: Str {
   stop             | "starting"
   kill             | "starting its solo trial"
   lost_board       | "starting"
+  lost_id          | "starting"
 }
 
 test "after any interruption, a job has just what it had saved" {
@@ -45,6 +46,10 @@ test "after any interruption, a job has just what it had saved" {
       :power_cut => cut_power()
       :stop => worker.signal(:term)
       :kill => worker.signal(:kill)
+      :lost_id => {
+        cut_power()
+        remove_file("q/.culprit.json")
+      }
       :lost_board => {
         cut_power()
         remove_file("q/board.json")
@@ -85,6 +90,7 @@ test "a checkpoint counts for no other command" {
     expect save_step("one") == CommandResult {}
     cut_power()
     remove_file("q/board.json")
+    if each(true, false) { remove_file("q/.culprit.json") }
     Exec.register("other", Script { steps: [:sleep(1m)] })
     add_job("a", each("solve --fine", "other"))
     expect read_report() == "Waiting (1)\n  a\n"
@@ -96,6 +102,40 @@ test "a checkpoint counts for no other command" {
     cut_power()
     expect start_next_attempt().ends_with(" from checkpoint 1\n")
     expect_output("new")
+  })
+}
+
+test "a checkpoint counts for no other name or queue, even with the same command" {
+  (queue, name) = each(("q", "b"), ("other", "a"))
+  on_machine(() => {
+    worker = start_long_job()
+    expect save_step("one") == CommandResult {}
+    worker.signal(:term)
+    wait(1s)
+    expect run_command("{queue} add {name} solve").exit_code == 0
+    on_disk(() => {
+      io.make_folders("./{queue}/checkpoints")
+      io.rename("q/checkpoints/a", "./{queue}/checkpoints/{name}")
+    })
+
+    worked = run_command("{queue} work")
+    expect worked.exit_code == 0 and not worked.stderr.contains("checkpoint")
+    expect read_file("{queue}/checkpoints/{name}/files/step") == "one"
+  })
+}
+
+test "a job whose queue loses its id goes on saving, and carries on from that" {
+  is_new_id_made = each(true, false)
+  on_machine(() => {
+    _ = start_long_job()
+    for number in 1..=3 {
+      remove_file("q/.culprit.json")
+      if is_new_id_made { _ = read_report() }
+      expect save_step("{number}") == CommandResult {}
+      cut_power()
+      expect start_next_attempt().ends_with(" from checkpoint {number}\n")
+      expect_output("{number}")
+    }
   })
 }
 

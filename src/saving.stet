@@ -3,6 +3,7 @@
 import io
 import ./attempt { sync_folder, unused_stamp_name }
 import ./checkpoints { Slot, clear_draft, draft_folder }
+import ./identity
 import ./passes
 import ./stamps { Stamp }
 import ./store
@@ -29,7 +30,9 @@ pub fn save_checkpoint(top: Path, pass: Str) {
     attempt_folder.read(unused_stamp_name)
   ) else fail attempt_folder.error(unused_stamp_name, :invalid)
 
-  slot = Slot { top, name, queue_id, command }
+  // If the id is lost, the next one will list this job, as it does all that are running.
+  accepts_any_id = identity.load(top)?.older_checkpoints.has(name) else true
+  slot = Slot { top, name, queue_id, command, accepts_any_id }
   replace_checkpoint(slot, attempt_folder, pass) catch e {
     tidy(slot, attempt_folder)        // The job may need the room.
     check_pass(attempt_folder, pass)  // If the attempt has ended, that's the cause.

@@ -108,7 +108,8 @@ fn new_identity(top: Path) -> Identity {
   saved = names_in("{top}/results")
     .filter(name => { Attempt { top, name, queue_id: id }.seems_published() })
 
-  Identity { id, unstamped: Set.of(running + saved) }
+  older_checkpoints = Set.of(running + checkpoints.list_names(top))
+  Identity { id, unstamped: Set.of(running + saved), older_checkpoints }
 }
 
 fn names_in(folder: Path) -> List<Name> {
@@ -117,8 +118,13 @@ fn names_in(folder: Path) -> List<Name> {
 }
 
 pub fn Store.attempt(self, name: Name) -> Attempt {
-  has_unstamped_results = @identity.unstamped.has(name)
-  Attempt { top: @top, name, queue_id: @identity.id, has_unstamped_results }
+  Attempt {
+    top: @top,
+    name,
+    queue_id: @identity.id,
+    has_unstamped_results: @identity.unstamped.has(name),
+    has_older_checkpoint: @identity.older_checkpoints.has(name),
+  }
 }
 
 // A job can outlast the board that had its claim, and its processes can outlast its lock.
@@ -155,7 +161,7 @@ pub fn Store.unclaimed_jobs(self, board: Board) -> List<Name> {
 // Only the jobs that have a checkpoint are included.
 pub fn Store.checkpoint_numbers(self, board: Board) -> Map<Name, Size> {
   var numbers = Map<Name, Size>()
-  for name in checkpoints.list_names(@top).filter_map(name => Name.of(name)) {
+  for name in checkpoints.list_names(@top) {
     job = board.jobs.get(name) else continue
     number = @attempt(name).slot(job.experiment).number()
     if number > 0 { numbers[name] = number }
