@@ -173,6 +173,10 @@ spec fn same_apart_from(name: Name, now: Map<Name, Job>, was: Map<Name, Job>) ->
 
 pub fn Board.has_pending_jobs(self) -> Bool { @jobs.any((_, job) => job.is_pending()) }
 
+pub fn Board.has_waiting_suspect(self) -> Bool {
+  @jobs.any((name, job) => job.is_suspect() and not @claims.has(name))
+}
+
 // Claims the next job that may start now, and returns its name.
 pub fn Board.claim_next(edit self, boot: Str) -> Name? {
   claim identical(@jobs, old @jobs) and @kept_apart == old @kept_apart

@@ -58,7 +58,8 @@ pub fn start_long_job(script: Script = Script { steps: [:sleep(1m)] }) -> HostPr
 }
 
 pub fn pass_of(name: Str) -> Text {
-  read_file("q/running/{name}/pass") else panic("the job is running")
+  saved = read_file("q/running/{name}/pass") else panic("the job is running")
+  saved.cut('\n').0
 }
 
 pub fn save_as(pass: Str) -> CommandResult { run_command("CULPRIT_ATTEMPT={pass} q checkpoint") }

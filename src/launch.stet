@@ -3,11 +3,13 @@ import exec
 import io
 import net
 import system
+import tasks
 import unix
 import ./attempt { Hold }
 import ./board { Experiment, Failure }
-import ./passes
+import ./passes { Pass }
 import ./processes
+import ./report
 
 pub type Outcome =
   | succeeded
@@ -21,8 +23,11 @@ pub const grace = 10s
 // Shell scripts use the low numbers for their own redirections.
 const lock_descriptor = 100
 
-// Canceling the task stops the job.
-pub fn run(experiment: Experiment, hold: Hold, checkpoint: Size) -> Outcome {
+// A job that's asked to make way has to be stopped within a second.
+const request_interval = 250ms
+
+// Canceling the task stops the job. So does a request to make way, unless this is a solo trial.
+pub fn run(experiment: Experiment, hold: Hold, checkpoint: Size, is_solo: Bool) -> Outcome {
   // A job has succeeded exactly when its process exited with 0, without being told to stop.
   claim if succeeds {
     (result is :succeeded) == (exec.wait_for_end returned :exited(0) and exec.stop never called)
@@ -80,7 +85,7 @@ pub fn run(experiment: Experiment, hold: Hold, checkpoint: Size) -> Outcome {
 
   FileInfo.forget_causes()
   match exec.start(exec.any_program(experiment.program, experiment.arguments), options) {
-    :started(child) => wait_for(child, hold)
+    :started(child) => wait_for(child, hold, pass, is_solo)
     :not_runnable => :failed(:not_started("it isn't a program"))
     :failed(reason) => match commands_fault(reason, FileInfo.take_cause(reason)) {
       some(why) => :failed(:not_started(why))
@@ -119,8 +124,17 @@ fn share(file: io.File) -> net.Conn {
   }
 }
 
-fn wait_for(child: exec.Child, hold: Hold) -> Outcome {
-  match exec.wait_for_end(child) {
+fn wait_for(child: exec.Child, hold: Hold, pass: Pass, is_solo: Bool) -> Outcome {
+  end = if is_solo {
+    exec.wait_for_end(child)
+  } else {
+    tasks.cancel_when(
+      () => exec.wait_for_end(child),
+      () => wait_for_request(hold.attempt.name, pass),
+    )
+  }
+
+  match end {
     :exited(0) => :succeeded
     :exited(code) => :failed(:exited(code))
     :killed(signal) => :failed(:killed(signal))
@@ -131,5 +145,11 @@ fn wait_for(child: exec.Child, hold: Hold) -> Outcome {
       :stopped
     }
     :gone => panic("the child is only waited for once")
+  }
+}
+
+fn wait_for_request(name: Str, pass: Pass) {
+  while tasks.sleep(request_interval) is :woke {
+    if pass.is_asked_to_make_way() { return report.log(name, "making way for a solo trial") }
   }
 }

@@ -40,6 +40,17 @@ pub fn save_checkpoint(top: Path, pass: Str) {
   }
 
   tidy(slot, attempt_folder)
+
+  // This comes last, so that the stop doesn't cut the command short. The checkpoint is saved even
+  // if the board is lost, and the job then runs on until its next one.
+  make_way_if_needed(top, attempt_folder, pass) catch _ {}
+}
+
+// If every other worker has died, nobody has examined their claims. A look finds those suspects
+// too.
+fn make_way_if_needed(top: Path, attempt_folder: io.Folder, pass: Str) {
+  (board, _, _) = store.look(top, patience)
+  if board.has_waiting_suspect() { passes.ask_to_make_way(attempt_folder, pass) }
 }
 
 fn replace_checkpoint(slot: Slot, attempt_folder: io.Folder, pass: Str) {

@@ -43,7 +43,7 @@ pub fn Store.open(top: Path) -> Store {
 
 // The board as the next change would find it, the jobs without a claim, and the checkpoints.
 // What's found isn't saved, so this works on a disk that takes no changes.
-pub fn look(top: Path) -> (Board, List<Name>, Map<Name, Size>) {
+pub fn look(top: Path, wait: Duration = forever) -> (Board, List<Name>, Map<Name, Size>) {
   claim never uses files except [files.read, io.lock, io.File.lock]
 
   // A claim is ended here just as an examination would end it.
@@ -59,7 +59,7 @@ pub fn look(top: Path) -> (Board, List<Name>, Map<Name, Size>) {
 
   // Whoever is changing the board has made the lock, if it was missing.
   lock_to_read: io.File? = io.open(lock_file(top)) catch io.Error { reason: :missing, .. } { none }
-  if lock_to_read is some(file) { file.lock(shared: true) }
+  if lock_to_read is some(file) { file.lock(wait, shared: true) }
 
   store = Store { top, boot: boot.current(), identity: identity.load(top) else new_identity(top) }
   saved = load(top)

@@ -98,13 +98,13 @@ fn take_turn(store: Store, edit board: Board) -> Turn {
 // This leaves evidence and drops the lock. The claim is then settled as an abandoned one would be,
 // by whoever next reads the board.
 fn run(take assignment: Assignment) {
-  claim before launch.run(experiment, started, _) {
+  claim before launch.run(experiment, started, _, _) {
     last Attempt.has_results(started.attempt, experiment) returned false
   }
 
   // Only a job that exited with 0 has its output saved as results.
   claim before Hold.publish_results(published) {
-    last launch.run(assignment.experiment, published, _) returned :succeeded
+    last launch.run(assignment.experiment, published, _, _) returned :succeeded
       and last is_stopped_within returned false
       and Hold.remove_note(published) returned _
   }
@@ -112,25 +112,27 @@ fn run(take assignment: Assignment) {
   // A failure is only written down as it was seen, and once a shutdown has been ruled out.
   claim before Hold.write_note(blamed, note) {
     if note is :failed(failure) {
-      last launch.run(_, blamed, _) returned :failed(failure)
+      last launch.run(_, blamed, _, _) returned :failed(failure)
         and last is_stopped_within returned false
     }
   }
 
   // A death by SIGKILL is noted exactly when one was seen, and no stop takes that back.
   claim before Hold.write_note(blamed, note) {
-    if note is :killed { last launch.run(_, blamed, _) returned :failed(:killed(9)) }
+    if note is :killed {
+      last launch.run(_, blamed, _, _) returned :failed(:killed(9))
+    }
   }
 
   claim if succeeds {
-    after launch.run(_, ran, _) returned :failed(:killed(9)) {
+    after launch.run(_, ran, _, _) returned :failed(:killed(9)) {
       Hold.write_note(ran, :killed) returned _ and Hold.remove_note never called
     }
   }
 
   // Unless the worker is stopped, every success is saved and every failure is written down.
   claim if succeeds and not is_stopped_within returned true {
-    after launch.run(_, ran, _) returned outcome {
+    after launch.run(_, ran, _, _) returned outcome {
       match outcome {
         :succeeded => Hold.publish_results(ran) returned _
         :failed(failure) => Hold.write_note(ran, :failed(failure)) returned _
@@ -146,7 +148,7 @@ fn run(take assignment: Assignment) {
   // The queue isn't locked for this, and there's no note yet that could get the job blamed.
   checkpoint = hold.restore_checkpoint(assignment.experiment)
   report.log(attempt.name, report.describe_start(assignment.is_solo, checkpoint))
-  match launch.run(assignment.experiment, hold, checkpoint) {
+  match launch.run(assignment.experiment, hold, checkpoint, assignment.is_solo) {
     :succeeded => record_success(hold, assignment.experiment)
     :failed(failure) => record_failure(hold, failure)
     :stopped => {}
