@@ -5,41 +5,62 @@ import system
 import tasks
 import unix { Metadata }
 
-// Copies these names, and all that's below them. Nothing is synced.
+// A copy's top folder, and where in it each file with hard links first went, by device and inode.
+type HardLinks { top: read io.Folder, first_paths: Map<(Int, Int), Text> = Map() }
+
+// Copies these names, and all that's below them. The caller has to sync the copy.
 pub fn copy_parts(from: io.Folder, to: io.Folder, parts: [Str]) {
-  var first_names = Map<(Int, Int), Text>()
-  for part in parts { copy_entry(from, to, part, edit first_names) }
+  var links = HardLinks { top: to }
+  for part in parts { copy_entry(from, to, part, part, edit links) }
 }
 
-// `first_names` has a path for each file with hard links that's been copied, by device and inode.
-fn copy_entry(from: io.Folder, to: io.Folder, path: Str, edit first_names: Map<(Int, Int), Text>) {
-  if tasks.is_canceled() { fail from.error(path, :canceled) }
-  found = file_details.metadata_in(from, path) else fail from.error(path, :missing)
+// `name` is in both folders, and `path` leads to it from the top. Going by paths alone would be
+// very slow in a deep tree.
+fn copy_entry(from: io.Folder, to: io.Folder, name: Str, path: Str, edit links: HardLinks) {
+  if tasks.is_canceled() { fail from.error(name, :canceled) }
+  found = file_details.metadata_in(from, name) else fail from.error(name, :missing)
   if found.kind is :file and found.links > 1 {
-    first = first_names.get_or_insert((found.device, found.inode), path)
-    if first != path { return file_details.make_hard_link_in(to, first, path) }
+    first = links.first_paths.get_or_insert((found.device, found.inode), path)
+    if first != path {
+      return file_details.make_hard_link_in(links.top, first, path)
+    }
   }
 
   match found.kind {
-    :file => copy_contents(from.open(path), to.create_new(path, none, mode: 0o600))
-    :link => make_link(to, path, file_details.link_target_in(from, path))
+    :file => copy_contents(from.open(name), to.create_new(name, none, mode: 0o600))
+    :link => make_link(to, name, file_details.link_target_in(from, name))
     :folder => {
-      to.make_folders(path, mode: 0o700, durable: false)
-      for name in from.list_names(path) { copy_entry(from, to, "{path}/{name}", edit first_names) }
+      to.make_folders(name, mode: 0o700, durable: false)
+      original = from.subfolder(name)
+      made = to.subfolder(name)
+      for inner in original.list_names() {
+        copy_entry(original, made, inner, "{path}/{inner}", edit links)
+      }
     }
-    else => fail from.error(path, :not_file)
+    else => fail from.error(name, :not_file)
   }
 
   // This comes last, since filling a folder changes its time, and it may be read-only.
-  copy_metadata(found, to, path)
+  copy_metadata(found, to, name)
 }
+
+// Another command's sync may have to wait for all that's been written, so that's kept this small.
+const max_unsynced_bytes = 32 << 20
 
 // Zeros are left as holes, so that a sparse file doesn't fill the disk.
 fn copy_contents(from: io.File, take to: io.File) {
-  var at = 0
+  var at = 0, unsynced = 0
   from.read_with(chunk => {
-    if chunk.any(byte => byte != 0) { to.write_at(at, chunk) }
+    if chunk.any(byte => byte != 0) {
+      to.write_at(at, chunk)
+      unsynced += chunk.size
+    }
+
     at += chunk.size
+    if unsynced >= max_unsynced_bytes {
+      to.sync()
+      unsynced = 0
+    }
   })
 
   to.resize(at)
@@ -81,8 +102,9 @@ pub fn remove_parts(folder: io.Folder, parts: [Str]) {
   }
 }
 
-fn make_writable(folder: io.Folder, path: Str) {
-  if folder.stat(path)?.kind != :folder { return }
-  file_details.set_metadata(folder, path, mode: 0o700)
-  for name in folder.list_names(path) { make_writable(folder, "{path}/{name}") }
+fn make_writable(parent: io.Folder, name: Str) {
+  if parent.stat(name)?.kind != :folder { return }
+  file_details.set_metadata(parent, name, mode: 0o700)
+  folder = parent.subfolder(name)
+  for inner in folder.list_names() { make_writable(folder, inner) }
 }
