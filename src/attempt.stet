@@ -176,7 +176,14 @@ pub fn Attempt.has_results(self, experiment: Experiment) -> Bool {
       and (found?.command is none or found?.command == [experiment.program] + experiment.arguments)
   }
 
+  // A checkpoint has the shape of results, but counts for none even if it's moved there.
+  claim if succeeds and result {
+    last read_stamp(@results()) returned found
+      and not (found is some(stamp) and stamp.place.starts_with("checkpoints/"))
+  }
+
   found = read_stamp(@results())
+  if found is some(stamp) and stamp.place.starts_with("checkpoints/") { return false }
   if found?.command is some(command) and command != experiment.command() { return false }
   @is_own(found, "results") or (@has_unstamped_results and @seems_published())
 }

@@ -139,6 +139,18 @@ test "a job whose queue loses its id goes on saving, and carries on from that" {
   })
 }
 
+test "a checkpoint doesn't become results by being moved there" {
+  on_machine(() => {
+    _ = start_long_job()
+    expect save_step("one") == CommandResult {}
+    cut_power()
+    _ = read_report()
+    on_disk(() => io.rename("q/checkpoints/a", "q/results/a"))
+    if each(true, false) { remove_file("q/.culprit.json") }
+    expect start_next_attempt() == "a: starting\n"
+  })
+}
+
 table Trouble | complaint: Str {
   unreadable  | "denied"
   no_room     | "the disk is full"
