@@ -110,6 +110,8 @@ fn Attempt.try_lock(self) {
 }
 
 pub fn Attempt.slot(self, experiment: Experiment) -> Slot {
+  claim result.name == @name and result.command == [experiment.program] + experiment.arguments
+
   Slot {
     top: @top,
     name: @name,
@@ -121,6 +123,11 @@ pub fn Attempt.slot(self, experiment: Experiment) -> Slot {
 
 // Returns the checkpoint's number, or 0 if there's none.
 pub fn Hold.restore_checkpoint(self, experiment: Experiment) -> Size {
+  claim if succeeds {
+    Slot.number(@attempt.slot(experiment)) returned result
+      and (result == 0 or Slot.restore(@attempt.slot(experiment), result, _) returned _)
+  }
+
   slot = @attempt.slot(experiment)
   number = slot.number()
   if number == 0 { return 0 }

@@ -25,6 +25,14 @@ pub fn Slot.number(self) -> Size { @number_in(stamp_name) else 0 }
 fn Slot.is_half_deleted(self) -> Bool { @number_in(dropped_name) is not none }
 
 fn Slot.number_in(self, stamp_file: Str) -> Size? {
+  // A checkpoint counts only for the name, program and arguments that made it.
+  claim if succeeds and result is not none {
+    last read_stamp(@folder(), stamp_file) returned some(found)
+      and found.place.starts_with("checkpoints/{@name}/")
+      and found.command == @command
+      and (found.queue_id == @queue_id or @accepts_any_id)
+  }
+
   if not has_area(@top) { return none }
   found = try read_stamp(@folder(), stamp_file)
   if found.command != @command { return none }
@@ -43,6 +51,15 @@ pub fn Slot.make_draft(self, attempt_folder: io.Folder) {
 }
 
 pub fn Slot.put_draft_in_place(self) {
+  // What's swapped out will be deleted, so it has to be the job's own.
+  claim before io.swap(_, _) { last Slot.number_in(self, _) returned some(_) }
+
+  // Either way, the new name is on the disk.
+  claim if succeeds {
+    io.swap(draft_folder(@top, @name), @folder(), true) returned true
+      or io.rename_new(draft_folder(@top, @name), @folder(), true) returned _
+  }
+
   io.make_folders(area(@top))
   if not has_area(@top) { fail io.error(area(@top), :link) }
   draft = draft_folder(@top, @name)
@@ -69,6 +86,11 @@ pub fn Slot.restore(self, number: Size, output: io.Folder) {
 
 // The stamp is renamed first, so that what a crash leaves doesn't count, but is known as the job's.
 pub fn Slot.discard(self) {
+  claim before trees.remove_parts(_, _) {
+    last Slot.number_in(self, _) returned some(_)
+      and (io.rename_new(_, _, true) returned _ or io.sync(@folder()) returned _)
+  }
+
   if @number() > 0 {
     io.rename_new("{@folder()}/{stamp_name}", "{@folder()}/{dropped_name}")
   } else if @is_half_deleted() {
@@ -82,9 +104,13 @@ pub fn Slot.discard(self) {
 }
 
 pub fn clear_draft(top: Path, name: Name, attempt_folder: io.Folder) {
+  // This may be the last checkpoint, and a power cut mustn't put it back half deleted.
+  claim before trees.remove_parts(_, _) {
+    io.sync(area(top)) returned _ or has_area(top) returned false
+  }
+
   found = attempt_folder.stat(draft_name) else return
   if found.kind is :folder {
-    // This may be the last checkpoint, and a power cut mustn't put it back half deleted.
     if has_area(top) { io.sync(area(top)) }
     trees.remove_parts(attempt_folder.subfolder(draft_name), parts + [stamp_name, dropped_name])
     if attempt_folder.remove_folder_if_empty(draft_name) { return }

@@ -52,6 +52,9 @@ pub fn run(experiment: Experiment, hold: Hold, checkpoint: Size, is_solo: Bool) 
   // A job that's told to stop can't be blamed for how it ends.
   claim before exec.stop(_, _, _) { Hold.remove_note(hold) returned _ }
 
+  // A solo trial never makes way.
+  claim if is_solo { Pass.is_asked_to_make_way never called }
+
   attempt = hold.attempt
 
   // These are opened here, so that a fault of the queue's disk isn't taken for the job's.

@@ -5,6 +5,7 @@ import sockets
 import system
 import ./attempt { Attempt, Hold }
 import ./board { Board, Experiment, Refusal }
+import ./checkpoints { Slot }
 import ./launch
 import ./names { Name }
 import ./passes
@@ -52,6 +53,12 @@ claim never uses Board.forget_combinations except [forget]
 claim never uses io.rename
 claim never uses io.remove_tree except [Attempt.discard, Attempt.keep_failed_output]
 
+// A checkpoint is only replaced or deleted by the functions whose claims say when it may be.
+claim never uses io.swap except [Slot.put_draft_in_place]
+claim never uses Slot.put_draft_in_place except [saving.replace_checkpoint]
+claim never uses Slot.discard except [retry, remove, Store.examine, worker.run]
+claim never uses io.Folder.remove_tree except [Slot.discard, Slot.restore, checkpoints.clear_draft]
+
 fn add(top: Path, name: Name, command: [Text]) -> u8 {
   words = if command.first() == "--" { command[1..] } else { command }
   program = words.first()
@@ -82,6 +89,12 @@ fn change_job(
 // The checkpoint goes before the board is saved. Afterward the command couldn't be repeated, so a
 // crash would leave a changed program to carry on from the old one's checkpoint.
 fn retry(store: Store, name: Name, resume: Bool) -> u8 {
+  // Like any command, this may also find that another job has finished.
+  claim before Slot.discard(slot) {
+    (not resume and slot.name == name and Board.retry(_, name) returned _)
+      or any Attempt.sync_results(finished) returned _ { finished.name == slot.name }
+  }
+
   change_job(store, name, (edit board) => {
     board.retry(name)
     if not resume {
@@ -92,6 +105,14 @@ fn retry(store: Store, name: Name, resume: Bool) -> u8 {
 
 // The checkpoint goes first here too.
 fn remove(store: Store, name: Name) -> u8 {
+  claim before Slot.discard(slot) {
+    (slot.name == name
+        and Board.remove(_, name) returned _
+        and last Store.unclaimed_jobs(_, _) returned found
+        and not found.has(name))
+      or any Attempt.sync_results(finished) returned _ { finished.name == slot.name }
+  }
+
   change_job(store, name, (edit board) => {
     job = board.jobs.get(name) else fail Refusal.unknown
     board.remove(name)

@@ -1,6 +1,7 @@
 // The checkpoint command, which a job's own processes run. Its standard error is the job's, so
 // nothing here may log.
 import io
+import unix
 import ./attempt { sync_folder, unused_stamp_name }
 import ./checkpoints { Slot, clear_draft, draft_folder }
 import ./identity
@@ -14,6 +15,15 @@ pub data NotRunning {}
 const patience = 24h * 365
 
 pub fn save_checkpoint(top: Path, pass: Str) {
+  claim if succeeds { Slot.put_draft_in_place returned _ }
+
+  // A job is only asked to make way once its work is saved, and only if a suspect is waiting.
+  claim before passes.ask_to_make_way(_, _) {
+    Slot.put_draft_in_place returned _
+      and last store.look(top, _) returned (board, _, _)
+      and any name, job in board.jobs { job.standing is :suspect(_) and not board.claims.has(name) }
+  }
+
   name = passes.job_of(pass) else fail NotRunning {}
 
   // The folder is kept open, since its path may come to lead to a later attempt.
@@ -54,6 +64,22 @@ fn make_way_if_needed(top: Path, attempt_folder: io.Folder, pass: Str) {
 }
 
 fn replace_checkpoint(slot: Slot, attempt_folder: io.Folder, pass: Str) {
+  // Only a whole copy is put in place, and only once it's on the disk.
+  claim before Slot.put_draft_in_place(placed) {
+    placed == slot
+      and Slot.make_draft(slot, _) returned _
+      and after Slot.make_draft(_, _) returned _ {
+        io.sync_tree(draft_folder(slot.top, slot.name)) returned _
+          or FileControl.sync_filesystem returned :done
+      }
+  }
+
+  // The pass is checked after the queue has been locked.
+  claim before Slot.put_draft_in_place(_) {
+    store.lock(slot.top, _) returned _
+      and after store.lock(_, _) returned _ { passes.is_valid(_, pass) returned true }
+  }
+
   slot.make_draft(attempt_folder)
   sync_folder(draft_folder(slot.top, slot.name))
 

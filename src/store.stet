@@ -11,7 +11,7 @@ import uuid
 import ./attempt { Attempt, real_running_folder }
 import ./board { Board, Claim, Ending, Experiment }
 import ./boot
-import ./checkpoints
+import ./checkpoints { Slot }
 import ./identity { Identity }
 import ./names { Name }
 import ./processes
@@ -267,6 +267,13 @@ fn Store.examine(self, name: Name, held: Claim, experiment: Experiment) -> Endin
   // A power cut can't leave a finished job without its results.
   claim if succeeds and result is some(:finished) {
     Attempt.sync_results(@attempt(name)) returned _
+  }
+
+  // Nor can it leave an unfinished job without its checkpoint.
+  claim before Slot.discard(slot) {
+    slot.name == name
+      and last Attempt.has_results(@attempt(name), experiment) returned true
+      and Attempt.sync_results(@attempt(name)) returned _
   }
 
   ending = try @find_ending(name, held, experiment)

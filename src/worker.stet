@@ -3,6 +3,7 @@ import io
 import tasks
 import ./attempt { Attempt, Hold }
 import ./board { Board, Experiment, Failure }
+import ./checkpoints { Slot }
 import ./evidence { sigkill }
 import ./launch
 import ./report
@@ -48,6 +49,7 @@ fn take_turn(store: Store, edit board: Board) -> Turn {
     not (old board).claims.has(name)
       and board.claims.has(name)
       and assignment.experiment == board.jobs[name].experiment
+      and assignment.is_solo == (board.jobs[name].standing is :suspect(_))
       and Attempt.begin(store.attempt(name), assignment.experiment) returned _
   }
 
@@ -100,6 +102,26 @@ fn take_turn(store: Store, edit board: Board) -> Turn {
 fn run(take assignment: Assignment) {
   claim before launch.run(experiment, started, _, _) {
     last Attempt.has_results(started.attempt, experiment) returned false
+  }
+
+  // A job is told the number of the checkpoint that was restored for it, and a trial runs as one.
+  claim before launch.run(experiment, started, checkpoint, is_solo) {
+    last Hold.restore_checkpoint(started, experiment) returned checkpoint
+      and is_solo == assignment.is_solo
+  }
+
+  // Without a note, a job can't be blamed for a restore that fails or is cut short.
+  claim before Hold.restore_checkpoint(_, _) { Hold.write_note never called }
+  claim if Hold.restore_checkpoint failed _ { Hold.write_note never called }
+
+  // A checkpoint is kept until there are results in its place.
+  claim before Slot.discard(slot) {
+    slot.name == assignment.hold.attempt.name and Hold.publish_results(assignment.hold) returned _
+  }
+
+  // A job that was told to stop, as when it makes way, is neither blamed nor called finished.
+  claim after launch.run(_, _, _, _) returned :stopped {
+    Hold.write_note never called and Hold.publish_results never called
   }
 
   // Only a job that exited with 0 has its output saved as results.
