@@ -5,6 +5,7 @@
 //   running/NAME/stamp   the stamp that the output will get if the job succeeds
 //   running/NAME/pass    a passes.Pass, which lets the job save checkpoints
 //   running/NAME/output  the job's stdout, stderr and files/
+//   running/NAME/draft   see the checkpoints module
 //   results/NAME         the output of the attempt that succeeded
 //   failed/NAME          the output of the latest attempt that failed
 //   displaced/           whatever else was in one of those places
