@@ -7,3 +7,4 @@ limits src/main.stet
   may edit $1
   may run anything
   only src/launch may use programs, system.any_path
+  only src/trees may use FileControl.any_link_in

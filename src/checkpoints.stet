@@ -73,6 +73,9 @@ pub fn Slot.put_draft_in_place(self) {
 
 // Fills a new attempt's output from the checkpoint with this number.
 pub fn Slot.restore(self, number: Size, output: io.Folder) {
+  // The checkpoint stays, whatever happens.
+  claim before trees.remove_parts(folder, _) { identical(folder, output) }
+
   output.remove("files", durable: false)  // The job may have made this a link.
   trees.copy_parts(io.Folder.open_to_read(@folder()), output, parts) catch e {
     // Nothing else can be saved while it fills the disk.
