@@ -29,7 +29,8 @@ fn plant(top: io.Folder, entries: [Entry]) {
     planted.push((path, entry))
   }
 
-  for (path, entry) in planted {
+  // Folders come last, since std won't change a hard link's mode in one that's like /tmp.
+  for (path, entry) in planted.sorted_by(item => item.1.shape is :folder) {
     readable = entry.mode | 0o500
     mode: Int? = if entry.shape is :link(_) | :link_out { none } else { readable }
     file_details.set_metadata(
@@ -63,6 +64,19 @@ test "any tree is copied as it is, and its copy is removed without harming it" (
   expect describe(to) == before
   remove_parts(to, ["files"])
   expect to.list_names().is_empty() and describe(from) == before
+}
+
+test "hard links are copied and removed in folders that anyone may write in" {
+  from = io.Folder.open_or_create("from")
+  to = io.Folder.open_or_create("to")
+  for folder in ["files/a", "files/b"] { from.make_folders(folder) }
+  from.save("files/a/x", "1")
+  for path in ["files/a/y", "files/b/x"] { file_details.make_hard_link_in(from, "files/a/x", path) }
+  for folder in ["files/a", "files/b"] { file_details.set_metadata(from, folder, mode: 0o1777) }
+  copy_parts(from, to, ["files"])
+  expect describe(to) == describe(from)
+  remove_parts(to, ["files"])
+  expect to.list_names().is_empty()
 }
 
 test "zeros at either end of a file are kept" {
