@@ -74,7 +74,7 @@
 - A job makes way for a suspect whose claim nobody has examined yet, but not for a failure that's still
   in its 2 seconds of doubt. If the board can't be read, the job runs on until its next checkpoint.
 - `retry` and `remove` delete the checkpoint before they save the board. If one is cut short, the job
-  may be where it was, without its checkpoint.
+  may be where it was, without its checkpoint. A crash as one is deleted may leave its empty folder.
 - A file of the owner's beside a checkpoint's `files`, `stdout` and `stderr` stays when the checkpoint
   is deleted, and is displaced when it's replaced.
 - A checkpoint outlasts a lost `.culprit.json`. For the jobs that then have one or are running, another

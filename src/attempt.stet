@@ -314,8 +314,14 @@ pub fn Attempt.keep_failed_output(self) {
 
   if not io.exists(@output()) { return }  // An earlier examiner got this far, and then died.
   @sync_output()
+  last_failure: Path = "{@top}/failed/{@name}"
   if @is_stamped("failed") {
-    @throw_away("{@top}/failed/{@name}", ["stdout", "stderr", "files"], stamp_name)
+    // A crash may leave that folder empty. This shows that it's ours, and needs no room on the
+    // disk.
+    io.remove(@unused_stamp())
+    @throw_away(last_failure, ["stdout", "stderr", "files"], stamp_name)
+  } else if kind_at(last_failure) == :folder and not io.exists(@unused_stamp()) {
+    _ = io.remove_folder_if_empty(last_failure)
   }
 
   io.save(@output_stamp(), @stamp("failed").encode())

@@ -2,11 +2,15 @@
 import exec { Script }
 import file_details
 import io
+import sim
 import system
 import server/scenarios {
-  CommandResult, read_file, remove_file, run_command, start_command, wait, write_file,
+  CommandResult, main_host, read_file, remove_file, run_command, start_command, wait, write_file,
 }
-import ./helpers { save_step, add_job, cut_power, on_disk, on_machine, read_report, refusal }
+import ./helpers {
+  save_step, add_job, cut_power, kill_before_board_is_told, on_disk, on_machine, read_report,
+  refusal,
+}
 
 // What's at a path, and everything below it.
 fn describe_tree(top: Path) -> List<Text> {
@@ -388,5 +392,32 @@ test "a crash while the queue clears up leaves nothing to displace" with scenari
     cut_power()
     expect run_command("q work").exit_code == 0
     expect describe_tree("q/running").size == 1 and describe_tree("q/displaced") == ["nothing"]
+  })
+}
+
+test "a kill at any step of replacing a failure's output leaves nothing to displace"
+    with scenarios {
+  set_time_limit(120s)
+  run_as_written()
+  step = each(1..=300)
+  on_machine(() => {
+    Exec.register("solve", Fate.exits_with_1.script())
+    add_job("a", "solve")
+    _ = start_command("q work")
+    wait(15s)
+    kill_before_board_is_told(15s)
+    (_, kill) = sim.pause_at_file_operation(step, 1s, read_report, _ => main_host().kill())
+    if step == 300 { expect kill is none }  // So no step was left out.
+    expect read_report().ends_with(Fate.exits_with_1.report)
+    expect describe_tree("q/displaced") == ["nothing"]
+  })
+}
+
+test "the owner's empty folder at failed/NAME is displaced" with scenarios {
+  on_machine(() => {
+    Exec.register("solve", Script { code: 1 })
+    add_job("a", "solve")
+    planted = Obstacle.empty_folder.plant("q/failed/a")
+    expect run_command("q work").exit_code == 0 and describe_tree("q/displaced/1/a") == planted
   })
 }
