@@ -1,8 +1,10 @@
 # Notes
 
 ## Open questions
-1. Should `checkpoint` say when it displaces something? The ticket has it print nothing, and its
-   standard error is the job's, so it doesn't. Look in `displaced/` for what was at `checkpoints/NAME`.
+1. May a job that ran past its time limit in company be set aside with no solo trial? The ticket says
+   to spend no trial on an overrun, but rule 2 is SPEC.md's, and the others may have slowed the job. So
+   only one that ran alone from start to end skips its trial. A hung job that had company, even company
+   that ended early, holds up the queue for its limit once more.
 
 ## Rules that always hold
 1. An interruption that only a reboot explains never counts against a job, even one that may have
@@ -20,6 +22,8 @@
 11. Wherever a power cut or a kill falls, a job carries on from one whole checkpoint of its own, no
     older than the last that it was told was saved, unless the owner has dropped that.
 12. A checkpoint never makes a job finished, and making way for a solo trial never counts against one.
+13. An attempt that's stopped for its limit never makes its job finished.
+14. No job is stopped for its limit before that attempt has had all of it.
 
 ## Other rules
 - Combinations are kept apart by kind, so what is learned from `fluid.1` and `mesh.1` protects
@@ -28,7 +32,7 @@
 - A job that takes the whole machine down is retried without end, and keeps its place in the queue.
   The report counts each job's reboots, so that the owner can notice it and remove it.
 - Jobs start in the order that they were added. One that would complete a combination is passed over.
-- A job that fails with no company still gets a solo trial, so nothing is set aside for one failure.
+- A job that fails with no company still gets a solo trial, unless it ran past its time limit.
 - A job's company is the jobs that were running when the latest job started, even if some have ended.
 - A combination counts kinds, so keeping three `big` jobs apart still lets two run together. One
   failure is enough to make a combination, even if the job was only flaky.
@@ -50,8 +54,14 @@
   worker first waits for as long as the disk takes to let it show that.
 - A report that can't save what it found doesn't count as examining a claim, so a reboot can still
   excuse a worker's death or a SIGKILL that it showed.
-- A job has no time limit, so one that saves no more checkpoints holds up a solo trial and everything
+- A job that has no time limit, and saves no more checkpoints, holds up a solo trial and everything
   behind it.
+- An overrun counts from the moment that the limit runs out, even if the worker is then stopped or
+  killed, or the power fails. Nothing new starts while the job is being stopped.
+- A limit runs on while a job is paused, but not while the machine is suspended or a checkpoint is being
+  restored. A worker that's paused can't stop its job, and believes an exit that came meanwhile.
+- A limit may be of any size, and may start with zeros. If `--limit` is given twice, the last counts.
+- A job that's added again is compared with the limit that it has now, which `retry` may have replaced.
 - A job gets no input. What it leaves running is killed when it ends.
 - An empty `PATH` is kept like any other. A relative folder in one starts from the job's folder.
 - The output of an interrupted attempt is thrown away, apart from its checkpoint. Any that can't be
