@@ -1,14 +1,16 @@
 // The state that all the workers share, and the rules for changing it. Nothing here uses a port.
 import json { Json }
 import ./combinations
+import ./limits { Limit }
 import ./names { Name }
 
-// What to run, and the folder to run it in.
+// What to run, the folder to run it in, and for how long.
 pub data Experiment {
   program: Text,
   arguments: List<Text>,
   folder: Text,
   search_path: Text? = none,  // This is its PATH. With none, it gets its worker's.
+  limit: Limit? = none,
 }
 
 pub type Failure = exited(Int) | killed(Int) | not_started(Text) | worker_died
@@ -81,6 +83,7 @@ pub Board is Json { is_saved = true }
 
 pub table Refusal | message: LogLine {
   name_taken      | "is already in the queue, with another command or folder"
+  other_limit     | "is already in the queue, with another time limit"
   unknown         | "isn't in the queue"
   not_set_aside   | "hasn't been set aside"
   running         | "is running, so stop its worker first"
@@ -103,7 +106,8 @@ pub fn Board.add(edit self, name: Name, experiment: Experiment) {
     == ((old @jobs).get(name) is some(job)
       and (job.experiment.program != experiment.program
         or job.experiment.arguments != experiment.arguments
-        or job.experiment.folder != experiment.folder))
+        or job.experiment.folder != experiment.folder
+        or job.experiment.limit != experiment.limit))
 
   claim if (old @jobs).has(name) { identical(self, old self) }
 
@@ -116,8 +120,14 @@ pub fn Board.add(edit self, name: Name, experiment: Experiment) {
   claim same_apart_from(name, @jobs, old @jobs)
 
   if @jobs.get(name) is some(job) {
-    repeated = Experiment { ..experiment, search_path: job.experiment.search_path }
+    repeated = Experiment {
+      ..experiment,
+      search_path: job.experiment.search_path,
+      limit: job.experiment.limit,
+    }
+
     if job.experiment != repeated { fail Refusal.name_taken }
+    if job.experiment.limit != experiment.limit { fail Refusal.other_limit }
     return
   }
 

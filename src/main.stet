@@ -7,6 +7,7 @@ import ./attempt { Attempt, Hold }
 import ./board { Board, Experiment, Refusal }
 import ./checkpoints { Slot }
 import ./launch
+import ./limits { Limit }
 import ./names { Name }
 import ./passes
 import ./report
@@ -21,7 +22,7 @@ data Culprit {
 }
 
 type Action =
-  | add(name: Name, command: cli.Rest)  // add a job, which will run in the current folder
+  | add(name: Name, command: cli.Rest, Add)  // add a job, which will run in the current folder
   | work  // run jobs, one at a time, until none is left
   | report  // say what has become of each job
   | retry(name: Name, Retry)  // put a job that was set aside back in the queue
@@ -29,10 +30,15 @@ type Action =
   | forget  // let the combinations that are kept apart run together again
   | checkpoint  // from inside a job, save its output so far, for its next attempt to carry on from
 
+data Add {
+  limit: Limit?,  // stop each attempt after this long, as in 90s, 15m or 36h
+}
+
 data Retry {
   resume: Bool,  // keep the job's checkpoint, and carry on from it
 }
 
+Add is cli.Cli { limit as "--limit TIME" }
 Retry is cli.Cli
 Culprit is cli.Cli { queue as "QUEUE", action as "COMMAND" }
 
@@ -59,7 +65,7 @@ claim never uses Slot.put_draft_in_place except [saving.replace_checkpoint]
 claim never uses Slot.discard except [retry, remove, Store.examine, worker.run]
 claim never uses io.Folder.remove_tree except [Slot.discard, Slot.restore, checkpoints.clear_draft]
 
-fn add(top: Path, name: Name, command: [Text]) -> u8 {
+fn add(top: Path, name: Name, command: [Text], limit: Limit?) -> u8 {
   words = if command.first() == "--" { command[1..] } else { command }
   program = words.first()
     else return cli.report(cli.invalid("culprit", "add needs a command after the job's name"))
@@ -69,6 +75,7 @@ fn add(top: Path, name: Name, command: [Text]) -> u8 {
     arguments: words[1..],
     folder: io.real_path("."),
     search_path: Env.get("PATH").map(path => "{path}"),
+    limit,
   }
 
   change_job(Store.create(top), name, (edit board) => board.add(name, experiment))
@@ -167,7 +174,7 @@ fn main() -> u8 {
   culprit = cli.read<Culprit>("culprit") catch e { return cli.report(e) }
   top = culprit.queue.path()
   match culprit.action {
-    :add(name, command) => add(top, name, command.texts())
+    :add(name, command, options) => add(top, name, command.texts(), options.limit)
     :work => work(top)
     :report => print_report(top)
     :retry(name, options) => retry(Store.open(top), name, options.resume)
