@@ -13,7 +13,7 @@ pub data Experiment {
   limit: Limit? = none,
 }
 
-pub type Failure = exited(Int) | killed(Int) | not_started(Text) | worker_died
+pub type Failure = exited(Int) | killed(Int) | not_started(Text) | worker_died | overran
 
 // A failure, and the jobs that it happened beside.
 pub data Incident { failure: Failure, company: List<Name> }
@@ -279,9 +279,12 @@ pub fn Board.settle(edit self, name: Name, ending: Ending) {
   // A reboot never counts against a job, and nor does stopping its worker.
   claim if ending is :rebooted | :given_back { @jobs[name].standing == (old @jobs)[name].standing }
 
-  // A job is set aside exactly when it fails its solo trial, and then nothing ran beside it.
+  // A job is set aside exactly when it fails its solo trial, or overruns with no company.
   claim (@jobs[name].standing is :set_aside(_))
-    == (ending is :failed(_) and (old @jobs)[name].standing is :suspect(_))
+    == ((ending is :failed(_) and (old @jobs)[name].standing is :suspect(_))
+      or (ending is :failed(:overran) and (old @claims)[name].company.is_empty()))
+
+  // Either way, nothing ran beside it.
   claim if @jobs[name].standing is :set_aside(_) {
     (old @claims)[name].company.is_empty() and every other, _ in old @claims { other == name }
   }
@@ -337,7 +340,8 @@ pub fn Board.settle(edit self, name: Name, ending: Ending) {
 
       @jobs[name].standing = :finished
     }
-    :failed(failure) if standing is :suspect(_) => {
+    // An overrun in company still needs a trial, since the others may have slowed the job.
+    :failed(failure) if standing is :suspect(_) or (failure is :overran and company.is_empty()) => {
       // A job that fails alone is explanation enough for what happened to the jobs beside it.
       @kept_apart.retain(clash => not clash.members.has(name))
       @jobs[name].standing = :set_aside(failure)

@@ -98,3 +98,31 @@ test "nothing is kept apart from a job that fails alone, whichever trial comes f
 
   expect board.jobs["victim"].standing is :finished and board.kept_apart.is_empty()
 }
+
+test "a job that overruns alone is set aside with no solo trial" {
+  var board = board_of(["before", "a", "after"])
+  expect board.claim_next("boot") == "before"
+  board.settle("before", :finished)
+  expect board.claim_next("boot") == "a"
+  board.settle("a", :failed(:overran))
+  expect board.jobs["a"].standing == :set_aside(:overran) and board.claim_all() == "after"
+}
+
+test "a job that overruns in company gets a solo trial, even if that company has ended" {
+  var board = board_of(if each(true, false) { ["a", "b"] } else { ["b", "a"] })
+  _ = board.claim_all()
+  has_ended = each(true, false)
+  if has_ended { board.settle("b", :finished) }
+  board.settle("a", :failed(:overran))
+  expect board.jobs["a"].standing == :suspect(Incident { failure: :overran, company: ["b"] })
+  if not has_ended { board.settle("b", :finished) }
+
+  expect board.claim_all() == "a"
+  if each(true, false) {
+    board.settle("a", :finished)
+    expect board.kept_apart == [Clash { members: ["a", "b"], failure: :overran }]
+  } else {
+    board.settle("a", :failed(:overran))
+    expect board.jobs["a"].standing == :set_aside(:overran) and board.kept_apart.is_empty()
+  }
+}

@@ -94,6 +94,7 @@ fn describe_failure(failure: Failure) -> Text {
     }
     :not_started(why) => "couldn't start ({why})"
     :worker_died => "its worker died"
+    :overran => "ran past its time limit"
   }
 }
 
