@@ -147,6 +147,12 @@ pub fn Hold.issue_pass(self) -> Pass { passes.issue(@folder, @attempt.name) }
 
 pub fn Hold.write_note(self, note: Note) { @folder.save(note_name, json.encode(note)) }
 
+// From here on the overrun counts even after a power cut, so its output has to last too.
+pub fn Hold.write_overrun(self) {
+  @write_note(:failed(:overran))
+  if io.exists(@attempt.output()) { @attempt.sync_output() }
+}
+
 // This needs no room on the disk, so it works when nothing else can be saved.
 pub fn Hold.remove_note(self) {
   @folder.remove(note_name) catch e {

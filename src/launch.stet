@@ -7,6 +7,7 @@ import tasks
 import unix
 import ./attempt { Hold }
 import ./board { Experiment, Failure }
+import ./limits { Limit }
 import ./passes { Pass }
 import ./processes
 import ./report
@@ -15,9 +16,10 @@ pub type Outcome =
   | succeeded
   | failed(Failure)
   | stopped
+  | overran
   | refused(system.FsError)  // The machine couldn't start a process, as when it's out of memory.
 
-// How long a job has to clean up when its worker is told to stop, between SIGTERM and SIGKILL.
+// How long a job has to clean up when it's stopped, between SIGTERM and SIGKILL.
 pub const grace = 10s
 
 // Shell scripts use the low numbers for their own redirections.
@@ -26,7 +28,8 @@ const lock_descriptor = 100
 // A job that's asked to make way has to be stopped within a second.
 const request_interval = 250ms
 
-// Canceling the task stops the job. So does a request to make way, unless this is a solo trial.
+// Canceling the task stops the job. So does its time limit, and a request to make way, unless this
+// is a solo trial.
 pub fn run(experiment: Experiment, hold: Hold, checkpoint: Size, is_solo: Bool) -> Outcome {
   // A job has succeeded exactly when its process exited with 0, without being told to stop.
   claim if succeeds {
@@ -88,7 +91,7 @@ pub fn run(experiment: Experiment, hold: Hold, checkpoint: Size, is_solo: Bool) 
 
   FileInfo.forget_causes()
   match exec.start(exec.any_program(experiment.program, experiment.arguments), options) {
-    :started(child) => wait_for(child, hold, pass, is_solo)
+    :started(child) => wait_for(child, hold, pass, is_solo, experiment.limit)
     :not_runnable => :failed(:not_started("it isn't a program"))
     :failed(reason) => match commands_fault(reason, FileInfo.take_cause(reason)) {
       some(why) => :failed(:not_started(why))
@@ -127,21 +130,24 @@ fn share(file: io.File) -> net.Conn {
   }
 }
 
-fn wait_for(child: exec.Child, hold: Hold, pass: Pass, is_solo: Bool) -> Outcome {
-  end = if is_solo {
-    exec.wait_for_end(child)
-  } else {
-    tasks.cancel_when(
-      () => exec.wait_for_end(child),
-      () => wait_for_request(hold.attempt.name, pass),
-    )
-  }
+fn wait_for(child: exec.Child, hold: Hold, pass: Pass, is_solo: Bool, limit: Limit?) -> Outcome {
+  (end, is_asked, is_overdue) = tasks.race(
+    () => exec.wait_for_end(child),
+    () => wait_for_request(pass, is_solo),
+    () => wait_for_limit(limit),
+  )
 
   match end {
     :exited(0) => :succeeded
     :exited(code) => :failed(:exited(code))
     :killed(signal) => :failed(:killed(signal))
+    :timed_out if is_overdue and not tasks.is_canceled() => {
+      tasks.uncanceled(forever, () => stop_for_limit(child, hold))
+      :overran
+    }
     :timed_out => {
+      if is_asked { report.log(hold.attempt.name, "making way for a solo trial") }
+
       // The note goes first, since a shutdown may lose patience and kill this worker.
       as_cleanup(() => hold.remove_note())
       _ = exec.stop(child, :term, grace)
@@ -151,8 +157,24 @@ fn wait_for(child: exec.Child, hold: Hold, pass: Pass, is_solo: Bool) -> Outcome
   }
 }
 
-fn wait_for_request(name: Str, pass: Pass) {
-  while tasks.sleep(request_interval) is :woke {
-    if pass.is_asked_to_make_way() { return report.log(name, "making way for a solo trial") }
+fn wait_for_request(pass: Pass, is_solo: Bool) -> Bool {
+  while tasks.sleep(if is_solo { forever } else { request_interval }) is :woke {
+    if not is_solo and pass.is_asked_to_make_way() { return true }
   }
+
+  false
+}
+
+fn wait_for_limit(limit: Limit?) -> Bool {
+  while tasks.sleep(limit?.duration() else forever) is :woke {
+    if limit is not none { return true }
+  }
+
+  false
+}
+
+// The overrun is written down at once, so that it outlasts the worker, and nothing starts beside
+// the job meanwhile. A slow or full disk mustn't hold up the stop, and the worker writes it again.
+fn stop_for_limit(child: exec.Child, hold: Hold) {
+  _ = tasks.all(() => hold.write_overrun() catch _ {}, () => exec.stop(child, :term, grace))
 }

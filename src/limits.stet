@@ -26,6 +26,16 @@ pub Limit is FromText {
   }
 }
 
+// No attempt can last as long as the longest Duration, which is 36,000 years.
+pub fn Limit.duration(self) -> Duration {
+  if @seconds.to_u64() is some(exact) and Int.of(exact) is some(seconds) {
+    return Duration.from_seconds(seconds)
+  }
+
+  Duration.from_seconds(Int.max_value())
+}
+
+expect Limit.read("36h")?.duration() == 36h
 expect Limit.read(each("3600s", "60m", "1h", "001h"))?.text() == "3600s"
 expect Limit.read("18446744073709551617m")?.text() == "1106804644422573097020s"
 expect Limit.read(each("", "s", "90", "0s", "00h", "-1s", "+1s", "1.5h", "1e3s", "1_0s")) is none

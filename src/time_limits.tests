@@ -1,14 +1,48 @@
 // Jobs that have a time limit.
 import exec { Script }
-import server/scenarios { CommandResult, remove_file, run_command }
-import ./helpers { add_job, on_machine, read_report, refusal }
+import tasks
+import server/scenarios {
+  CommandResult, HostProcess, read_file, remove_file, run_command, start_command, wait, write_file,
+}
+import ./helpers { add_job, cut_power, on_machine, read_report, refusal, save_step }
 
 with scenarios
 
 const finished = "Finished, with output in results/ (1)\n  a\n"
 
+const set_aside =
+  "Set aside after failing alone, with output in failed/ (1)\n  a: ran past its time limit\n"
+
+const saved = "Saved at a checkpoint (1)\n  a: checkpoint 1\n"
+
+const hung = Script { steps: [:sleep(1000h)] }
+const stubborn = Script { steps: [:sleep(1000h)], ignores_signals: true }
+
 fn add_with_limit(limit: Str) {
   expect run_command("q add --limit {limit} a solve") == CommandResult {}
+}
+
+// Returns within a millisecond of the next start of any job's command.
+fn start_worker() -> HostProcess {
+  starts = Exec.calls.size
+  worker = start_command("q work")
+  while Exec.calls.size == starts { wait(1ms) }
+  worker
+}
+
+fn start_job(script: Script, limit: Str = "1m") -> HostProcess {
+  Exec.register("solve", script)
+  add_with_limit(limit)
+  start_worker()
+}
+
+// The job's command has just started.
+fn expect_stop_after(limit: Duration) {
+  signals = Exec.signals.size
+  wait(limit - 2ms)
+  expect Exec.signals.size == signals
+  wait(1s)
+  expect Exec.signals.get(signals) == :term
 }
 
 test "a wrong limit is a wrong command line, and makes no queue" {
@@ -56,5 +90,85 @@ test "results count whatever the limit" {
     if each(true, false) { add_with_limit("1s") } else { add_job("a", "solve") }
     expect run_command("q work").exit_code == 0
     expect read_report() == finished and Exec.calls.size == 1
+  })
+}
+
+test "a job is stopped within a second of its limit, and its worker goes on" {
+  (text, limit) = each(("1s", 1s), ("90s", 90s), ("2m", 2m))
+  on_machine(() => {
+    worker = start_job(hung, text)
+    expect_stop_after(limit)
+    expect worker.wait_for_exit(1s) == 0
+    expect worker.stderr() == "a: starting\na: ran past its time limit\n"
+    expect read_report() == set_aside and Exec.calls.size == 1
+  })
+}
+
+test "a job that overruns has ten seconds before SIGKILL, and nothing starts meanwhile" {
+  on_machine(() => {
+    worker = start_job(stubborn)
+    expect_stop_after(1m)
+    Exec.register("plot", Script {})
+    add_job("b", "plot")
+    if each(true, false) { _ = start_command("q work") }
+    wait(8.5s)
+    expect read_report() == "Running (1)\n  a\nWaiting (1)\n  b\n"
+    expect worker.wait_for_exit(2s) == 0
+    expect read_report() == "Finished, with output in results/ (1)\n  b\n{set_aside}"
+  })
+}
+
+test "a job that ends within its limit is judged as any other is" {
+  limit = each("1m", "9223372036854775807s", "18446744073709551617s", "{"9".repeat(30)}h")
+  code = each(0, 3)
+  on_machine(() => {
+    worker = start_job(Script { steps: [:sleep(59.9s)], code }, limit)
+    expect worker.wait_for_exit(5m) == 0 and not Exec.signals.has(:term)
+    expect worker.stderr().ends_with(
+      if code == 0 {
+        "a: starting\na: finished\n"
+      } else {
+        "a: starting its solo trial\na: exited with code 3\n"
+      }
+    )
+  })
+}
+
+test "an overrun is a failure however the job exits, and it keeps a checkpoint saved meanwhile" {
+  code = each(0, 3)
+  on_machine(() => {
+    worker = start_job(Script { steps: [:sleep(65s)], code, ignores_signals: true })
+    expect_stop_after(1m)
+    expect save_step("one") == CommandResult {}
+    write_file("q/running/a/output/files/last", "words")
+    expect worker.wait_for_exit(10s) == 0
+    cut_power()
+    expect read_report() == "{set_aside}{saved}"
+    expect read_file("q/failed/a/files/last") == "words" and read_file("q/results/a/stdout") is none
+  })
+}
+
+test "a job that exits with 0 around its limit is finished only if it wasn't stopped" {
+  length = 2s + 1ms * each(-5..=5)
+  on_machine(() => {
+    worker = start_job(Script { steps: [:sleep(length)], ignores_signals: true }, "2s")
+    expect worker.wait_for_exit(1m) == 0
+    expect read_report() == if Exec.signals.has(:term) { set_aside } else { finished }
+  })
+}
+
+test "a checkpoint doesn't extend the limit, and the next attempt has all of it again" {
+  on_machine(() => {
+    _ = start_job(hung)
+    wait(50s)
+    cut_power()
+    _ = start_worker()
+    _ = tasks.all(
+      () => expect_stop_after(1m),
+      () => {
+        wait(30s)
+        expect save_step("one") == CommandResult {}
+      },
+    )
   })
 }

@@ -158,6 +158,7 @@ fn run(take assignment: Assignment) {
       match outcome {
         :succeeded => Hold.publish_results(ran) returned _
         :failed(failure) => Hold.write_note(ran, :failed(failure)) returned _
+        :overran => Hold.write_note(ran, :failed(:overran)) returned _
         :stopped | :refused(_) => true
       }
     }
@@ -173,6 +174,7 @@ fn run(take assignment: Assignment) {
   match launch.run(assignment.experiment, hold, checkpoint, assignment.is_solo) {
     :succeeded => record_success(hold, assignment.experiment)
     :failed(failure) => record_failure(hold, failure)
+    :overran => tasks.uncanceled(forever, () => hold.write_overrun())
     :stopped => {}
     :refused(reason) => {
       as_cleanup(() => hold.remove_note())
