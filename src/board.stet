@@ -134,12 +134,19 @@ pub fn Board.add(edit self, name: Name, experiment: Experiment) {
   @jobs[name] = Job { experiment }
 }
 
-// Gives a job that was set aside a fresh start, as after its cause has been mended.
-pub fn Board.retry(edit self, name: Name) {
+// Gives a job that was set aside a fresh start, as after its cause has been mended. With no limit,
+// it keeps the one that it has.
+pub fn Board.retry(edit self, name: Name, limit: Limit?) {
   claim succeeds == ((old @jobs).get(name)?.standing is some(:set_aside(_)))
   claim if fails { identical(self, old self) }
-  claim if succeeds {
+  claim if succeeds and limit is none {
     @jobs[name] == Job { ..(old @jobs)[name], standing: :waiting }
+  }
+
+  claim if succeeds and limit is not none {
+    was = (old @jobs)[name]
+    @jobs[name]
+      == Job { ..was, standing: :waiting, experiment: Experiment { ..was.experiment, limit } }
   }
 
   claim same_apart_from(name, @jobs, old @jobs) and @jobs.keys() == (old @jobs).keys()
@@ -147,6 +154,7 @@ pub fn Board.retry(edit self, name: Name) {
   edit job = @jobs.get(name) else fail Refusal.unknown
   if job.standing is not :set_aside(_) { fail Refusal.not_set_aside }
   job.standing = :waiting
+  if limit is not none { job.experiment.limit = limit }
 }
 
 pub fn Board.remove(edit self, name: Name) {

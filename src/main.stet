@@ -35,11 +35,12 @@ data Add {
 }
 
 data Retry {
-  resume: Bool,  // keep the job's checkpoint, and carry on from it
+  resume: Bool,   // keep the job's checkpoint, and carry on from it
+  limit: Limit?,  // replace the job's time limit
 }
 
 Add is cli.Cli { limit as "--limit TIME" }
-Retry is cli.Cli
+Retry is cli.Cli { limit as "--limit TIME" }
 Culprit is cli.Cli { queue as "QUEUE", action as "COMMAND" }
 
 // Each of these steps is only taken by the function whose claims say when it may be.
@@ -95,7 +96,7 @@ fn change_job(
 
 // The checkpoint goes before the board is saved. Afterward the command couldn't be repeated, so a
 // crash would leave a changed program to carry on from the old one's checkpoint.
-fn retry(store: Store, name: Name, resume: Bool) -> u8 {
+fn retry(store: Store, name: Name, resume: Bool, limit: Limit?) -> u8 {
   // Like any command, this may also find that another job has finished.
   claim before Slot.discard(slot) {
     (not resume and slot.name == name and Board.retry(_, name) returned _)
@@ -103,7 +104,7 @@ fn retry(store: Store, name: Name, resume: Bool) -> u8 {
   }
 
   change_job(store, name, (edit board) => {
-    board.retry(name)
+    board.retry(name, limit)
     if not resume {
       store.attempt(name).slot(board.jobs[name].experiment).discard()
     }
@@ -177,7 +178,7 @@ fn main() -> u8 {
     :add(name, command, options) => add(top, name, command.texts(), options.limit)
     :work => work(top)
     :report => print_report(top)
-    :retry(name, options) => retry(Store.open(top), name, options.resume)
+    :retry(name, options) => retry(Store.open(top), name, options.resume, options.limit)
     :remove(name) => remove(Store.open(top), name)
     :forget => forget(top)
     :checkpoint => checkpoint(top)

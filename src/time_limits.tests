@@ -172,3 +172,35 @@ test "a checkpoint doesn't extend the limit, and the next attempt has all of it 
     )
   })
 }
+
+test "retry keeps the limit unless it's given another, whether or not it resumes" {
+  (option, text, limit) = each(("", "1m", 1m), (" --limit 5s", "5s", 5s), (" --limit 2m", "2m", 2m))
+  resumes = each(true, false)
+  on_machine(() => {
+    worker = start_job(hung)
+    expect save_step("one") == CommandResult {}
+    expect worker.wait_for_exit(2m) == 0
+    expect run_command("q retry a{option}{if resumes { " --resume" } else { "" }}")
+      == CommandResult {}
+    cut_power()
+    add_with_limit(text)
+    _ = start_worker()
+    expect read_file("q/running/a/output/files/step") == if resumes { "one" } else { none }
+    expect_stop_after(limit)
+  })
+}
+
+test "retry can give a job its first limit, and one that's refused changes nothing" {
+  on_machine(() => {
+    Exec.register("solve", Script { code: 3 })
+    add_job("a", "solve")
+    expect run_command("q retry a --limit 1s") == refusal("a hasn't been set aside")
+    expect run_command("q work").exit_code == 0
+    expect run_command("q retry a --limit 0s").exit_code == 2
+    add_job("a", "solve")
+    expect run_command("q retry a --limit 5s") == CommandResult {}
+    Exec.register("solve", hung)
+    _ = start_worker()
+    expect_stop_after(5s)
+  })
+}
