@@ -57,6 +57,16 @@ pub fn start_long_job(script: Script = Script { steps: [:sleep(1m)] }) -> HostPr
   worker
 }
 
+// Its worker is killed, and nobody examines the claim.
+pub fn make_suspect(name: Str) {
+  Exec.register(name, Script { steps: [:sleep(20s)] })
+  add_job(name, name)
+  worker = start_command("q work")
+  wait(1s)
+  worker.signal(:kill)
+  wait(1s)
+}
+
 pub fn pass_of(name: Str) -> Text {
   saved = read_file("q/running/{name}/pass") else panic("the job is running")
   saved.cut('\n').0

@@ -3,19 +3,9 @@ import exec { Script }
 import server/scenarios {
   CommandResult, HostProcess, read_file, remove_file, run_command, start_command, wait,
 }
-import ./helpers { add_job, on_machine, read_report, save_step, start_long_job }
+import ./helpers { make_suspect, on_machine, read_report, save_step, start_long_job }
 
 with scenarios
-
-// Its worker is killed, and nobody examines the claim.
-fn make_suspect(name: Str) {
-  Exec.register(name, Script { steps: [:sleep(20s)] })
-  add_job(name, name)
-  worker = start_command("q work")
-  wait(1s)
-  worker.signal(:kill)
-  wait(1s)
-}
 
 fn was_told_to_stop() -> Bool { Exec.signals.has(:term) }
 

@@ -1,10 +1,14 @@
 // Jobs that have a time limit.
 import exec { Script }
+import io
 import tasks
 import server/scenarios {
-  CommandResult, HostProcess, read_file, remove_file, run_command, start_command, wait, write_file,
+  CommandResult, HostProcess, main_host, read_file, remove_file, run_command, set_disk_fault,
+  start_command, wait, write_file,
 }
-import ./helpers { add_job, cut_power, on_machine, read_report, refusal, save_step }
+import ./helpers {
+  add_job, cut_power, make_suspect, on_disk, on_machine, read_report, refusal, save_step,
+}
 
 with scenarios
 
@@ -202,5 +206,111 @@ test "retry can give a job its first limit, and one that's refused changes nothi
     Exec.register("solve", hung)
     _ = start_worker()
     expect_stop_after(5s)
+  })
+}
+
+test "the limit changes nothing for a job that's already being stopped" {
+  makes_way = each(true, false)
+  on_machine(() => {
+    worker = start_job(stubborn)
+    if makes_way { make_suspect("b") } else { wait(2s) }
+    wait(54s)
+    expect save_step("one") == CommandResult {}
+    if not makes_way { worker.signal(:term) }
+    wait(9.5s)
+    expect Exec.signals == [:term, :cont] and read_report().starts_with("Running (1)\n  a\n")
+    wait(2s)
+    expect read_report().ends_with("Waiting (1)\n  a\n{saved}")
+  })
+}
+
+type Sequel = stop | kill | power_cut
+
+test "an overrun counts, with its output, whatever befalls the worker as it stops the job" {
+  sequel = each(Sequel.all)
+  on_machine(() => {
+    worker = start_job(stubborn)
+    on_disk(() => io.save("q/running/a/output/files/step", "stuck", durable: false))
+    expect_stop_after(1m)
+    match sequel {
+      :stop => {
+        worker.signal(:term)
+        wait(8.5s)
+        expect read_report() == "Running (1)\n  a\n" and worker.wait_for_exit(1s) == 143
+      }
+      :kill => worker.signal(:kill)
+      :power_cut => cut_power()
+    }
+
+    wait(1s)
+    expect read_report() == set_aside and read_file("q/failed/a/files/step") == "stuck"
+  })
+}
+
+test "a hung job lets the suspect behind it run, and its own solo trial has the limit too" {
+  is_slow_in_company = each(true, false)
+  on_machine(() => {
+    worker = start_job(hung)
+    make_suspect("b")
+    wait(57s)
+    if is_slow_in_company { Exec.register("solve", Script { steps: [:sleep(59s)] }) }
+    expect worker.wait_for_exit(3m) == 0
+    expect Exec.calls == [["solve"], ["b"], ["solve"], ["b"]]
+    expect read_report()
+      == if is_slow_in_company {
+        """
+          Finished, with output in results/ (2)
+            a
+            b
+          Kept apart after failing only in company (1)
+            a + b (a: ran past its time limit beside b)
+
+          """
+      } else {
+        "Finished, with output in results/ (1)\n  b\n{set_aside}"
+      }
+  })
+}
+
+test "a slow disk neither uses up a job's limit nor holds up its stop" {
+  on_machine(() => {
+    _ = start_job(hung, "5s")
+    expect save_step("one") == CommandResult {}
+    cut_power()
+    set_disk_fault(:slow(2s))
+    _ = start_command("q work")
+    while Exec.calls.size == 1 { wait(100ms) }
+    wait(4.8s)
+    expect not Exec.signals.has(:term)
+    wait(1s)
+    expect Exec.signals.has(:term)
+  })
+}
+
+test "a disk that takes no changes doesn't hold up the stop, or let the job finish" {
+  recovers = each(true, false)
+  on_machine(() => {
+    worker = start_job(Script { steps: [:sleep(65s)], ignores_signals: true })
+    main_host().edit_disk((edit disk) => disk.failing_changes = List.filled(1000, 0))
+    expect_stop_after(1m)
+    if not recovers { expect worker.wait_for_exit(10s) == 1 }
+    main_host().edit_disk((edit disk) => disk.failing_changes = [])
+    if recovers { expect worker.wait_for_exit(10s) == 0 }
+    expect read_report()
+      == if recovers { set_aside } else { "Waiting for a solo trial (1)\n  a: its worker died\n" }
+  })
+}
+
+test "whatever fails as two workers stop a job, its exit with 0 doesn't make it finished" {
+  set_time_limit(120s)
+  on_machine(() => {
+    first = start_job(Script { steps: [:sleep(5s)], ignores_signals: true }, "2s")
+    simulate(() => {
+      _ = tasks.all(() => first.wait_for_exit(5m), () => run_command("q work"))
+    })
+
+    cut_power()
+    expect run_command("q work").exit_code == 0
+    expect read_report().starts_with("Set aside") and read_file("q/results/a/stdout") is none
   })
 }
