@@ -37,8 +37,8 @@ pub fn run(experiment: Experiment, hold: Hold, checkpoint: Size, is_solo: Bool) 
   }
 
   // It has failed exactly as its process did, and never because it was told to stop.
-  claim if succeeds { (result is :stopped) == (exec.stop called) }
-  claim if succeeds and result is not :stopped {
+  claim if succeeds { (result is :stopped | :overran) == (exec.stop called) }
+  claim if succeeds and result is not :stopped | :overran {
     after exec.wait_for_end(_) returned end {
       match end {
         :exited(code) => code == 0 or result == :failed(:exited(code))
@@ -52,8 +52,16 @@ pub fn run(experiment: Experiment, hold: Hold, checkpoint: Size, is_solo: Bool) 
   claim before exec.start(_, _) { last Hold.write_note(hold, :running) returned _ }
   claim exec.start.calls.size <= 1
 
-  // A job that's told to stop can't be blamed for how it ends.
-  claim before exec.stop(_, _, _) { Hold.remove_note(hold) returned _ }
+  // A job that's told to stop can't be blamed for how it ends, unless it has had all of its limit.
+  claim before exec.stop(_, _, _) {
+    Hold.remove_note(hold) returned _ or has_had_all_of(experiment.limit)
+  }
+
+  claim if succeeds and result is :overran { has_had_all_of(experiment.limit) }
+
+  // The limit changes nothing for a job that's being stopped for another reason.
+  claim if Hold.remove_note called { Hold.write_overrun never called }
+  claim if succeeds and result is :overran { Hold.remove_note never called }
 
   // A solo trial never makes way.
   claim if is_solo { Pass.is_asked_to_make_way never called }
@@ -98,6 +106,13 @@ pub fn run(experiment: Experiment, hold: Hold, checkpoint: Size, is_solo: Bool) 
       none => :refused(reason)
     }
   }
+}
+
+// The limit is counted from when the job's command has started.
+pub spec fn has_had_all_of(limit: Limit?) -> Bool {
+  limit is some(time)
+    and exec.start returned :started(_)
+    and after exec.start(_, _) returned _ { sleep_through(time.duration()) returned true }
 }
 
 // Says what's wrong with a command that didn't start, unless the machine is to blame. A job that's
@@ -166,12 +181,14 @@ fn wait_for_request(pass: Pass, is_solo: Bool) -> Bool {
 }
 
 fn wait_for_limit(limit: Limit?) -> Bool {
-  while tasks.sleep(limit?.duration() else forever) is :woke {
+  while sleep_through(limit?.duration() else forever) {
     if limit is not none { return true }
   }
 
   false
 }
+
+fn sleep_through(time: Duration) -> Bool { tasks.sleep(time) is :woke }
 
 // The overrun is written down at once, so that it outlasts the worker, and nothing starts beside
 // the job meanwhile. A slow or full disk mustn't hold up the stop, and the worker writes it again.

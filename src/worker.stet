@@ -119,9 +119,14 @@ fn run(take assignment: Assignment) {
     slot.name == assignment.hold.attempt.name and Hold.publish_results(assignment.hold) returned _
   }
 
-  // A job that was told to stop, as when it makes way, is neither blamed nor called finished.
+  // A job that was stopped for a shutdown or to make way is neither blamed nor called finished.
   claim after launch.run(_, _, _, _) returned :stopped {
     Hold.write_note never called and Hold.publish_results never called
+  }
+
+  // Nor is one that overran called finished, and its failure is never taken back.
+  claim after launch.run(_, _, _, _) returned :overran {
+    Hold.publish_results never called and Hold.remove_note never called
   }
 
   // Only a job that exited with 0 has its output saved as results.
@@ -132,8 +137,11 @@ fn run(take assignment: Assignment) {
   }
 
   // A failure is only written down as it was seen, and once a shutdown has been ruled out.
+  // No shutdown explains an overrun.
   claim before Hold.write_note(blamed, note) {
-    if note is :failed(failure) {
+    if note is :failed(:overran) {
+      launch.has_had_all_of(assignment.experiment.limit)
+    } else if note is :failed(failure) {
       last launch.run(_, blamed, _, _) returned :failed(failure)
         and last is_stopped_within returned false
     }
