@@ -270,7 +270,7 @@ fn Board.would_clash(self, name: Name) -> Bool {
 }
 
 // Ends a claim. Nothing of its job may still be running.
-pub fn Board.settle(edit self, name: Name, ending: Ending) {
+pub fn Board.settle(edit self, name: Name, ending: Ending, has_unclaimed_company: Bool = false) {
   require @claims.has(name)
 
   // No other job or claim is touched.
@@ -290,7 +290,9 @@ pub fn Board.settle(edit self, name: Name, ending: Ending) {
   // A job is set aside exactly when it fails its solo trial, or overruns with no company.
   claim (@jobs[name].standing is :set_aside(_))
     == ((ending is :failed(_) and (old @jobs)[name].standing is :suspect(_))
-      or (ending is :failed(:overran) and (old @claims)[name].company.is_empty()))
+      or (ending is :failed(:overran)
+        and (old @claims)[name].company.is_empty()
+        and not has_unclaimed_company))
 
   // Either way, nothing ran beside it.
   claim if @jobs[name].standing is :set_aside(_) {
@@ -338,6 +340,7 @@ pub fn Board.settle(edit self, name: Name, ending: Ending) {
   }
 
   company = @claims[name].company
+  is_alone = company.is_empty() and not has_unclaimed_company
   standing = @jobs[name].standing
   @claims.swap_remove(name)
   match ending {
@@ -349,7 +352,7 @@ pub fn Board.settle(edit self, name: Name, ending: Ending) {
       @jobs[name].standing = :finished
     }
     // An overrun in company still needs a trial, since the others may have slowed the job.
-    :failed(failure) if standing is :suspect(_) or (failure is :overran and company.is_empty()) => {
+    :failed(failure) if standing is :suspect(_) or (failure is :overran and is_alone) => {
       // A job that fails alone is explanation enough for what happened to the jobs beside it.
       @kept_apart.retain(clash => not clash.members.has(name))
       @jobs[name].standing = :set_aside(failure)

@@ -66,7 +66,7 @@ pub fn look(top: Path, wait: Duration = forever) -> (Board, List<Name>, Map<Name
   var board = copy saved
   for name, held in saved.claims {
     if store.find_ending(name, held, saved.jobs[name].experiment) is some(ending) {
-      board.settle(name, ending)
+      board.settle(name, ending, store.has_unclaimed_company(board, ending))
     }
   }
 
@@ -215,6 +215,13 @@ fn Store.examine_claims(self, edit board: Board) {
     }
   }
 
+  // An overrun is only taken to be alone once no job was found running without a claim.
+  claim before Board.settle(_, _, ending, has_unclaimed_company) {
+    if ending is :failed(:overran) and not has_unclaimed_company {
+      last Store.unclaimed_jobs(_, _) returned found and found.is_empty()
+    }
+  }
+
   // The evidence is only thrown away once the board that says what it showed is on the disk.
   claim before Attempt.discard(_) {
     (save returned _ or io.sync_parent(board_file(@top)) returned _)
@@ -229,6 +236,15 @@ fn Store.examine_claims(self, edit board: Board) {
 
   var endings = List<(Name, Ending)>()
   for name, held in board.claims {
+    invariant every (ended, ending) in endings {
+      any Store.examine(_, examined, seen, experiment) returned found {
+        examined == ended
+          and (old board).claims.get(ended) == seen
+          and (old board).jobs.get(ended)?.experiment == experiment
+          and found == ending
+      }
+    }
+
     if @examine(name, held, board.jobs[name].experiment) is some(ending) {
       endings.push((name, ending))
     }
@@ -239,7 +255,7 @@ fn Store.examine_claims(self, edit board: Board) {
       board.claims.has(other) or Board.settle(_, other, _) returned _
     }
 
-    board.settle(name, ending)
+    board.settle(name, ending, @has_unclaimed_company(board, ending))
   }
 
   // The last process to save may have died before its sync, and what follows relies on this board.
@@ -292,6 +308,12 @@ fn Store.find_ending(self, name: Name, held: Claim, experiment: Experiment) -> E
   attempt = @attempt(name)
   if attempt.is_alive() { return none }
   attempt.evidence(experiment).ending(held, @boot)
+}
+
+// A board that was restored may not know what ran beside a job. Only an overrun is worth the
+// search, since no other failure can set a job aside without a solo trial.
+fn Store.has_unclaimed_company(self, board: Board, ending: Ending) -> Bool {
+  ending is :failed(:overran) and not @unclaimed_jobs(board).is_empty()
 }
 
 fn board_file(top: Path) -> Path { "{top}/board.json" }

@@ -314,3 +314,29 @@ test "whatever fails as two workers stop a job, its exit with 0 doesn't make it 
     expect read_report().starts_with("Set aside") and read_file("q/results/a/stdout") is none
   })
 }
+
+test "an overrun beside a job that a restored board has no claim for gets its solo trial" {
+  is_saved = each(true, false)
+  on_machine(() => {
+    _ = start_job(hung)
+    Exec.register("plot", Script { steps: [:sleep(2m)] })
+    add_job("b", "plot")
+    backup = read_file("q/board.json") else panic("the queue has a board")
+    _ = start_worker()
+    write_file("q/board.json", backup)
+    if not is_saved {
+      main_host().edit_disk((edit disk) => disk.denied = ["q/failed"])
+    }
+
+    wait(62s)
+    report = run_command("q report")
+    expect report.exit_code == if is_saved { 0 } else { 1 }
+    expect report.stdout == """
+      Running without a claim, so nothing else can start (1)
+        b
+      Waiting for a solo trial (1)
+        a: ran past its time limit
+
+      """
+  })
+}
