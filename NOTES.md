@@ -41,7 +41,8 @@
   goes down in the next 2 seconds, and nor does an exit with 0 if that happens in the next 0.1.
 - A death by SIGKILL is the exception. If the worker is stopped or killed in those 2 seconds, the job
   "was killed by SIGKILL" all the same, unless the machine reboots before the claim is examined.
-- A stop comes first if the worker hears of it before the last of the job's processes has gone.
+- A stop comes first if the worker hears of it before the last of the job's processes has gone, and
+  before it has begun to stop the job for its limit.
 - A job's output is whole once it has been synced and stamped, just after its exit with 0. If it's cut
   off before that, or the sync fails, it reruns.
 - A job whose output is kept is reported as waiting, or as waiting for its solo trial, and keeps its
@@ -56,8 +57,8 @@
   excuse a worker's death or a SIGKILL that it showed.
 - A job that has no time limit, and saves no more checkpoints, holds up a solo trial and everything
   behind it.
-- An overrun counts from the moment that the limit runs out, even if the worker is then stopped or
-  killed, or the power fails. Nothing new starts while the job is being stopped.
+- An overrun is written down as the job gets its SIGTERM. From then on it counts, even if the worker is
+  stopped or killed, or the power fails, and nothing new starts until the job has gone.
 - A limit runs on while a job is paused, but not while the machine is suspended or a checkpoint is being
   restored. A worker that's paused can't stop its job, and believes an exit that came meanwhile.
 - A limit may be of any size, and may start with zeros. If `--limit` is given twice, the last counts.
