@@ -98,3 +98,93 @@ The queue is held up, or a limit isn't kept:
 - While its worker was paused, a job with a 2-second limit ran for 6, and was called finished.
 - When an overrun's output couldn't be moved to `failed/`, `work` and `remove` both refused, and the job
   behind it didn't start.
+
+## 2027-01-09, a second review, at 12efa5e
+
+The code is the same as above, so those findings stand. I looked where that review didn't.
+
+### What I tried
+All of it was on the built program.
+- Stand-ins for power cuts: every worker and job was killed at once, and the boot id in the claims was
+  changed. In 51 of those, under four workers, no job was wrongly blamed, and none lost or repeated a step.
+- 1,062 runs in which `strace` killed a worker at one system call, or failed that with EIO, ENOSPC or
+  ENOMEM. No output was lost, and no good job was blamed.
+- File permissions, as root with no capabilities: read-only and unreadable output, and odd umasks.
+- Checkpoints of a git repository, a Python venv, 100,000 files, and odd names, times, modes and links.
+- `remove` and `retry` during another job's trial. A paused terminal, and a log that nobody reads.
+- Signals in pairs, and to every process at once. What a job inherits. 100,000 arguments. 32 `add`s at
+  once. 64 workers on 20,000 jobs with a large combination, which slowed `report` to 7 seconds at worst.
+
+I too didn't try a real reboot, full disk or memory shortage, or another user.
+
+### Bugs, worst first
+**1. One worker whose log is stalled freezes the whole queue, and another worker's job loses its work.**
+Ctrl-S in a worker's terminal does it, and so does a full pipe that isn't being read. Here `cat` fills one:
+
+    culprit q add a sleep 2
+    culprit q add --limit 4s b sh -c 'trap "culprit q checkpoint; exit" TERM; sleep 99 & wait'
+    culprit q add c true
+    { culprit q work & sleep 1; cat /dev/zero; } 2>&1 | sleep 60 &
+    sleep 0.5; culprit q work &
+    sleep 18; culprit q report
+
+The second worker's log is fine, so it should go on, and `report` should answer. README.md says that
+`checkpoint` works in the 10 seconds after a stop. With no stall, `b` starts its trial "from checkpoint 1".
+Instead `report`, `add` and the second worker all hung until the pipe closed, a minute in. `b` was killed
+while its `checkpoint` waited, and started its trial from nothing. The only hint is "waiting for the lock
+on q/lock: end the run that has it", which doesn't say which run that is.
+
+A stalled worker also doesn't stop its own job, once that's asked to make way. With the same stall,
+`add --limit 5s long sh -c 'sleep 4; culprit q checkpoint; sleep 20'` and `add bad false`, `long` ran for
+all 24 seconds while `bad` waited. It should have been stopped within a second of its checkpoint.
+
+**2. Removing or retrying a job that failed alone gets its victim's kind kept apart.**
+
+    culprit q add sim.1 sh -c 'flock memory sleep 1; exit 9'
+    culprit q add sim.2 sh -c 'sleep .3; flock -n memory sleep 5'
+    culprit q work & culprit q work &
+    until culprit q report | grep -q 'Set aside'; do sleep .2; done
+    culprit q remove sim.1; wait
+    culprit q report
+
+The right answer has no combination. README.md makes one "unless one of those fails alone", and `sim.1`
+had already been set aside for that. Without the `remove` there's none. With it, the report has:
+
+    Kept apart after failing only in company (1)
+      sim + sim (sim.2: exited with code 1 beside sim.1)
+
+So the rest of the sweep would run one job at a time. Mending `sim.1` and using `retry` in place of
+`remove` gave the same. Those are the natural answers to that report, and a real trial lasts for hours.
+
+**3. A job that never ran is counted as company.** This follows README.md's advice for a lost board:
+
+    culprit q add old true; culprit q work; rm q/board.json
+    culprit q add sim sh -c 'sleep 2; test -e again || { touch again; exit 1; }'
+    culprit q add old true
+    culprit q work & culprit q work; wait
+    culprit q report
+
+`old` has its results, and rightly isn't rerun. So `sim` failed alone, and there should be no combination.
+The report keeps apart `old + sim (sim: exited with code 1 beside old)`. With `--limit 3s sim sleep 100`
+there, the hung job got a solo trial, though README.md says that one that ran alone is set aside at once.
+
+**The first review's bug 1 also happens with no time limit.** Take a job that needs 5 steps, saves after
+each, and dies by SIGKILL after 3 steps of an attempt, as a leak would make it. It dies just the same
+alone. Two of them under two workers were kept apart as `sim + sim`, "after failing only in company".
+
+### For the owner to decide
+README.md or NOTES.md gives or allows each of these. I saw each one, and each could hurt.
+- What a job leaves running is killed, even its own output filter. The job
+  `bash -c 'seq 3000000 > >(xz > "$CULPRIT_OUT/o.xz")'` was called finished with a cut-off `o.xz`. The
+  worker logged a warning that names no job, and gives it only once an hour. So the next job, which
+  began with `exec > >(tee "$CULPRIT_OUT/log" | sort)`, finished with an empty `stdout` and no warning.
+- Without root's rights, one read-only folder in a job's output sends all of that output to `trash/` at
+  each interruption. Three stops of a 20 MB job left three copies. Nothing empties or reports `trash/`.
+- The exception for SIGKILL misses a solver that runs under a script, since that exits with 137. When its
+  worker was stopped 0.3 seconds later, as systemd does after a shortage, the job wasn't blamed.
+- If the disk is full or fails just as a failure is written down, the cause is lost. A job that exited
+  with 3 was set aside as "its worker died".
+- A combination includes bystanders. With four workers, two `big` jobs that clash were kept apart as
+  `big + big + ok + ok`, which still lets two `big` jobs run together.
+- README.md says that "you can move a project", but that's only for finished jobs. After a project was
+  renamed with its queue inside, every waiting job was set aside, and adding one again was refused.
