@@ -52,6 +52,9 @@ pub fn run(experiment: Experiment, hold: Hold, checkpoint: Size, is_solo: Bool) 
   claim before exec.start(_, _) { last Hold.write_note(hold, :running) returned _ }
   claim exec.start.calls.size <= 1
 
+  // Its end isn't seen until all that it started has ended, or has had a minute to.
+  claim before exec.start(_, options) { options.group is :tree(patience) and patience >= 60s }
+
   // A job that's told to stop can't be blamed for how it ends, unless it has had all of its limit.
   claim before exec.stop(_, _, _) {
     Hold.remove_note(hold) returned _ or has_had_all_of(experiment.limit)

@@ -29,5 +29,15 @@ expect_report() {
   diff - report
 }
 
+# start_case FUNCTION ARGUMENT...: runs it in the background, in a folder of its own.
+cases=()
+start_case() {
+  mkdir "$*"
+  (cd "$*"; trap 'kill -KILL $(jobs -p) 2> /dev/null || true' EXIT; "$@") &
+  cases+=($!)
+}
+
+wait_for_cases() { for case in "${cases[@]}"; do expect_status 0 "$case"; done; }
+
 # A script that fails leaves no workers behind, and their jobs die with them.
 trap 'kill -KILL $(jobs -p) 2> /dev/null || true' EXIT
