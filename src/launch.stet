@@ -22,6 +22,9 @@ pub type Outcome =
 // How long a job has to clean up when it's stopped, between SIGTERM and SIGKILL.
 pub const grace = 10s
 
+// How long the processes that a job's command leaves running have to end by themselves.
+const time_for_leftovers = 60s
+
 // Shell scripts use the low numbers for their own redirections.
 const lock_descriptor = 100
 
@@ -88,9 +91,9 @@ pub fn run(experiment: Experiment, hold: Hold, checkpoint: Size, is_solo: Bool) 
     ],
     // The program is looked for in this PATH too.
     settings: if experiment.search_path is some(path) { [exec.any_env("PATH", path)] } else { [] },
-    // Everything that the job starts dies with it or with this worker. The lock is held until then,
-    // so a solo trial can't begin beside what's left of another job.
-    group: :tree(0s),
+    // The job lasts as long as anything that it starts, and all of that dies with this worker. The
+    // lock is held until then, so a solo trial can't begin beside what's left of another job.
+    group: :tree(time_for_leftovers),
     extra_fds: [lock_copy.id()],
     first_extra_fd: lock_descriptor,
   }
@@ -150,7 +153,7 @@ fn share(file: io.File) -> net.Conn {
 
 fn wait_for(child: exec.Child, hold: Hold, pass: Pass, is_solo: Bool, limit: Limit?) -> Outcome {
   (end, is_asked, is_overdue) = tasks.race(
-    () => exec.wait_for_end(child),
+    () => wait_for_processes(child, hold.attempt.name),
     () => wait_for_request(pass, is_solo),
     () => wait_for_limit(limit),
   )
@@ -173,6 +176,13 @@ fn wait_for(child: exec.Child, hold: Hold, pass: Pass, is_solo: Bool, limit: Lim
     }
     :gone => panic("the child is only waited for once")
   }
+}
+
+// Returns how the command ended, once all that it left running has gone too.
+fn wait_for_processes(child: exec.Child, name: Str) -> exec.StopResult {
+  has_killed_leftovers = exec.wait_and_kill_leftovers(child) else return :timed_out
+  if has_killed_leftovers { report.log(name, "killed what it left running") }
+  tasks.uncanceled(forever, () => exec.wait_for_end(child))
 }
 
 fn wait_for_request(pass: Pass, is_solo: Bool) -> Bool {

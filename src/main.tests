@@ -119,6 +119,26 @@ test "a job is set aside when it fails a second time, alone" with scenarios {
   })
 }
 
+test "a worker says each time that it kills what a job left, and goes by its exit" with scenarios {
+  on_machine(() => {
+    Exec.register("solve", Script {})
+    Exec.register_once("solve", Script { code: 3 })
+    for name in ["a", "b"] { add_job(name, "solve") }
+    for _ in 0..2 { Exec.killed_leftovers.answer_next(true) }
+    expect run_command("q work").stderr == """
+      a: starting
+      a: killed what it left running
+      a: exited with code 3
+      a: starting its solo trial
+      a: killed what it left running
+      a: finished
+      b: starting
+      b: finished
+
+      """
+  })
+}
+
 test "a survivor retries the job of a worker that was killed" with scenarios {
   on_machine(() => {
     Exec.register("solve", Script { steps: [:sleep(10s)] })

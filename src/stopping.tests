@@ -74,6 +74,7 @@ test "whatever follows a job's death, SIGKILL is only excused by a reboot" with 
   delay = each(50ms, 700ms, 1.9s)
   on_machine(() => {
     Exec.register("solve", Script { steps: [:sleep(1h)] })
+    Exec.wait_without_reaping.answer_next(:exited)
     Exec.wait.answer_next(:killed(signal.number))
     worker = start_job()
     wait(delay)

@@ -45,7 +45,56 @@ END
   test "$(grep -v '^sim: starting' log | sort -u)" = "sim: $ending"
 }
 
+# The command exits at once. What it leaves saves a checkpoint on SIGTERM, and takes a lock.
+add_lingering() {
+  cat > linger <<'END'
+trap '"$PROGRAM" "$CULPRIT_QUEUE" checkpoint; exit' TERM
+exec 9> held; flock 9
+sleep 0.3; touch up
+sleep 50 & wait
+END
+  "$PROGRAM" q add "${@:2}" sim sh -c "setsid -f bash linger; exit $1"
+}
+
+saved='Saved at a checkpoint (1)
+  sim: checkpoint 1'
+
+limited() {
+  add_lingering "$1" --limit 3s
+  timeout 30 "$PROGRAM" q work 2> log
+  flock -n held true
+  printf 'sim: starting\nsim: ran past its time limit\n' | diff - log
+  expect_report q <<END
+Set aside after failing alone, with output in failed/ (1)
+  sim: ran past its time limit
+$saved
+END
+}
+
+stopped() {
+  add_lingering "$1"
+  start_worker q
+  wait_for test -e up
+  kill -TERM $worker
+  expect_status 143 $worker
+  flock -n held true
+  printf 'Waiting (1)\n  sim\n%s\n' "$saved" | expect_report q
+}
+
+killed() {
+  add_lingering "$1"
+  start_worker q
+  wait_for test -e up
+  kill -KILL $worker
+  expect_status 137 $worker
+  flock -w 20 held flock -w 20 q/running/sim/lock true
+  printf 'Waiting for a solo trial (1)\n  sim: its worker died\n' | expect_report q
+}
+
 start_case filtered
+for code in 0 3; do
+  for case in limited stopped killed; do start_case $case $code; done
+done
 for way in background filter session daemon relay; do
   for ending in success failure crash; do start_case whole $way $ending; done
 done

@@ -5,9 +5,9 @@ set -eu
 
 "$PROGRAM" q add curious sh -c 'echo "$SOLVER_THREADS"; cat'
 
-# This one's child would go on changing its results, and holds a lock for as long as it lives.
+# This one's child goes on changing its results, and holds a lock for as long as it lives.
 cat > litter <<'END'
-setsid flock held sh -c 'touch littered; sleep 60; echo late' &
+setsid flock held sh -c 'touch littered; sleep 2; echo late' &
 while [ ! -e littered ]; do sleep 0.1; done
 END
 "$PROGRAM" q add litterer sh litter
@@ -20,6 +20,7 @@ Finished, with output in results/ (3)
   next
 END
 test "$(cat q/results/curious/stdout)" = 4
+test "$(cat q/results/litterer/stdout)" = late
 
 # Each of these would be retried for ever if it were put down to the machine. They get a queue each,
 # so that their workers can wait side by side.
