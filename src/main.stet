@@ -66,6 +66,9 @@ claim never uses Slot.put_draft_in_place except [saving.replace_checkpoint]
 claim never uses Slot.discard except [retry, remove, Store.examine, worker.run]
 claim never uses io.Folder.remove_tree except [Slot.discard, Slot.restore, checkpoints.clear_draft]
 
+// A write to standard error may wait for good, so that's left to a command's last words.
+claim never uses Log except [io.report, cli.report]
+
 fn add(top: Path, name: Name, command: [Text], limit: Limit?) -> u8 {
   words = if command.first() == "--" { command[1..] } else { command }
   program = words.first()

@@ -37,7 +37,12 @@ start_case() {
   cases+=($!)
 }
 
-wait_for_cases() { for case in "${cases[@]}"; do expect_status 0 "$case"; done; }
+# Each case gets to clean up after itself, even if another has failed.
+wait_for_cases() {
+  failures=0
+  for case in "${cases[@]}"; do wait "$case" || failures=$((failures + 1)); done
+  if [ $failures != 0 ]; then echo "$failures of ${#cases[@]} cases failed"; exit 1; fi
+}
 
 # A script that fails leaves no workers behind, and their jobs die with them.
 trap 'kill -KILL $(jobs -p) 2> /dev/null || true' EXIT
