@@ -25,6 +25,7 @@
 13. An attempt that's stopped for its limit never makes its job finished.
 14. No job is stopped for its limit before that attempt has had all of it.
 15. No job is called finished until all that it started has ended by itself, or has had its 60 seconds.
+16. No job loses work, outruns its limit or is blamed because a log isn't being read.
 
 ## Other rules
 - Combinations are kept apart by kind, so what is learned from `fluid.1` and `mesh.1` protects
@@ -64,6 +65,7 @@
   restored. A worker that's paused can't stop its job, and believes an exit that came meanwhile.
 - A limit may be of any size, and may start with zeros. If `--limit` is given twice, the last counts.
 - A job that's added again is compared with the limit that it has now, which `retry` may have replaced.
+- A log that has been closed, or whose disk is full, loses its lines without a word, and work goes on.
 - A job gets no input.
 - While a job's leftovers run, how its command ended isn't known. So a stop or a power cut then excuses
   a failure, even a death by SIGKILL, and loses a success. Leftovers that die in a stop aren't logged.

@@ -6,5 +6,7 @@ limits src/main.stet
   may read anything
   may edit $1
   may run anything
-  only src/launch may use programs, system.any_path
+  only src/launch may use system.any_path
+  only src/launch may use programs except Exec.standard_stream
+  only src/backlog may use Exec.standard_stream
   only src/trees may use FileControl.any_link_in

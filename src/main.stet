@@ -4,6 +4,7 @@ import io
 import sockets
 import system
 import ./attempt { Attempt, Hold }
+import ./backlog { Backlog }
 import ./board { Board, Experiment, Refusal }
 import ./checkpoints { Slot }
 import ./launch
@@ -66,8 +67,9 @@ claim never uses Slot.put_draft_in_place except [saving.replace_checkpoint]
 claim never uses Slot.discard except [retry, remove, Store.examine, worker.run]
 claim never uses io.Folder.remove_tree except [Slot.discard, Slot.restore, checkpoints.clear_draft]
 
-// A write to standard error may wait for good, so that's left to a command's last words.
-claim never uses Log except [io.report, cli.report]
+// A write to standard error may wait for good, so only a wrong command line is told that way.
+claim never uses Log except [run_with_backlog, cli.report]
+claim never uses Stderr except [backlog.Lines.add]
 
 fn add(top: Path, name: Name, command: [Text], limit: Limit?) -> u8 {
   words = if command.first() == "--" { command[1..] } else { command }
@@ -151,7 +153,11 @@ fn work(top: Path) -> u8 {
     worker.work(store) catch io.Error { reason: :canceled, .. } {}
   })
 
-  if received is some(signal) { Signals.exit_with_signal(signal) }
+  if received is some(signal) {
+    Signals.exit_with_signal(signal)
+    backlog.give_up_after(2s)  // A stalled log mustn't hold up a shutdown.
+  }
+
   0
 }
 
@@ -176,6 +182,18 @@ fn print_report(top: Path) -> u8 {
 
 fn main() -> u8 {
   culprit = cli.read<Culprit>("culprit") catch e { return cli.report(e) }
+  run_with_backlog(culprit)
+}
+
+// Log isn't in this list, so every line goes by way of the backlog, even a library's.
+fn run_with_backlog(culprit: Culprit) -> u8
+    uses files, programs, settings, tasks, Clock, Console, FileControl.any_link_in, Log.implement,
+      Random, Signals.catch, Signals.exit_with_signal, Signals.received, Signals.release, Stderr,
+      Stdout, Timer {
+  with Log, Backlog = backlog.Lines.new() { backlog.write_during(() => carry_out(culprit)) }
+}
+
+fn carry_out(culprit: Culprit) -> u8 {
   top = culprit.queue.path()
   match culprit.action {
     :add(name, command, options) => add(top, name, command.texts(), options.limit)
