@@ -1,7 +1,11 @@
 // When a job's company is blamed for its failure.
 import exec { Script }
-import server/scenarios { CommandResult, run_command, start_command, wait }
-import ./helpers { on_machine, read_report, save_step }
+import server/scenarios {
+  CommandResult, HostProcess, remove_file, run_command, start_command, wait, write_file,
+}
+import ./helpers {
+  add_job, cut_power, kill_before_board_is_told, on_machine, read_report, save_step,
+}
 
 with scenarios
 
@@ -22,5 +26,71 @@ test "of two jobs that overrun and then finish alone, only one with no checkpoin
     expect read_report()
       == "Finished, with output in results/ (2)\n  sim\n  slow\n{kept_apart}"
         + "  sim + slow (slow: ran past its time limit beside sim)\n"
+  })
+}
+
+type Mishap = overrun | exit | worker_death
+type Finish = plain | output_kept | board_not_told
+
+// Starts an attempt at `a`, and returns its worker and the checkpoint that the job was told of.
+fn start_attempt(script: Script, saves: Bool) -> (HostProcess, Int) {
+  Exec.register("solve", script)
+  worker = start_command("q work")
+  wait(1s)
+  start = Exec.start_settings.last() else panic("the job has started")
+  told = start.env.first_where(variable => variable.name == "CULPRIT_CHECKPOINT")
+  if saves { expect save_step("step") == CommandResult {} }
+  (worker, told?.value.to_int() else panic("every job is told its checkpoint"))
+}
+
+fn save_and_lose_power() {
+  _ = start_attempt(Script { steps: [:sleep(1h)] }, saves: true)
+  cut_power()
+}
+
+test "company is blamed for any failure but an overrun whose trial had a head start" {
+  set_time_limit(120s)
+  (mishap, finish) = (each(Mishap.all), each(Finish.all))
+
+  // These say which of the job's four attempts save a checkpoint.
+  (earlier, failing, first_trial, last_trial) =
+    (each(false, true), each(false, true), each(false, true), each(false, true))
+
+  on_machine(() => {
+    expect run_command("q add --limit 5s a solve") == CommandResult {}
+    if earlier { save_and_lose_power() }
+    length = if mishap is :exit { 4s } else { 1h }
+    (worker, failed_from) = start_attempt(Script { steps: [:sleep(length)], code: 1 }, failing)
+    Exec.register("plot", Script {})
+    add_job("b", "plot")
+    _ = start_command("q work")
+    wait(1s)
+
+    // The power fails as soon as a trial starts.
+    starts = Exec.calls.size
+    if mishap is :worker_death { worker.signal(:kill) }
+    while Exec.calls.size == starts { wait(100ms) }
+    cut_power()
+    if first_trial { save_and_lose_power() }
+
+    (last, finished_from) = start_attempt(Script { steps: [:sleep(3s)] }, last_trial)
+    match finish {
+      :plain => {}
+      :output_kept => {
+        for path in ["results/a/mine", "displaced"] { write_file("q/{path}", "") }
+        expect last.wait_for_exit(1m) == 1
+        remove_file("q/displaced")
+      }
+      :board_not_told => {
+        kill_before_board_is_told(5s)
+        cut_power()
+      }
+    }
+
+    expect run_command("q work").exit_code == 0
+    report = read_report()
+    expect report.starts_with("Finished, with output in results/ (2)")
+    expect report.contains("{kept_apart}  a + b (a: ")
+      == not (mishap is :overrun and finished_from > failed_from)
   })
 }
