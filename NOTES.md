@@ -1,10 +1,7 @@
 # Notes
 
 ## Open questions
-1. May a job that ran past its time limit in company be set aside with no solo trial? The ticket says
-   to spend no trial on an overrun, but rule 2 is SPEC.md's, and the others may have slowed the job. So
-   only one that ran alone from start to end skips its trial. A hung job that had company, even company
-   that ended early, holds up the queue for its limit once more.
+None.
 
 ## Rules that always hold
 1. An interruption that only a reboot explains never counts against a job, even one that may have
@@ -38,6 +35,8 @@
 - A job's company is the jobs that were running when the latest job started, even if some have ended.
 - A combination counts kinds, so keeping three `big` jobs apart still lets two run together. One
   failure is enough to make a combination, even if the job was only flaky.
+- Which of two checkpoints is later goes by their numbers, as the board has them when each attempt is
+  claimed. An attempt that an earlier version ran counts as starting from none.
 - SIGTERM, SIGINT or SIGHUP stops a worker. Its job gets SIGTERM, and SIGKILL 10 seconds later.
 - A shutdown may reach a job first. So a failure doesn't count if the worker is stopped or the machine
   goes down in the next 2 seconds, and nor does an exit with 0 if that happens in the next 0.1.

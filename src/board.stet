@@ -16,11 +16,20 @@ pub data Experiment {
 pub type Failure = exited(Int) | killed(Int) | not_started(Text) | worker_died | overran
 
 // A failure, and the jobs that it happened beside.
-pub data Incident { failure: Failure, company: List<Name> }
+pub data Incident {
+  failure: Failure,
+  company: List<Name>,
+  started_from: Size = 0,  // The attempt that failed started from this checkpoint.
+}
 
 pub type Standing = waiting | suspect(Incident) | finished | set_aside(Failure)
 
-pub data Job { experiment: Experiment, standing: Standing = :waiting, reboots: Int = 0 }
+pub data Job {
+  experiment: Experiment,
+  standing: Standing = :waiting,
+  reboots: Int = 0,
+  started_from: Size = 0,  // Its latest attempt started from this checkpoint.
+}
 
 // The first of the members failed beside the others, and then finished alone.
 pub data Clash { members: List<Name>, failure: Failure }
@@ -69,7 +78,7 @@ pub type Board {
     }
   }
   // A suspect keeps its solo trial until a claim of its own ends, or it's removed by hand.
-  claim every method except [settle, remove] {
+  claim every method except [settle, remove, record_start] {
     every name, job in old @jobs {
       if job.standing is :suspect(_) { @jobs.get(name) == job }
     }
@@ -241,6 +250,16 @@ pub fn Board.claim_next(edit self, boot: Str) -> Name? {
   name
 }
 
+// This isn't part of the claim, since output that was kept is moved under a later one.
+pub fn Board.record_start(edit self, name: Name, checkpoint: Size) {
+  require @claims.has(name)
+
+  claim @jobs[name] == Job { ..(old @jobs)[name], started_from: checkpoint }
+  claim same_apart_from(name, @jobs, old @jobs) and @jobs.keys() == (old @jobs).keys()
+
+  @jobs[name].started_from = checkpoint
+}
+
 spec fn Board.may_start(self, name: Name) -> Bool {
   @jobs.get(name)?.standing is some(:waiting)
     and not @claims.has(name)
@@ -302,8 +321,11 @@ pub fn Board.settle(edit self, name: Name, ending: Ending, has_unclaimed_company
   // A failure is recorded as it happened, with the jobs that it happened beside.
   claim if ending is :failed(failure) {
     @jobs[name].standing == :set_aside(failure)
-      or @jobs[name].standing
-        == :suspect(Incident { failure, company: (old @claims)[name].company })
+      or @jobs[name].standing == :suspect(Incident {
+        failure,
+        company: (old @claims)[name].company,
+        started_from: (old @jobs)[name].started_from,
+      })
   }
 
   // The job keeps its command and its place, and only a reboot is counted as one.
@@ -311,10 +333,13 @@ pub fn Board.settle(edit self, name: Name, ending: Ending, has_unclaimed_company
     and @jobs[name].experiment == (old @jobs)[name].experiment
   claim @jobs[name].reboots == (old @jobs)[name].reboots + if ending is :rebooted { 1 } else { 0 }
 
-  // A suspect that finishes alone is kept apart from its company, unless one of those is to blame.
+  // A suspect that finishes alone is kept apart from its company, unless one of those is to blame,
+  // or it overran and its trial had a head start.
   claim if ending is :finished
       and (old @jobs)[name].standing is :suspect(incident)
       and not incident.company.is_empty()
+      and (incident.failure is not :overran
+        or (old @jobs)[name].started_from <= incident.started_from)
       and (every other in incident.company {
         @jobs.get(other)?.standing is not some(:set_aside(_))
       }) {
@@ -328,6 +353,8 @@ pub fn Board.settle(edit self, name: Name, ending: Ending, has_unclaimed_company
         and (old @jobs)[name].standing is :suspect(incident)
         and clash.members == [name] + incident.company
         and clash.failure == incident.failure
+        and (incident.failure is not :overran
+          or (old @jobs)[name].started_from <= incident.started_from)
         and every other in incident.company {
           (old @jobs).get(other)?.standing is not some(:set_aside(_))
         })
@@ -342,10 +369,11 @@ pub fn Board.settle(edit self, name: Name, ending: Ending, has_unclaimed_company
   company = @claims[name].company
   is_alone = company.is_empty() and not has_unclaimed_company
   standing = @jobs[name].standing
+  started_from = @jobs[name].started_from
   @claims.swap_remove(name)
   match ending {
     :finished => {
-      if standing is :suspect(incident) and @is_combination_to_blame(incident) {
+      if standing is :suspect(incident) and @is_combination_to_blame(incident, started_from) {
         @kept_apart.push(Clash { members: [name] + incident.company, failure: incident.failure })
       }
 
@@ -357,13 +385,16 @@ pub fn Board.settle(edit self, name: Name, ending: Ending, has_unclaimed_company
       @kept_apart.retain(clash => not clash.members.has(name))
       @jobs[name].standing = :set_aside(failure)
     }
-    :failed(failure) => @jobs[name].standing = :suspect(Incident { failure, company })
+    :failed(failure) => @jobs[name].standing = :suspect(Incident { failure, company, started_from })
     :rebooted => @jobs[name].reboots += 1
     :given_back => {}
   }
 }
 
-fn Board.is_combination_to_blame(self, incident: Incident) -> Bool {
+fn Board.is_combination_to_blame(self, incident: Incident, trial_started_from: Size) -> Bool {
+  // A trial that had less left to do doesn't show that the job was slower in company.
+  if incident.failure is :overran and trial_started_from > incident.started_from { return false }
+
   not incident.company.is_empty()
     and not incident.company.any(other => @jobs.get(other)?.standing is some(:set_aside(_)))
 }

@@ -46,6 +46,7 @@ Culprit is cli.Cli { queue as "QUEUE", action as "COMMAND" }
 
 // Each of these steps is only taken by the function whose claims say when it may be.
 claim never uses Board.claim_next except [worker.take_turn]
+claim never uses Board.record_start except [worker.take_turn]
 claim never uses launch.run except [worker.run]
 claim never uses Hold.publish_results except [worker.run]
 claim never uses Hold.publish_kept_output except [worker.take_turn]

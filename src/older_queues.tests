@@ -67,6 +67,23 @@ test "older results that the owner has deleted don't count" with scenarios {
   })
 }
 
+test "an older queue keeps its combinations, and its overrun may still make one" with scenarios {
+  on_machine(() => {
+    Exec.register("solve", Script {})
+    standing = `"standing":{"suspect":{"failure":"overran","company":["b"]}}`
+    learned = `"kept_apart":[{"members":["c","d"],"failure":"overran"}]`
+    write_file("q/lock", "")
+    write_file("q/board.json", "\{\"jobs\":\{\"a\":\{{job},{standing}}},{learned}}")
+    expect run_command("q work").exit_code == 0
+    expect read_report().ends_with("""
+      Kept apart after failing only in company (2)
+        c + d (c: ran past its time limit beside d)
+        a + b (a: ran past its time limit beside b)
+
+      """)
+  })
+}
+
 test "two commands that open an older queue at once give it one id" with scenarios {
   run_as_written()
   step = each(1..=60)

@@ -104,7 +104,7 @@ test "whatever follows a job's death, SIGKILL is only excused by a reboot" with 
 test "stopping a worker at any step doesn't count against its job" with scenarios {
   set_time_limit(120s)
   run_as_written()
-  step = each(1..=240)
+  step = each(1..=250)
   on_machine(() => {
     Exec.register("solve", Script { steps: [:sleep(1s)] })
     add_job("a", "solve")
@@ -116,7 +116,7 @@ test "stopping a worker at any step doesn't count against its job" with scenario
       _ => worker.signal(:term),
     )
 
-    if step == 240 { expect stop is none }  // So no step was left out.
+    if step == 250 { expect stop is none }  // So no step was left out.
     expect exit_code is some(0 | 143)
     expect read_report() == if read_file("q/results/a/stdout") is none { waiting } else { finished }
   })

@@ -53,6 +53,13 @@ fn take_turn(store: Store, edit board: Board) -> Turn {
       and Attempt.begin(store.attempt(name), assignment.experiment) returned _
   }
 
+  // The board knows which checkpoint the job has as it's given out.
+  claim if succeeds and result is :run(assignment) {
+    attempt = assignment.hold.attempt
+    recorded = board.jobs[attempt.name].started_from
+    Slot.number(attempt.slot(assignment.experiment)) returned recorded
+  }
+
   // A job whose output was kept isn't run again, and no other job has that output moved for it.
   claim if succeeds and result is :run(_) {
     every Attempt.begin(_, _) returned begun { not begun.has_kept_output }
@@ -94,6 +101,7 @@ fn take_turn(store: Store, edit board: Board) -> Turn {
     return :wait
   }
 
+  board.record_start(name, hold.attempt.slot(job.experiment).number())
   :run(Assignment { hold, experiment: job.experiment, is_solo: job.is_suspect() })
 }
 
