@@ -94,3 +94,24 @@ test "company is blamed for any failure but an overrun whose trial had a head st
       == not (mishap is :overrun and finished_from > failed_from)
   })
 }
+
+test "dealing with a culprit during its victim's trial makes no combination" {
+  commands: List<Text> =
+    each(["remove sim.1"], ["retry sim.1"], ["remove sim.1", "add sim.1 mended"])
+  on_machine(() => {
+    Exec.register("solve", Script { steps: [:sleep(10s)] })
+    Exec.register("mended", Script {})
+    for name in ["sim.1", "sim.1", "sim.2"] {
+      Exec.register_once("solve", Script { steps: [:sleep(5s)], code: 9 }, [name])
+    }
+
+    for name in ["sim.1", "sim.2"] { add_job(name, "solve {name}") }
+    workers = [start_command("q work"), start_command("q work")]
+    while not read_report().contains("sim.2: in its solo trial") { wait(1s) }
+    expect read_report().starts_with("Set aside")
+    for command in commands { expect run_command("q {command}") == CommandResult {} }
+    for worker in workers { expect worker.wait_for_exit(1m) == 0 }
+    report = read_report()
+    expect report.contains("  sim.2\n") and not report.contains("Kept apart")
+  })
+}
