@@ -83,6 +83,14 @@ pub type Board {
       if job.standing is :suspect(_) { @jobs.get(name) == job }
     }
   }
+  // Whatever becomes of a job that was set aside, it goes on explaining the failures beside it.
+  claim every method {
+    every name, job in old @jobs {
+      if job.standing is :suspect(was) and @jobs.get(name)?.standing is some(:suspect(now)) {
+        if is_explained(was, old @jobs) { is_explained(now, @jobs) }
+      }
+    }
+  }
   // What has been learned about combinations only changes as a claim ends, or when it's forgotten.
   claim every method except [settle, forget_combinations] { @kept_apart == old @kept_apart }
   // No command gives or takes away a claim.
@@ -196,6 +204,10 @@ spec fn same_apart_from(name: Name, now: Map<Name, Job>, was: Map<Name, Job>) ->
   every other: Name {
     if other != name { now.get(other) == was.get(other) }
   }
+}
+
+spec fn is_explained(incident: Incident, jobs: Map<Name, Job>) -> Bool {
+  any other in incident.company { jobs.get(other)?.standing is some(:set_aside(_)) }
 }
 
 pub fn Board.has_pending_jobs(self) -> Bool { @jobs.any((_, job) => job.is_pending()) }

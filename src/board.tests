@@ -126,3 +126,69 @@ test "a job that overruns in company gets a solo trial, even if that company has
     expect board.jobs["a"].standing == :set_aside(:overran) and board.kept_apart.is_empty()
   }
 }
+
+const cast: List<Name> = ["a", "b", "c"]
+
+type Pick = Int where 0 <= it < 3
+type Command = retry | remove | add_again
+
+// The workers claim what they may, the owner gives her commands, and then each job ends.
+data Round { idle_workers: Pick, commands: List<(Command, Pick)>, endings: [Pick; 3] }
+
+// What happened, in order.
+type Entry = failed(Name, List<Name>) | set_aside(Name) | passed_trial(Name)
+
+// Each failure in company that a trial then passed, unless any of its jobs was set aside after it.
+fn combinations_in(diary: [Entry]) -> List<List<Name>> {
+  var found = List<List<Name>>()
+  for at, entry in diary {
+    :passed_trial(name) = entry else continue
+    failed_at = diary[..at].find_last_where(earlier => earlier is :failed(job, _) and job == name)
+      else panic("a trial follows a failure")
+    :failed(_, company) = diary[failed_at] else panic("it was just found")
+    if not company.is_empty()
+        and not diary[failed_at..].any(later => later is :set_aside(job) and company.has(job)) {
+      found.push([name] + company)
+    }
+  }
+
+  found
+}
+
+test "whatever the owner does, only a job that's set aside explains a failure, and only an earlier one" (
+  rounds: [Round; 12],
+) {
+  var board = board_of(cast), diary = List<Entry>()
+  for round in rounds {
+    running =
+      List.filled_by(3 - round.idle_workers, _ => board.claim_next("boot")).filter_map(name => name)
+    for (command, pick) in round.commands.first_items(2) {
+      name = cast[pick]
+      {
+        if command is :retry { board.retry(name, none) } else { board.remove(name) }
+        if command is :add_again {
+          board.add(name, Experiment { program: "mended", arguments: [], folder: "/" })
+        }
+      } catch _ {}
+    }
+
+    for at, name in running {
+      is_trial = board.jobs[name].is_suspect()
+      if round.endings[at] == 2 {  // Most fail, since a finished job has no further part.
+        board.settle(name, :finished)
+        if is_trial { diary.push(:passed_trial(name)) }
+      } else {
+        board.settle(name, crashed)
+        diary.push(
+          if is_trial {
+            :set_aside(name)
+          } else {
+            :failed(name, running.filter(other => other != name))
+          }
+        )
+      }
+    }
+
+    expect board.kept_apart.map(clash => clash.members) == combinations_in(diary)
+  }
+}
