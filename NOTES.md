@@ -23,6 +23,8 @@ None.
 14. No job is stopped for its limit before that attempt has had all of it.
 15. No job is called finished until all that it started has ended by itself, or has had its 60 seconds.
 16. No job loses work, outruns its limit or is blamed because a log isn't being read.
+17. Nothing that's done with a job that was set aside turns an earlier failure beside it into a
+    combination.
 
 ## Other rules
 - Combinations are kept apart by kind, so what is learned from `fluid.1` and `mesh.1` protects

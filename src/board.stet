@@ -19,7 +19,8 @@ pub type Failure = exited(Int) | killed(Int) | not_started(Text) | worker_died |
 pub data Incident {
   failure: Failure,
   company: List<Name>,
-  started_from: Size = 0,  // The attempt that failed started from this checkpoint.
+  started_from: Size = 0,     // The attempt that failed started from this checkpoint.
+  had_culprit: Bool = false,  // One of the company was set aside, and has been retried or removed.
 }
 
 pub type Standing = waiting | suspect(Incident) | finished | set_aside(Failure)
@@ -80,7 +81,9 @@ pub type Board {
   // A suspect keeps its solo trial until a claim of its own ends, or it's removed by hand.
   claim every method except [settle, remove, record_start] {
     every name, job in old @jobs {
-      if job.standing is :suspect(_) { @jobs.get(name) == job }
+      if job.standing is :suspect(_) {
+        @jobs.get(name) == job or @jobs.get(name) == with_culprit(job)
+      }
     }
   }
   // Whatever becomes of a job that was set aside, it goes on explaining the failures beside it.
@@ -166,12 +169,14 @@ pub fn Board.retry(edit self, name: Name, limit: Limit?) {
       == Job { ..was, standing: :waiting, experiment: Experiment { ..was.experiment, limit } }
   }
 
-  claim same_apart_from(name, @jobs, old @jobs) and @jobs.keys() == (old @jobs).keys()
+  claim if succeeds { same_apart_from_victims(name, @jobs, old @jobs) }
+  claim @jobs.keys() == (old @jobs).keys()
 
   edit job = @jobs.get(name) else fail Refusal.unknown
   if job.standing is not :set_aside(_) { fail Refusal.not_set_aside }
   job.standing = :waiting
   if limit is not none { job.experiment.limit = limit }
+  mark_victims(edit @jobs, name)
 }
 
 pub fn Board.remove(edit self, name: Name) {
@@ -185,12 +190,28 @@ pub fn Board.remove(edit self, name: Name) {
     @jobs.keys() == (old @jobs).keys().filter(other => other != name)
   }
 
-  claim same_apart_from(name, @jobs, old @jobs)
+  claim if succeeds { same_apart_from_victims(name, @jobs, old @jobs) }
 
   job = @jobs.get(name) else fail Refusal.unknown
   if job.standing is :finished { fail Refusal.finished }
   if @claims.has(name) { fail Refusal.running }
+  if job.standing is :set_aside(_) { mark_victims(edit @jobs, name) }
   @jobs.retain((other, _) => other != name)
+}
+
+// The culprit hasn't run since it was set aside, so every failure beside it is an earlier one.
+fn mark_victims(edit jobs: Map<Name, Job>, culprit: Name) {
+  claim jobs.keys() == (old jobs).keys()
+  claim every name, job in old jobs {
+    is_victim = job.standing is :suspect(incident) and incident.company.has(culprit)
+    jobs.get(name) == if is_victim { with_culprit(job) } else { job }
+  }
+
+  for _, edit job in jobs {
+    if edit job.standing is :suspect(incident) and incident.company.has(culprit) {
+      incident.had_culprit = true
+    }
+  }
 }
 
 // Lets every combination run again, as after more memory has been put in.
@@ -206,8 +227,30 @@ spec fn same_apart_from(name: Name, now: Map<Name, Job>, was: Map<Name, Job>) ->
   }
 }
 
+// If this job was set aside, the suspects that failed beside it are marked. Nothing else changes.
+spec fn same_apart_from_victims(name: Name, now: Map<Name, Job>, was: Map<Name, Job>) -> Bool {
+  every other: Name {
+    if other != name {
+      if was.get(name)?.standing is some(:set_aside(_))
+          and was.get(other) is some(job)
+          and job.standing is :suspect(incident)
+          and incident.company.has(name) {
+        now.get(other) == with_culprit(job)
+      } else {
+        now.get(other) == was.get(other)
+      }
+    }
+  }
+}
+
+spec fn with_culprit(job: Job) -> Job {
+  :suspect(incident) = job.standing else return job
+  Job { ..job, standing: :suspect(Incident { ..incident, had_culprit: true }) }
+}
+
 spec fn is_explained(incident: Incident, jobs: Map<Name, Job>) -> Bool {
-  any other in incident.company { jobs.get(other)?.standing is some(:set_aside(_)) }
+  incident.had_culprit
+    or any other in incident.company { jobs.get(other)?.standing is some(:set_aside(_)) }
 }
 
 pub fn Board.has_pending_jobs(self) -> Bool { @jobs.any((_, job) => job.is_pending()) }
@@ -352,9 +395,7 @@ pub fn Board.settle(edit self, name: Name, ending: Ending, has_unclaimed_company
       and not incident.company.is_empty()
       and (incident.failure is not :overran
         or (old @jobs)[name].started_from <= incident.started_from)
-      and (every other in incident.company {
-        @jobs.get(other)?.standing is not some(:set_aside(_))
-      }) {
+      and not is_explained(incident, @jobs) {
     @kept_apart.any(clash => clash.members == [name] + incident.company)
   }
 
@@ -367,9 +408,7 @@ pub fn Board.settle(edit self, name: Name, ending: Ending, has_unclaimed_company
         and clash.failure == incident.failure
         and (incident.failure is not :overran
           or (old @jobs)[name].started_from <= incident.started_from)
-        and every other in incident.company {
-          (old @jobs).get(other)?.standing is not some(:set_aside(_))
-        })
+        and not is_explained(incident, old @jobs))
   }
 
   // A combination is only dropped when one of its jobs turns out to fail alone.
@@ -408,5 +447,6 @@ fn Board.is_combination_to_blame(self, incident: Incident, trial_started_from: S
   if incident.failure is :overran and trial_started_from > incident.started_from { return false }
 
   not incident.company.is_empty()
+    and not incident.had_culprit
     and not incident.company.any(other => @jobs.get(other)?.standing is some(:set_aside(_)))
 }

@@ -84,6 +84,21 @@ test "an older queue keeps its combinations, and its overrun may still make one"
   })
 }
 
+test "a job that an earlier version set aside explains its victim, once it's gone" with scenarios {
+  on_machine(() => {
+    Exec.register("solve", Script {})
+    victim = `"standing":{"suspect":{"failure":"worker_died","company":["b"]}}`
+    culprit = `"standing":{"set_aside":"worker_died"}`
+    write_file("q/lock", "")
+    write_file("q/board.json", "\{\"jobs\":\{\"a\":\{{job},{victim}},\"b\":\{{job},{culprit}}}}")
+    for command in ["{each("remove", "retry")} b", "work"] {
+      expect run_command("q {command}").exit_code == 0
+    }
+
+    expect read_report().starts_with("Finished") and not read_report().contains("Kept apart")
+  })
+}
+
 test "two commands that open an older queue at once give it one id" with scenarios {
   run_as_written()
   step = each(1..=60)
