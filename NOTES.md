@@ -78,6 +78,8 @@ None.
 - A command is compared word for word, so `./sim` isn't `sim`, and editing a program changes nothing.
 - A worker exits with 1 if its queue is deleted, moved or made again, or loses `.culprit.json`.
 - A name is 1 to 255 bytes, with no slash, no ASCII space or control character, and no dot at the start.
+  It needn't be UTF-8, though each byte that isn't counts as four. The report prints a name's own bytes,
+  and the log escapes those.
 - An attempt has ended, as far as `checkpoint` goes, once its worker has died or seen the job end. It
   needs no claim, so a job can go on saving while the board is lost.
 - Two `checkpoint` commands of one job take turns, and each gets a number.

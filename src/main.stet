@@ -173,13 +173,16 @@ fn print_report(top: Path) -> u8 {
   text = examine_and_describe(top) catch io.Error(trouble) {
     // The queue may still be readable. If it isn't, the first trouble is the one to mend.
     (board, unclaimed, checkpoints) = look(top) catch _ { fail trouble }
-    io.write_stdout(report.describe(board, unclaimed, checkpoints))
+    print(report.describe(board, unclaimed, checkpoints))
     fail trouble
   }
 
-  io.write_stdout(text)
+  print(text)
   0
 }
+
+// A name that isn't UTF-8 is held with escapes in place of some of its bytes.
+fn print(text: Str) { io.write_stdout(system.raw_name_bytes(text)) }
 
 fn main() -> u8 {
   culprit = cli.read<Culprit>("culprit") catch e { return cli.report(e) }
