@@ -137,10 +137,5 @@ END
   chmod -R u+w 'my q'
 }
 
-cases=()
-for case in fresh resumed making_way stopped leftover odd_files; do
-  mkdir $case
-  (cd $case; trap 'kill -KILL $(jobs -p) 2> /dev/null || true' EXIT; $case) &
-  cases+=($!)
-done
-for case in "${cases[@]}"; do expect_status 0 "$case"; done
+for case in fresh resumed making_way stopped leftover odd_files; do start_case $case; done
+wait_for_cases

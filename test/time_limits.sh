@@ -93,10 +93,5 @@ endless() {
   test "$("$PROGRAM" q report | head -n 1)" = 'Finished, with output in results/ (3)'
 }
 
-cases=()
-for case in resumed stubborn killed paused endless; do
-  mkdir $case
-  (cd $case; trap 'kill -KILL $(jobs -p) 2> /dev/null || true' EXIT; $case) &
-  cases+=($!)
-done
-for case in "${cases[@]}"; do expect_status 0 "$case"; done
+for case in resumed stubborn killed paused endless; do start_case $case; done
+wait_for_cases
