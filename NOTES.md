@@ -73,8 +73,8 @@ None.
 - An empty `PATH` is kept like any other. A relative folder in one starts from the job's folder.
 - The output of an interrupted attempt is thrown away, apart from its checkpoint. Any that can't be
   removed goes in `trash/`, with whatever else was in its folder.
-- A failure's output replaces that of the job's last failure. If an earlier version saved that, it has
-  no stamp, so it's displaced and not deleted.
+- A failure's output replaces that of the job's last failure. If an earlier version saved that, or
+  `.culprit.json` has been lost since, it lacks the queue's stamp, so it's displaced and not deleted.
 - A command is compared word for word, so `./sim` isn't `sim`, and editing a program changes nothing.
 - A worker exits with 1 if its queue is deleted, moved or made again, or loses `.culprit.json`.
 - A name is 1 to 255 bytes, with no slash, no ASCII space or control character, and no dot at the start.

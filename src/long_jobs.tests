@@ -72,7 +72,8 @@ fn with_long_job(scene: fn()) {
   })
 }
 
-fn expect_whole_results() {
+// The output of the `disowned` jobs' failures may have a stamp with an id that was lost.
+fn expect_whole_results(disowned: [Text] = []) {
   _ = run_command("q retry sim --resume")  // Two faults may rightly have set it aside.
   expect run_command("q work").exit_code == 0
   cut_power()
@@ -81,7 +82,14 @@ fn expect_whole_results() {
     expect read_file("q/results/sim/{part}") == series(steps)
   }
 
-  expect not on_disk(() => io.exists("q/checkpoints/sim/files") or io.exists("q/displaced"))
+  expect not on_disk(() => io.exists("q/checkpoints/sim/files"))
+  if on_disk(() => io.exists("q/displaced")) {
+    displaced = on_disk(() => {
+      io.list_names("q/displaced").flat_map(number => io.list_names("q/displaced/{number}"))
+    })
+
+    expect not disowned.is_empty() and displaced.all(name => disowned.has(name))
+  }
 }
 
 test "a power cut at any step leaves one whole checkpoint, and no older than was promised" {
@@ -117,7 +125,16 @@ test "whatever happens to two workers, a long job's results have every step once
   history: History,
 ) {
   set_time_limit(120s)
+  play(history)
+}
+
+test "so they do if the id is lost between another job's two failures" {
+  play([(0, :new_suspect), (8, :kill(1)), (1, :lose_id)])
+}
+
+fn play(history: History) {
   with_long_job(() => {
+    var disowned = List<Text>(), suspects = List<Text>()
     var workers = List.filled_by(2, _ => start_command("q work"))
     for at, (hundredths, event) in history {
       wait(10ms * hundredths)
@@ -129,8 +146,14 @@ test "whatever happens to two workers, a long job's results have every step once
           remove_file("q/board.json")
           expect run_command("q add sim sim").exit_code == 0
         }
-        :lose_id => remove_file("q/.culprit.json")
-        :new_suspect => expect run_command("q add bad.{at} bad").exit_code == 0
+        :lose_id => {
+          remove_file("q/.culprit.json")
+          disowned = suspects
+        }
+        :new_suspect => {
+          expect run_command("q add bad.{at} bad").exit_code == 0
+          suspects.push("bad.{at}")
+        }
       }
 
       wait(10ms)
@@ -144,6 +167,6 @@ test "whatever happens to two workers, a long job's results have every step once
       expect workers.all(worker => not worker.stderr().contains("sim: starting its solo"))
     }
 
-    expect_whole_results()
+    expect_whole_results(disowned)
   })
 }
