@@ -55,8 +55,10 @@ pub fn run(experiment: Experiment, hold: Hold, checkpoint: Size, is_solo: Bool) 
   claim before exec.start(_, _) { last Hold.write_note(hold, :running) returned _ }
   claim exec.start.calls.size <= 1
 
-  // Its end isn't seen until all that it started has ended, or has had a minute to.
-  claim before exec.start(_, options) { options.group is :tree(patience) and patience >= 60s }
+  // What its command leaves running has a minute to end, and is then killed with no more grace.
+  claim before exec.start(_, options) {
+    options.group == :tree(60s) and options.ends_group is :at_once
+  }
 
   // A job that's told to stop can't be blamed for how it ends, unless it has had all of its limit.
   claim before exec.stop(_, _, _) {

@@ -119,6 +119,18 @@ test "a job is set aside when it fails a second time, alone" with scenarios {
   })
 }
 
+// A simulated job leaves nothing running, so slow/leftovers.sh is what sees the kill itself.
+test "what any attempt leaves running is to be killed after exactly a minute" with scenarios {
+  on_machine(() => {
+    Exec.register("solve", Script { code: 3 })
+    expect run_command("q add {each("", "--limit 1h ")}a solve") == CommandResult {}
+    expect run_command("q work").exit_code == 0 and Exec.start_settings.size == 2
+    for start in Exec.start_settings {
+      expect start.group == :tree(1m) and start.ends_group is :at_once
+    }
+  })
+}
+
 test "a worker says each time that it kills what a job left, and goes by its exit" with scenarios {
   on_machine(() => {
     Exec.register("solve", Script {})
