@@ -1,19 +1,9 @@
 // The files of one attempt at a job, in a queue's folder.
 //
-//   running/NAME/lock    held by the worker and by the job's processes
-//   running/NAME/note    an evidence.Note
-//   running/NAME/stamp   the stamp that the output will get if the job succeeds
-//   running/NAME/pass    a passes.Pass, which lets the job save checkpoints
-//   running/NAME/output  the job's stdout, stderr and files/
-//   running/NAME/draft   see the checkpoints module
-//   results/NAME         the output of the attempt that succeeded
-//   failed/NAME          the output of the latest attempt that failed
-//   displaced/           whatever else was in one of those places
-//   trash/               output that this user isn't allowed to remove
-//
-// Anyone may write in those places, so output gets a stamp just before it's moved to one. That's a
-// file inside it, which names the queue and the place, and for results, the command that made them.
-// Output that has such a stamp is whole, so it's *kept* in running/ until it can be moved.
+// Anyone may write in the layout's areas, so output gets a stamp just before it's moved to one.
+// That's a file inside it, which names the queue and the place, and for results, the command that
+// made them. Output that has such a stamp is whole, so it's *kept* in running/ until it can be
+// moved.
 import file_trees
 import io
 import json
@@ -23,6 +13,10 @@ import ./board { Experiment }
 import ./checkpoints { Slot }
 import ./displaced
 import ./evidence { Evidence, Note }
+import ./layout {
+  Area, files_in, lock_in, lock_name, note_name, output_in, output_name, output_parts, pass_name,
+  stderr_in, stdout_in, unused_stamp_name,
+}
 import ./names { Name }
 import ./passes { Pass }
 import ./report
@@ -45,9 +39,6 @@ pub type Hold {
   folder: io.Folder,
 }
 
-const note_name = "note"
-pub const unused_stamp_name = "stamp"
-
 // Clears away any earlier attempt, unless that has this command's kept output.
 pub fn Attempt.begin(self, experiment: Experiment) -> Hold {
   claim if succeeds { result.attempt == self }
@@ -62,7 +53,7 @@ pub fn Attempt.begin(self, experiment: Experiment) -> Hold {
   has_kept_output = @kept_command() == experiment.command()
   if not has_kept_output {
     @discard()
-    displaced.move_aside(@top, "running", @name)
+    displaced.move_aside(@top, :running, @name)
     io.make_folders(@folder())
   }
 
@@ -82,12 +73,12 @@ pub fn Attempt.begin(self, experiment: Experiment) -> Hold {
 fn Attempt.kept_command(self) -> List<Text>? {
   if kind_at(@folder()) != :folder { return none }
   found = try read_stamp(@output())
-  if found.place == @stamp("results").place { found.command } else { none }
+  if found.place == @stamp(:results).place { found.command } else { none }
 }
 
 // No work should be done if its results will have nowhere to go.
 fn Attempt.prepare_for_results(self) {
-  results: Path = "{@top}/results"
+  results = Area.results.folder(@top)
   io.make_folders(results)
   if not io.is_within(results, @top) { fail io.error(results, :link) }
 }
@@ -132,7 +123,7 @@ pub fn Hold.restore_checkpoint(self, experiment: Experiment) -> Size {
   slot = @attempt.slot(experiment)
   number = slot.number()
   if number == 0 { return 0 }
-  slot.restore(number, @folder.subfolder("output")) catch e {
+  slot.restore(number, @folder.subfolder(output_name)) catch e {
     if e.reason is not :canceled {
       report.log(slot.name, "checkpoint {number} can't be restored")
     }
@@ -199,33 +190,33 @@ pub fn Attempt.has_results(self, experiment: Experiment) -> Bool {
   found = read_stamp(@results())
   if found is some(stamp) and stamp.place.starts_with("checkpoints/") { return false }
   if found?.command is some(command) and command != experiment.command() { return false }
-  @is_own(found, "results") or (@has_unstamped_results and @seems_published())
+  @is_own(found, :results) or (@has_unstamped_results and @seems_published())
 }
 
 // Results from before there were stamps can only be known by their shape. They aren't the queue's
 // if the job has been started and its output is still in running/.
 pub fn Attempt.seems_published(self) -> Bool {
   kind_at(@results()) == :folder
-    and kind_at("{@results()}/stdout") == :file
-    and kind_at("{@results()}/stderr") == :file
-    and not io.exists("{@output()}/stdout")
+    and kind_at(stdout_in(@results())) == :file
+    and kind_at(stderr_in(@results())) == :file
+    and not io.exists(stdout_in(@output()))
     and not io.exists(@note_file())
 }
 
-fn Attempt.stamp(self, area: Str) -> Stamp {
-  Stamp { queue_id: @queue_id, place: "{area}/{@name}" }
+fn Attempt.stamp(self, area: Area) -> Stamp {
+  Stamp { queue_id: @queue_id, place: "{area.name}/{@name}" }
 }
 
 fn Attempt.results_stamp(self, experiment: Experiment) -> Stamp {
-  Stamp { ..@stamp("results"), command: experiment.command() }
+  Stamp { ..@stamp(:results), command: experiment.command() }
 }
 
-fn Attempt.is_own(self, found: Stamp?, area: Str) -> Bool {
+fn Attempt.is_own(self, found: Stamp?, area: Area) -> Bool {
   found is some(stamp) and Stamp { ..stamp, command: none } == @stamp(area)
 }
 
-fn Attempt.is_stamped(self, area: Str) -> Bool {
-  @is_own(read_stamp("{@top}/{area}/{@name}"), area)
+fn Attempt.is_stamped(self, area: Area) -> Bool {
+  @is_own(read_stamp(area.confined_entry(@top, @name)), area)
 }
 
 // Once the output has its stamp, the job won't be run again. The move is what makes it finished.
@@ -249,7 +240,7 @@ pub fn Hold.publish_results(self) {
   io.remove(@attempt.output_stamp(), durable: false)  // The job may have copied other results.
   @attempt.sync_output()
   @attempt.stamp_as_whole()
-  @attempt.move_output(@attempt.output(), "results")
+  @attempt.move_output(@attempt.output(), :results)
 }
 
 fn Attempt.stamp_as_whole(self) { io.rename_new(@unused_stamp(), @output_stamp()) }
@@ -263,14 +254,14 @@ pub fn Hold.publish_kept_output(self, experiment: Experiment) {
   stamp = @attempt.results_stamp(experiment)
   if read_stamp(@attempt.output()) != stamp { io.save(@attempt.output_stamp(), stamp.encode()) }
   @attempt.sync_output()
-  @attempt.move_output(@attempt.output(), "results")
+  @attempt.move_output(@attempt.output(), :results)
 }
 
 // It tries again each time that the name is taken, since another job may be writing there too.
-fn Attempt.move_output(self, output: Path, area: Str) {
-  io.make_folders("{@top}/{area}")
+fn Attempt.move_output(self, output: Path, area: Area) {
+  io.make_folders(area.confined_folder(@top))
   loop {
-    io.rename_new(output, "{@top}/{area}/{@name}") catch io.Error { reason: :exists, .. } {
+    io.rename_new(output, area.confined_entry(@top, @name)) catch io.Error { reason: :exists, .. } {
       displaced.move_aside(@top, area, @name)
       continue
     }
@@ -311,7 +302,7 @@ pub fn Attempt.sync_results(self) {
 
 pub fn Attempt.keep_failed_output(self) {
   // What's at failed/NAME is only deleted if the queue put it there.
-  claim before Attempt.throw_away(_, _, _, _) { last Attempt.is_stamped(_, "failed") returned true }
+  claim before Attempt.throw_away(_, _, _, _) { last Attempt.is_stamped(_, :failed) returned true }
 
   // The new output is on the disk before it takes that place.
   claim before Attempt.move_output(_, from, _) {
@@ -320,18 +311,18 @@ pub fn Attempt.keep_failed_output(self) {
 
   if not io.exists(@output()) { return }  // An earlier examiner got this far, and then died.
   @sync_output()
-  last_failure: Path = "{@top}/failed/{@name}"
-  if @is_stamped("failed") {
+  last_failure = Area.failed.entry(@top, @name)
+  if @is_stamped(:failed) {
     // A crash may leave that folder empty. This shows that it's ours, and needs no room on the
     // disk.
     io.remove(@unused_stamp())
-    @throw_away(last_failure, ["stdout", "stderr", "files"], stamp_name)
+    @throw_away(last_failure, output_parts, stamp_name)
   } else if kind_at(last_failure) == :folder and not io.exists(@unused_stamp()) {
     _ = io.remove_folder_if_empty(last_failure)
   }
 
-  io.save(@output_stamp(), @stamp("failed").encode())
-  @move_output(@output(), "failed")
+  io.save(@output_stamp(), @stamp(:failed).encode())
+  @move_output(@output(), :failed)
 }
 
 pub fn Attempt.discard(self) {
@@ -344,7 +335,7 @@ pub fn Attempt.discard(self) {
   if @has_begun() {
     if not @is_alive() and @kept_command() is none {
       @clear_draft()
-      @throw_away(@folder(), [note_name, unused_stamp_name, passes.file_name, "output"], "lock")
+      @throw_away(@folder(), [note_name, unused_stamp_name, pass_name, output_name], lock_name)
     }
   } else {
     // A crash may have come just before or after the lock.
@@ -381,8 +372,9 @@ fn Attempt.throw_away(self, folder: Path, parts: [Str], mark: Str) {
     }
   } catch io.Error { reason: :denied, .. } {
     // A job may leave a read-only folder behind, and that mustn't bring the whole queue to a halt.
-    io.make_folders("{@top}/trash")
-    io.rename_new(folder, "{@top}/trash/{Random.below(Int.max_value())}")
+    trash = layout.trash_folder(@top)
+    io.make_folders(trash)
+    io.rename_new(folder, "{trash}/{Random.below(Int.max_value())}")
     report.log(@name, "some old output couldn't be removed, so it's in trash/")
     return
   }
@@ -391,25 +383,19 @@ fn Attempt.throw_away(self, folder: Path, parts: [Str], mark: Str) {
   _ = io.remove_folder_if_empty(folder)
 }
 
-pub fn Attempt.output(self) -> Path { "{@folder()}/output" }
+pub fn Attempt.output(self) -> Path { output_in(@folder()) }
 
 // The job may do as it likes with this folder, even remove it, so it isn't the one that's renamed.
-fn Attempt.files(self) -> Path { "{@output()}/files" }
-
-// The same folder, as the job is told of it.
-pub fn Attempt.real_files(self) -> Text { "{real_running_folder(@top)}/{@name}/output/files" }
-
-// This doesn't need running/ to be there.
-pub fn real_running_folder(top: Path) -> Text { "{io.real_path(top)}/running" }
+fn Attempt.files(self) -> Path { files_in(@output()) }
 
 fn Attempt.read_note(self) -> Note? {
   saved = io.read(@note_file()) catch io.Error { reason: :missing, .. } { return none }
   json.decode_saved<Note>(saved) catch _ { fail io.error(@note_file(), :invalid) }
 }
 
-fn Attempt.folder(self) -> Path { "{@top}/running/{@name}" }
-fn Attempt.lock_file(self) -> Path { "{@folder()}/lock" }
+fn Attempt.folder(self) -> Path { Area.running.entry(@top, @name) }
+fn Attempt.lock_file(self) -> Path { lock_in(@folder()) }
 fn Attempt.note_file(self) -> Path { "{@folder()}/{note_name}" }
 fn Attempt.unused_stamp(self) -> Path { "{@folder()}/{unused_stamp_name}" }
 fn Attempt.output_stamp(self) -> Path { "{@output()}/{stamp_name}" }
-fn Attempt.results(self) -> Path { "{@top}/results/{@name}" }
+fn Attempt.results(self) -> Path { Area.results.entry(@top, @name) }

@@ -1,17 +1,13 @@
 // A job's checkpoint, in a queue's folder.
 //
-//   checkpoints/NAME    a copy of the job's stdout, stderr and files/, and a stamp with its number
-//   running/NAME/draft  the next checkpoint while it's being made, and then the one that it replaced
-//
-// The two change places in one step, so checkpoints/NAME is always whole.
+// It's a copy of the job's output, and a stamp with its number. The next one is made as a draft,
+// and the two change places in one step, so checkpoints/NAME is always whole.
 import io
 import ./displaced
+import ./layout { Area, draft_folder, draft_name, files_name, output_name, output_parts }
 import ./names { Name }
 import ./stamps { Stamp, kind_at, read_stamp, stamp_name }
 import ./trees
-
-pub const draft_name = "draft"
-const parts: [Str] = ["stdout", "stderr", "files"]
 
 // A checkpoint's stamp has this name while the rest is being deleted.
 const dropped_name = ".culprit-dropped"
@@ -45,7 +41,7 @@ pub fn Slot.make_draft(self, attempt_folder: io.Folder) {
   clear_draft(@top, @name, attempt_folder)
   attempt_folder.make_folders(draft_name)
   draft = attempt_folder.subfolder(draft_name)
-  trees.copy_parts(attempt_folder.subfolder("output"), draft, parts)
+  trees.copy_parts(attempt_folder.subfolder(output_name), draft, output_parts)
   stamp = Stamp { queue_id: @queue_id, place: "{@place()}{@number() + 1}", command: @command }
   draft.create_new(stamp_name, none).add(stamp.encode())
 }
@@ -60,8 +56,8 @@ pub fn Slot.put_draft_in_place(self) {
       or io.rename_new(draft_folder(@top, @name), @folder(), true) returned _
   }
 
-  io.make_folders(area(@top))
-  if not has_area(@top) { fail io.error(area(@top), :link) }
+  io.make_folders(Area.checkpoints.folder(@top))
+  if not has_area(@top) { fail io.error(Area.checkpoints.folder(@top), :link) }
   draft = draft_folder(@top, @name)
   if @number() > 0 or @is_half_deleted() {
     if not io.swap(draft, @folder()) { fail io.error(@folder(), :unsupported) }
@@ -76,10 +72,10 @@ pub fn Slot.restore(self, number: Size, output: io.Folder) {
   // The checkpoint stays, whatever happens.
   claim before trees.remove_parts(folder, _) { identical(folder, output) }
 
-  output.remove("files", durable: false)  // The job may have made this a link.
-  trees.copy_parts(io.Folder.open_to_read(@folder()), output, parts) catch e {
+  output.remove(files_name, durable: false)  // The job may have made this a link.
+  trees.copy_parts(io.Folder.open_to_read(@folder()), output, output_parts) catch e {
     // Nothing else can be saved while it fills the disk.
-    trees.remove_parts(output, parts) catch _ {}
+    trees.remove_parts(output, output_parts) catch _ {}
     fail e
   }
 
@@ -102,20 +98,23 @@ pub fn Slot.discard(self) {
     return
   }
 
-  trees.remove_parts(io.Folder.open_to_edit(@folder()), parts + [dropped_name])
+  trees.remove_parts(io.Folder.open_to_edit(@folder()), output_parts + [dropped_name])
   _ = io.remove_folder_if_empty(@folder())
 }
 
 pub fn clear_draft(top: Path, name: Name, attempt_folder: io.Folder) {
   // This may be the last checkpoint, and a power cut mustn't put it back half deleted.
   claim before trees.remove_parts(_, _) {
-    io.sync(area(top)) returned _ or has_area(top) returned false
+    io.sync(Area.checkpoints.folder(top)) returned _ or has_area(top) returned false
   }
 
   found = attempt_folder.stat(draft_name) else return
   if found.kind is :folder {
-    if has_area(top) { io.sync(area(top)) }
-    trees.remove_parts(attempt_folder.subfolder(draft_name), parts + [stamp_name, dropped_name])
+    if has_area(top) { io.sync(Area.checkpoints.folder(top)) }
+    trees.remove_parts(
+      attempt_folder.subfolder(draft_name),
+      output_parts + [stamp_name, dropped_name],
+    )
     if attempt_folder.remove_folder_if_empty(draft_name) { return }
   }
 
@@ -123,21 +122,17 @@ pub fn clear_draft(top: Path, name: Name, attempt_folder: io.Folder) {
   _ = displaced.move_quietly(top, draft_folder(top, name), name)
 }
 
-pub fn draft_folder(top: Path, name: Name) -> Path { "{top}/running/{name}/{draft_name}" }
-
 // These may or may not be checkpoints.
 pub fn list_names(top: Path) -> List<Name> {
   if not has_area(top) { return [] }
-  listed = io.list_names(area(top)) catch io.Error { reason: :denied, .. } { [] }
+  listed = io.list_names(Area.checkpoints.folder(top)) catch io.Error { reason: :denied, .. } { [] }
   listed.filter_map(name => Name.of(name))
 }
 
-fn area(top: Path) -> Path { "{top}/checkpoints" }
-
 // The owner may have a file or a link by that name.
-fn has_area(top: Path) -> Bool { kind_at(area(top)) == :folder }
+fn has_area(top: Path) -> Bool { kind_at(Area.checkpoints.folder(top)) == :folder }
 
-fn Slot.folder(self) -> Path { "{area(@top)}/{@name}" }
+fn Slot.folder(self) -> Path { Area.checkpoints.entry(@top, @name) }
 
 // A stamp's place is this, and then the checkpoint's number.
 fn Slot.place(self) -> Text { "checkpoints/{@name}/" }

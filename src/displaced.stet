@@ -1,31 +1,33 @@
 // Makes room for a job's output, without harming whatever has taken its place.
 import file_details
 import io
+import ./layout { Area }
 import ./names { Name }
 import ./report
 
 // Moves whatever is at AREA/NAME in the queue's folder to displaced/NUMBER/NAME.
-pub fn move_aside(top: Path, area: Str, name: Name) {
+pub fn move_aside(top: Path, area: Area, name: Name) {
   claim never uses io.rename
   claim never uses io.remove
   claim never uses io.remove_tree
 
-  number = move_quietly(top, "{top}/{area}/{name}", name) else return
-  report.log(name, "{area}/{name} was in the way, so it's now displaced/{number}/{name}")
+  number = move_quietly(top, area.confined_entry(top, name), name) else return
+  report.log(name, "{area.name}/{name} was in the way, so it's now displaced/{number}/{name}")
 }
 
 // Returns the number, or none if nothing was there.
 pub fn move_quietly(top: Path, from: Path, name: Name) -> Int? {
   found = try file_details.metadata(from, follow: false)
-  number = make_numbered_folder("{top}/displaced")
-  to: Path = "{top}/displaced/{number}/{name}"
+  displaced = layout.displaced_folder(top)
+  number = make_numbered_folder(displaced)
+  to: Path = "{displaced}/{number}/{name}"
 
   // Linux only moves a folder to another parent if it's writable.
   is_read_only = found.kind is :folder and found.mode & owner_may_write == 0
   if is_read_only { file_details.chmod(from, found.mode | owner_may_write) }
   io.rename_new(from, to) catch e {
     // A worker that's restarted may try this every few seconds.
-    _ = io.remove_folder_if_empty("{top}/displaced/{number}")
+    _ = io.remove_folder_if_empty("{displaced}/{number}")
     fail e
   }
 

@@ -1,6 +1,7 @@
 // What a queue needs to know its own results by. It's saved once, and outlasts the board.
 import io
 import json { Json }
+import ./layout { identity_file }
 import ./names { Name }
 
 pub data Identity {
@@ -12,10 +13,8 @@ pub data Identity {
 pub Identity is Json { is_saved = true }
 
 pub fn load(top: Path) -> Identity? {
-  saved = io.read(file(top)) catch io.Error { reason: :missing, .. } { return none }
-  json.decode_saved<Identity>(saved) catch _ { fail io.error(file(top), :invalid) }
+  saved = io.read(identity_file(top)) catch io.Error { reason: :missing, .. } { return none }
+  json.decode_saved<Identity>(saved) catch _ { fail io.error(identity_file(top), :invalid) }
 }
 
-pub fn Identity.save(self, top: Path) { io.save(file(top), json.encode(self)) }
-
-fn file(top: Path) -> Path { "{top}/.culprit.json" }
+pub fn Identity.save(self, top: Path) { io.save(identity_file(top), json.encode(self)) }

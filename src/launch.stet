@@ -7,6 +7,7 @@ import tasks
 import unix
 import ./attempt { Hold }
 import ./board { Experiment, Failure }
+import ./layout { real_files_folder, stderr_in, stdout_in }
 import ./limits { Limit }
 import ./passes { Pass }
 import ./processes
@@ -78,15 +79,16 @@ pub fn run(experiment: Experiment, hold: Hold, checkpoint: Size, is_solo: Bool) 
 
   // These are opened here, so that a fault of the queue's disk isn't taken for the job's.
   lock_copy = share(hold.lock)
-  stdout = share(io.open_to_write("{attempt.output()}/stdout"))
-  stderr = share(io.open_to_write("{attempt.output()}/stderr"))
+  stdout = share(io.open_to_write(stdout_in(attempt.output())))
+  stderr = share(io.open_to_write(stderr_in(attempt.output())))
   pass = hold.issue_pass()
+  files = real_files_folder(attempt.top, attempt.name)
   options = exec.Start {
     output: :conn(stdout.id()),
     error: :conn(stderr.id()),
     folder: system.any_path(experiment.folder),
     env: [
-      exec.Variable { name: processes.output_variable, value: attempt.real_files() },
+      exec.Variable { name: processes.output_variable, value: files },
       exec.Variable { name: "CULPRIT_QUEUE", value: io.real_path(attempt.top) },
       exec.Variable { name: "CULPRIT_CHECKPOINT", value: "{checkpoint}" },
       exec.Variable { name: passes.variable, value: pass.text },

@@ -2,9 +2,10 @@
 // nothing here may log.
 import io
 import unix
-import ./attempt { sync_folder, unused_stamp_name }
-import ./checkpoints { Slot, clear_draft, draft_folder }
+import ./attempt { sync_folder }
+import ./checkpoints { Slot, clear_draft }
 import ./identity
+import ./layout { Area, draft_folder, unused_stamp_name }
 import ./passes
 import ./stamps { Stamp }
 import ./store
@@ -27,7 +28,7 @@ pub fn save_checkpoint(top: Path, pass: Str) {
   name = passes.job_of(pass) else fail NotRunning {}
 
   // The folder is kept open, since its path may come to lead to a later attempt.
-  attempt_folder = io.Folder.open_to_edit("{top}/running/{name}") catch e {
+  attempt_folder = io.Folder.open_to_edit(Area.running.entry(top, name)) catch e {
     if e.reason is :missing | :not_folder | :denied { fail NotRunning {} }
     fail e
   }

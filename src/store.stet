@@ -1,18 +1,14 @@
 // A queue's folder, and the one way to change the board that's saved in it.
-//
-//   board.json  the board
-//   lock        held by whoever is reading or changing the board. It's empty, and is made first
-//
-// The identity, attempt and checkpoints modules have the rest of the folder.
 import file_details
 import io
 import json
 import uuid
-import ./attempt { Attempt, real_running_folder }
+import ./attempt { Attempt }
 import ./board { Board, Claim, Ending, Experiment }
 import ./boot
 import ./checkpoints { Slot }
 import ./identity { Identity }
+import ./layout { Area, board_file, lock_file, real_running_folder }
 import ./names { Name }
 import ./processes
 import ./report
@@ -100,19 +96,20 @@ fn new_identity(top: Path) -> Identity {
 
   // A job that's running will be saved without this id too. These are listed first, so that one
   // which finishes meanwhile is in one list or the other.
-  running = names_in(running_folder(top)).filter(name => {
+  running = names_in(:running, top).filter(name => {
     attempt = Attempt { top, name, queue_id: id }
     attempt.has_begun() and attempt.is_alive()
   })
 
-  saved = names_in("{top}/results")
+  saved = names_in(:results, top)
     .filter(name => { Attempt { top, name, queue_id: id }.seems_published() })
 
   older_checkpoints = Set.of(running + checkpoints.list_names(top))
   Identity { id, unstamped: Set.of(running + saved), older_checkpoints }
 }
 
-fn names_in(folder: Path) -> List<Name> {
+fn names_in(area: Area, top: Path) -> List<Name> {
+  folder = area.folder(top)
   listed = io.list_names(folder) catch io.Error { reason: :missing | :not_folder, .. } { [] }
   listed.filter_map(name => Name.of(name))
 }
@@ -131,7 +128,7 @@ pub fn Store.attempt(self, name: Name) -> Attempt {
 pub fn Store.unclaimed_jobs(self, board: Board) -> List<Name> {
   // Everything in running/ is looked at, whether or not the board knows of the job.
   claim if succeeds and result.is_empty() {
-    last names_in(running_folder(@top)) returned listed and every name in listed {
+    last names_in(:running, @top) returned listed and every name in listed {
       board.claims.has(name)
         or Attempt.has_begun(@attempt(name)) returned false
         or Attempt.is_alive(@attempt(name)) returned false
@@ -148,7 +145,7 @@ pub fn Store.unclaimed_jobs(self, board: Board) -> List<Name> {
   var found =
     processes.jobs_in(real_running_folder(@top)).filter(name => not board.claims.has(name))
 
-  for name in names_in(running_folder(@top)) {
+  for name in names_in(:running, @top) {
     attempt = @attempt(name)
     if not board.claims.has(name) and attempt.has_begun() and attempt.is_alive() {
       found.push(name)
@@ -262,7 +259,7 @@ fn Store.examine_claims(self, edit board: Board) {
   if endings.is_empty() { io.sync_parent(board_file(@top)) } else { save(@top, board) }
   for (name, ending) in endings { report.log(name, report.describe_ending(ending)) }
 
-  for name in names_in(running_folder(@top)) {
+  for name in names_in(:running, @top) {
     if board.jobs.has(name) and not board.claims.has(name) { @attempt(name).discard() }
   }
 }
@@ -315,12 +312,6 @@ fn Store.find_ending(self, name: Name, held: Claim, experiment: Experiment) -> E
 fn Store.has_unclaimed_company(self, board: Board, ending: Ending) -> Bool {
   ending is :failed(:overran) and not @unclaimed_jobs(board).is_empty()
 }
-
-fn board_file(top: Path) -> Path { "{top}/board.json" }
-
-fn running_folder(top: Path) -> Path { "{top}/running" }
-
-fn lock_file(top: Path) -> Path { "{top}/lock" }
 
 pub fn lock(top: Path, wait: Duration = forever) -> io.Lock { io.lock(lock_file(top), wait) }
 

@@ -60,6 +60,14 @@ start_worker roomy
 expect_status 1 $worker
 test ! -e ran
 
+# Nor is any output moved through a link that leaves the queue, even one that comes back to it.
+"$PROGRAM" round add a true
+mkdir round/inside
+ln -s ../round/inside round/results
+start_worker round
+expect_status 1 $worker
+test -z "$(ls -A round/inside)"
+
 # A success waits until there's somewhere to put her folder. This job would fail if it ran twice.
 "$PROGRAM" blocked add once sh -c 'mkdir once.ran && echo done'
 mkdir -p blocked/results/once
