@@ -20,7 +20,7 @@ import ./layout {
 import ./names { Name }
 import ./passes { Pass }
 import ./report
-import ./stamps { Stamp, kind_at, read_stamp, stamp_name }
+import ./stamps { Place, Stamp, kind_at, read_stamp, stamp_name }
 
 pub data Attempt {
   top: Path,
@@ -73,7 +73,7 @@ pub fn Attempt.begin(self, experiment: Experiment) -> Hold {
 fn Attempt.kept_command(self) -> List<Text>? {
   if kind_at(@folder()) != :folder { return none }
   found = try read_stamp(@output())
-  if found.place == @stamp(:results).place { found.command } else { none }
+  if found.place == :results(@name) { found.command } else { none }
 }
 
 // No work should be done if its results will have nowhere to go.
@@ -184,13 +184,13 @@ pub fn Attempt.has_results(self, experiment: Experiment) -> Bool {
   // A checkpoint has the shape of results, but counts for none even if it's moved there.
   claim if succeeds and result {
     last read_stamp(@results()) returned found
-      and not (found is some(stamp) and stamp.place.starts_with("checkpoints/"))
+      and not (found is some(stamp) and stamp.place is :checkpoint(_, _))
   }
 
   found = read_stamp(@results())
-  if found is some(stamp) and stamp.place.starts_with("checkpoints/") { return false }
+  if found is some(stamp) and stamp.place is :checkpoint(_, _) { return false }
   if found?.command is some(command) and command != experiment.command() { return false }
-  @is_own(found, :results) or (@has_unstamped_results and @seems_published())
+  @is_own(found, :results(@name)) or (@has_unstamped_results and @seems_published())
 }
 
 // Results from before there were stamps can only be known by their shape. They aren't the queue's
@@ -203,20 +203,18 @@ pub fn Attempt.seems_published(self) -> Bool {
     and not io.exists(@note_file())
 }
 
-fn Attempt.stamp(self, area: Area) -> Stamp {
-  Stamp { queue_id: @queue_id, place: "{area.name}/{@name}" }
-}
-
 fn Attempt.results_stamp(self, experiment: Experiment) -> Stamp {
-  Stamp { ..@stamp(:results), command: experiment.command() }
+  Stamp { queue_id: @queue_id, place: :results(@name), command: experiment.command() }
 }
 
-fn Attempt.is_own(self, found: Stamp?, area: Area) -> Bool {
-  found is some(stamp) and Stamp { ..stamp, command: none } == @stamp(area)
+fn Attempt.failure_stamp(self) -> Stamp { Stamp { queue_id: @queue_id, place: :failed(@name) } }
+
+fn Attempt.is_own(self, found: Stamp?, place: Place) -> Bool {
+  found is some(stamp) and stamp.queue_id == @queue_id and stamp.place == place
 }
 
-fn Attempt.is_stamped(self, area: Area) -> Bool {
-  @is_own(read_stamp(area.confined_entry(@top, @name)), area)
+fn Attempt.has_stamped_failure(self) -> Bool {
+  @is_own(read_stamp(Area.failed.confined_entry(@top, @name)), :failed(@name))
 }
 
 // Once the output has its stamp, the job won't be run again. The move is what makes it finished.
@@ -302,7 +300,7 @@ pub fn Attempt.sync_results(self) {
 
 pub fn Attempt.keep_failed_output(self) {
   // What's at failed/NAME is only deleted if the queue put it there.
-  claim before Attempt.throw_away(_, _, _, _) { last Attempt.is_stamped(_, :failed) returned true }
+  claim before Attempt.throw_away(_, _, _, _) { last Attempt.has_stamped_failure returned true }
 
   // The new output is on the disk before it takes that place.
   claim before Attempt.move_output(_, from, _) {
@@ -312,7 +310,7 @@ pub fn Attempt.keep_failed_output(self) {
   if not io.exists(@output()) { return }  // An earlier examiner got this far, and then died.
   @sync_output()
   last_failure = Area.failed.entry(@top, @name)
-  if @is_stamped(:failed) {
+  if @has_stamped_failure() {
     // A crash may leave that folder empty. This shows that it's ours, and needs no room on the
     // disk.
     io.remove(@unused_stamp())
@@ -321,7 +319,7 @@ pub fn Attempt.keep_failed_output(self) {
     _ = io.remove_folder_if_empty(last_failure)
   }
 
-  io.save(@output_stamp(), @stamp(:failed).encode())
+  io.save(@output_stamp(), @failure_stamp().encode())
   @move_output(@output(), :failed)
 }
 

@@ -6,7 +6,7 @@ import io
 import ./displaced
 import ./layout { Area, draft_folder, draft_name, files_name, output_name, output_parts }
 import ./names { Name }
-import ./stamps { Stamp, kind_at, read_stamp, stamp_name }
+import ./stamps { Place, Stamp, kind_at, read_stamp, stamp_name }
 import ./trees
 
 // A checkpoint's stamp has this name while the rest is being deleted.
@@ -22,9 +22,9 @@ fn Slot.is_half_deleted(self) -> Bool { @number_in(dropped_name) is not none }
 
 fn Slot.number_in(self, stamp_file: Str) -> Size? {
   // A checkpoint counts only for the name, program and arguments that made it.
-  claim if succeeds and result is not none {
+  claim if succeeds and result is some(number) {
     last read_stamp(@folder(), stamp_file) returned some(found)
-      and found.place.starts_with("checkpoints/{@name}/")
+      and found.place == :checkpoint(@name, number)
       and found.command == @command
       and (found.queue_id == @queue_id or @accepts_any_id)
   }
@@ -33,7 +33,8 @@ fn Slot.number_in(self, stamp_file: Str) -> Size? {
   found = try read_stamp(@folder(), stamp_file)
   if found.command != @command { return none }
   if found.queue_id != @queue_id and not @accepts_any_id { return none }
-  Size.of(try (try found.place.strip_prefix(@place())).parse_digits(10))
+  :checkpoint(name, some(number)) = found.place else return none
+  if name == @name { Size.of(number) } else { none }
 }
 
 // Copies the attempt's output as the next checkpoint, which isn't yet synced or in place.
@@ -42,7 +43,8 @@ pub fn Slot.make_draft(self, attempt_folder: io.Folder) {
   attempt_folder.make_folders(draft_name)
   draft = attempt_folder.subfolder(draft_name)
   trees.copy_parts(attempt_folder.subfolder(output_name), draft, output_parts)
-  stamp = Stamp { queue_id: @queue_id, place: "{@place()}{@number() + 1}", command: @command }
+  place = Place.checkpoint(@name, @number() + 1)
+  stamp = Stamp { queue_id: @queue_id, place, command: @command }
   draft.create_new(stamp_name, none).add(stamp.encode())
 }
 
@@ -133,6 +135,3 @@ pub fn list_names(top: Path) -> List<Name> {
 fn has_area(top: Path) -> Bool { kind_at(Area.checkpoints.folder(top)) == :folder }
 
 fn Slot.folder(self) -> Path { Area.checkpoints.entry(@top, @name) }
-
-// A stamp's place is this, and then the checkpoint's number.
-fn Slot.place(self) -> Text { "checkpoints/{@name}/" }
