@@ -27,7 +27,7 @@ pub data Attempt {
   name: Name,
   queue_id: Text,
   has_unstamped_results: Bool = false,
-  has_older_checkpoint: Bool = false,
+  accepts_lost_id: Bool = false,  // This only goes for its checkpoint.
 }
 
 // A worker's hold on its attempt, whose lock keeps the claim alive. The note is only changed
@@ -109,7 +109,7 @@ pub fn Attempt.slot(self, experiment: Experiment) -> Slot {
     name: @name,
     queue_id: @queue_id,
     command: experiment.command(),
-    accepts_any_id: @has_older_checkpoint,
+    accepts_lost_id: @accepts_lost_id,
   }
 }
 

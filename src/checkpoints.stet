@@ -13,7 +13,7 @@ import ./trees
 const dropped_name = ".culprit-dropped"
 
 // Where a job's checkpoint goes, and what shows that one is its own.
-pub data Slot { top: Path, name: Name, queue_id: Text, command: List<Text>, accepts_any_id: Bool }
+pub data Slot { top: Path, name: Name, queue_id: Text, command: List<Text>, accepts_lost_id: Bool }
 
 // This is 0 if the job has no checkpoint.
 pub fn Slot.number(self) -> Size { @number_in(stamp_name) else 0 }
@@ -26,13 +26,13 @@ fn Slot.number_in(self, stamp_file: Str) -> Size? {
     last read_stamp(@folder(), stamp_file) returned some(found)
       and found.place == :checkpoint(@name, number)
       and found.command == @command
-      and (found.queue_id == @queue_id or @accepts_any_id)
+      and (found.queue_id == @queue_id or @accepts_lost_id)
   }
 
   if not has_area(@top) { return none }
   found = try read_stamp(@folder(), stamp_file)
   if found.command != @command { return none }
-  if found.queue_id != @queue_id and not @accepts_any_id { return none }
+  if found.queue_id != @queue_id and not @accepts_lost_id { return none }
   :checkpoint(name, some(number)) = found.place else return none
   if name == @name { Size.of(number) } else { none }
 }

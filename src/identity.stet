@@ -7,10 +7,15 @@ import ./names { Name }
 pub data Identity {
   id: Text,  // This is drawn at random, and goes in the stamp on each output that's saved.
   unstamped: Set<Name>,  // These jobs ran before there was this id, so their results lack it.
-  older_checkpoints: Set<Name> = Set(),  // These jobs' checkpoints may have an id that was lost.
+  // These jobs were running or had a checkpoint when this id replaced one that was lost. Nobody
+  // knows that one now, so any id in their checkpoints' stamps is taken for it.
+  accepts_lost_id: Set<Name> = Set(),
 }
 
-pub Identity is Json { is_saved = true }
+pub Identity is Json {
+  is_saved = true
+  accepts_lost_id as "older_checkpoints"
+}
 
 pub fn load(top: Path) -> Identity? {
   saved = io.read(identity_file(top)) catch io.Error { reason: :missing, .. } { return none }

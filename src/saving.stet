@@ -42,8 +42,8 @@ pub fn save_checkpoint(top: Path, pass: Str) {
   ) else fail attempt_folder.error(unused_stamp_name, :invalid)
 
   // If the id is lost, the next one will list this job, as it does all that are running.
-  accepts_any_id = identity.load(top)?.older_checkpoints.has(name) else true
-  slot = Slot { top, name, queue_id, command, accepts_any_id }
+  accepts_lost_id = identity.load(top)?.accepts_lost_id.has(name) else true
+  slot = Slot { top, name, queue_id, command, accepts_lost_id }
   replace_checkpoint(slot, attempt_folder, pass) catch e {
     tidy(slot, attempt_folder)        // The job may need the room.
     check_pass(attempt_folder, pass)  // If the attempt has ended, that's the cause.

@@ -104,8 +104,8 @@ fn new_identity(top: Path) -> Identity {
   saved = names_in(:results, top)
     .filter(name => { Attempt { top, name, queue_id: id }.seems_published() })
 
-  older_checkpoints = Set.of(running + checkpoints.list_names(top))
-  Identity { id, unstamped: Set.of(running + saved), older_checkpoints }
+  accepts_lost_id = Set.of(running + checkpoints.list_names(top))
+  Identity { id, unstamped: Set.of(running + saved), accepts_lost_id }
 }
 
 fn names_in(area: Area, top: Path) -> List<Name> {
@@ -120,7 +120,7 @@ pub fn Store.attempt(self, name: Name) -> Attempt {
     name,
     queue_id: @identity.id,
     has_unstamped_results: @identity.unstamped.has(name),
-    has_older_checkpoint: @identity.older_checkpoints.has(name),
+    accepts_lost_id: @identity.accepts_lost_id.has(name),
   }
 }
 
