@@ -13,13 +13,13 @@ import ./board { Experiment }
 import ./checkpoints { Slot }
 import ./displaced
 import ./evidence { Evidence, Note }
+import ./job_log
 import ./layout {
   Area, files_in, lock_in, lock_name, note_name, output_in, output_name, output_parts, pass_name,
   stderr_in, stdout_in, unused_stamp_name,
 }
 import ./names { Name }
 import ./passes { Pass }
-import ./report
 import ./stamps { Place, Stamp, kind_at, read_stamp, stamp_name }
 
 pub data Attempt {
@@ -125,7 +125,7 @@ pub fn Hold.restore_checkpoint(self, experiment: Experiment) -> Size {
   if number == 0 { return 0 }
   slot.restore(number, @folder.subfolder(output_name)) catch e {
     if e.reason is not :canceled {
-      report.log(slot.name, "checkpoint {number} can't be restored")
+      job_log.write(slot.name, "checkpoint {number} can't be restored")
     }
 
     fail e
@@ -149,7 +149,7 @@ pub fn Hold.remove_note(self) {
   @folder.remove(note_name) catch e {
     // A note that outlasted the lock would have the job blamed for the disk's error.
     if @may_have_note() {
-      report.log(@attempt.name, "waiting for the disk to take a change")
+      job_log.write(@attempt.name, "waiting for the disk to take a change")
     }
 
     while @may_have_note() and tasks.sleep(250ms) is :woke {
@@ -373,7 +373,7 @@ fn Attempt.throw_away(self, folder: Path, parts: [Str], mark: Str) {
     trash = layout.trash_folder(@top)
     io.make_folders(trash)
     io.rename_new(folder, "{trash}/{Random.below(Int.max_value())}")
-    report.log(@name, "some old output couldn't be removed, so it's in trash/")
+    job_log.write(@name, "some old output couldn't be removed, so it's in trash/")
     return
   }
 

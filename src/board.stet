@@ -1,5 +1,6 @@
 // The state that all the workers share, and the rules for changing it. Nothing here uses a port.
 import json { Json }
+import unix
 import ./combinations
 import ./limits { Limit }
 import ./names { Name }
@@ -108,6 +109,20 @@ pub table Refusal | message: LogLine {
   not_set_aside   | "hasn't been set aside"
   running         | "is running, so stop its worker first"
   finished        | "has finished, and its results are kept"
+}
+
+// The report and the log both use these words.
+pub fn Failure.describe(self) -> Text {
+  match self {
+    :exited(code) => "exited with code {code}"
+    :killed(number) => match unix.SignalKind.of_number(number) {
+      some(signal) => "was killed by SIG{signal.name.upper_ascii()}"
+      none => "was killed by signal {number}"
+    }
+    :not_started(why) => "couldn't start ({why})"
+    :worker_died => "its worker died"
+    :overran => "ran past its time limit"
+  }
 }
 
 // Results belong to this much of an experiment, since a project may be moved.

@@ -1,9 +1,9 @@
 // Makes room for a job's output, without harming whatever has taken its place.
 import file_details
 import io
+import ./job_log
 import ./layout { Area }
 import ./names { Name }
-import ./report
 
 // Moves whatever is at AREA/NAME in the queue's folder to displaced/NUMBER/NAME.
 pub fn move_aside(top: Path, area: Area, name: Name) {
@@ -12,7 +12,7 @@ pub fn move_aside(top: Path, area: Area, name: Name) {
   claim never uses io.remove_tree
 
   number = move_quietly(top, area.confined_entry(top, name), name) else return
-  report.log(name, "{area.name}/{name} was in the way, so it's now displaced/{number}/{name}")
+  job_log.write(name, "{area.name}/{name} was in the way, so it's now displaced/{number}/{name}")
 }
 
 // Returns the number, or none if nothing was there.

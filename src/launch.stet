@@ -7,11 +7,11 @@ import tasks
 import unix
 import ./attempt { Hold }
 import ./board { Experiment, Failure }
+import ./job_log
 import ./layout { real_files_folder, stderr_in, stdout_in }
 import ./limits { Limit }
 import ./passes { Pass }
 import ./processes
-import ./report
 
 pub type Outcome =
   | succeeded
@@ -171,7 +171,9 @@ fn wait_for(child: exec.Child, hold: Hold, pass: Pass, is_solo: Bool, limit: Lim
       :overran
     }
     :timed_out => {
-      if is_asked { report.log(hold.attempt.name, "making way for a solo trial") }
+      if is_asked {
+        job_log.write(hold.attempt.name, "making way for a solo trial")
+      }
 
       // The note goes first, since a shutdown may lose patience and kill this worker.
       as_cleanup(() => hold.remove_note())
@@ -185,7 +187,7 @@ fn wait_for(child: exec.Child, hold: Hold, pass: Pass, is_solo: Bool, limit: Lim
 // Returns how the command ended, once all that it left running has gone too.
 fn wait_for_processes(child: exec.Child, name: Str) -> exec.StopResult {
   has_killed_leftovers = exec.wait_and_kill_leftovers(child) else return :timed_out
-  if has_killed_leftovers { report.log(name, "killed what it left running") }
+  if has_killed_leftovers { job_log.write(name, "killed what it left running") }
   tasks.uncanceled(forever, () => exec.wait_for_end(child))
 }
 

@@ -1,7 +1,5 @@
 // Describes a board to the person who comes back to it.
-import system
-import unix
-import ./board { Board, Ending, Failure, Incident }
+import ./board { Board, Incident }
 import ./combinations
 import ./names { Name }
 
@@ -26,7 +24,7 @@ pub fn describe(
 
     match job.standing {
       :finished => finished.push(name)
-      :set_aside(failure) => set_aside.push("{name}: {describe_failure(failure)}")
+      :set_aside(failure) => set_aside.push("{name}: {failure.describe()}")
       _ if unclaimed.has(name) => {}
       :suspect(_) if board.claims.has(name) => running.push("{name}: in its solo trial")
       :suspect(incident) => suspects.push("{name}: {describe_incident(incident)}")
@@ -46,22 +44,6 @@ pub fn describe(
     + section("Saved at a checkpoint", saved)
 }
 
-pub fn log(name: Str, event: Str) { Log.line(system.unquoted_line("{name}: {event}")) }
-
-pub fn describe_start(is_solo: Bool, checkpoint: Size) -> Text {
-  start = if is_solo { "starting its solo trial" } else { "starting" }
-  if checkpoint == 0 { start } else { "{start} from checkpoint {checkpoint}" }
-}
-
-pub fn describe_ending(ending: Ending) -> Text {
-  match ending {
-    :finished => "finished"
-    :failed(failure) => describe_failure(failure)
-    :rebooted => "cut off by a reboot, which doesn't count against it"
-    :given_back => "given back, which doesn't count against it"
-  }
-}
-
 // Each job that a crash took down shows the same combination, so only the first is given.
 fn describe_kept_apart(board: Board) -> List<Text> {
   var seen = Set<Text>(), lines = List<Text>()
@@ -77,24 +59,11 @@ fn describe_kept_apart(board: Board) -> List<Text> {
 }
 
 fn describe_incident(incident: Incident) -> Text {
-  failure = describe_failure(incident.failure)
+  failure = incident.failure.describe()
   if incident.company.is_empty() {
     failure
   } else {
     "{failure} beside {incident.company.join(", ")}"
-  }
-}
-
-fn describe_failure(failure: Failure) -> Text {
-  match failure {
-    :exited(code) => "exited with code {code}"
-    :killed(number) => match unix.SignalKind.of_number(number) {
-      some(signal) => "was killed by SIG{signal.name.upper_ascii()}"
-      none => "was killed by signal {number}"
-    }
-    :not_started(why) => "couldn't start ({why})"
-    :worker_died => "its worker died"
-    :overran => "ran past its time limit"
   }
 }
 

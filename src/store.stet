@@ -8,10 +8,10 @@ import ./board { Board, Claim, Ending, Experiment }
 import ./boot
 import ./checkpoints { Slot }
 import ./identity { Identity }
+import ./job_log
 import ./layout { Area, board_file, lock_file, real_running_folder }
 import ./names { Name }
 import ./processes
-import ./report
 
 pub type Store { top: Path, identity: Identity, pub readonly boot: Text }
 
@@ -257,7 +257,7 @@ fn Store.examine_claims(self, edit board: Board) {
 
   // The last process to save may have died before its sync, and what follows relies on this board.
   if endings.is_empty() { io.sync_parent(board_file(@top)) } else { save(@top, board) }
-  for (name, ending) in endings { report.log(name, report.describe_ending(ending)) }
+  for (name, ending) in endings { job_log.write_ending(name, ending) }
 
   for name in names_in(:running, @top) {
     if board.jobs.has(name) and not board.claims.has(name) { @attempt(name).discard() }
@@ -293,7 +293,7 @@ fn Store.examine(self, name: Name, held: Claim, experiment: Experiment) -> Endin
   if ending is :finished {
     @attempt(name).sync_results()
     @attempt(name).slot(experiment).discard() catch io.Error { reason: :denied, .. } {
-      report.log(name, "checkpoints/{name} couldn't be deleted")  // That mustn't halt the queue.
+      job_log.write(name, "checkpoints/{name} couldn't be deleted")  // That mustn't halt the queue.
     }
   }
 

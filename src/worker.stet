@@ -5,8 +5,8 @@ import ./attempt { Attempt, Hold }
 import ./board { Board, Experiment, Failure }
 import ./checkpoints { Slot }
 import ./evidence { sigkill }
+import ./job_log
 import ./launch
-import ./report
 import ./store { Store }
 
 // How often an idle worker looks for a job, or for a claim that has been abandoned.
@@ -186,7 +186,7 @@ fn run(take assignment: Assignment) {
 
   // The queue isn't locked for this, and there's no note yet that could get the job blamed.
   checkpoint = hold.restore_checkpoint(assignment.experiment)
-  report.log(attempt.name, report.describe_start(assignment.is_solo, checkpoint))
+  job_log.write_start(attempt.name, assignment.is_solo, checkpoint)
   match launch.run(assignment.experiment, hold, checkpoint, assignment.is_solo) {
     :succeeded => record_success(hold, assignment.experiment)
     :failed(failure) => record_failure(hold, failure)
@@ -194,7 +194,7 @@ fn run(take assignment: Assignment) {
     :stopped => {}
     :refused(reason) => {
       as_cleanup(() => hold.remove_note())
-      report.log(attempt.name, "the machine can't start it now ({reason})")
+      job_log.write(attempt.name, "the machine can't start it now ({reason})")
       _ = tasks.sleep(pause_after_refusal)
     }
   }
