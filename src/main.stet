@@ -52,6 +52,7 @@ claim never uses Hold.publish_results except [worker.run]
 claim never uses Hold.publish_kept_output except [worker.take_turn]
 claim never uses Attempt.discard_kept_output except [Store.change]
 claim never uses Hold.write_note except [worker.run]
+claim never uses Store.examine_claims except [Store.load_and_examine]
 claim never uses Board.settle except [Store.examine_claims, look]
 claim never uses Board.new except [Store.create]
 
@@ -162,22 +163,14 @@ fn work(top: Path) -> u8 {
   0
 }
 
-fn examine_and_describe(top: Path) -> Text {
-  store = Store.open(top)
-  store.change((edit board) => {
-    report.describe(board, store.unclaimed_jobs(board), store.checkpoint_numbers(board))
-  })
-}
-
 fn print_report(top: Path) -> u8 {
-  text = examine_and_describe(top) catch io.Error(trouble) {
+  survey = (Store.open(top).survey()) catch io.Error(trouble) {
     // The queue may still be readable. If it isn't, the first trouble is the one to mend.
-    (board, unclaimed, checkpoints) = look(top) catch _ { fail trouble }
-    print(report.describe(board, unclaimed, checkpoints))
+    print(report.describe(look(top) catch _ { fail trouble }))
     fail trouble
   }
 
-  print(text)
+  print(report.describe(survey))
   0
 }
 

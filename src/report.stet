@@ -1,14 +1,10 @@
-// Describes a board to the person who comes back to it.
+// Describes a queue to the person who comes back to it.
 import ./board { Board, Incident }
 import ./combinations
-import ./names { Name }
+import ./survey { Survey }
 
-// The `unclaimed` jobs are running, though the board doesn't know that.
-pub fn describe(
-  board: Board,
-  unclaimed: [Name] = [],
-  checkpoints: Map<Name, Size> = Map(),
-) -> Text {
+pub fn describe(survey: Survey) -> Text {
+  Survey { board, unclaimed, checkpoints } = survey
   if board.jobs.is_empty() and unclaimed.is_empty() { return "The queue is empty.\n" }
   var finished = List<Text>(), set_aside = List<Text>(), running = List<Text>()
   var suspects = List<Text>(), waiting = List<Text>(), rebooted = List<Text>()

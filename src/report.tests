@@ -1,6 +1,7 @@
 import ./board { Experiment }
+import ./names { Name }
 
-expect describe(Board.new()) == "The queue is empty.\n"
+expect describe(Survey { board: Board.new() }) == "The queue is empty.\n"
 
 test "a crash that took two jobs down shows as one combination" {
   var board = Board.new()
@@ -12,7 +13,7 @@ test "a crash that took two jobs down shows as one combination" {
   board.settle("mesh.1", :failed(:killed(32)))
   board.settle("fluid.1", :failed(:worker_died))
   expect board.claim_next("boot") == "mesh.1"
-  expect describe(board) == """
+  expect describe(Survey { board }) == """
     Running (1)
       mesh.1: in its solo trial
     Waiting for a solo trial (1)
@@ -23,7 +24,7 @@ test "a crash that took two jobs down shows as one combination" {
   board.settle("mesh.1", :finished)
   expect board.claim_next("boot") == "fluid.1"
   board.settle("fluid.1", :finished)
-  expect describe(board) == """
+  expect describe(Survey { board }) == """
     Finished, with output in results/ (2)
       mesh.1
       fluid.1
@@ -41,7 +42,8 @@ test "checkpoints come last, in the order that their jobs were added, unless tho
 
   expect board.claim_next("boot") == "done"
   board.settle("done", :finished)
-  expect describe(board, [], Map.of_pairs([("done", 1), ("fluid", 12), ("mesh", 2)])) == """
+  checkpoints: Map<Name, Size> = Map.of_pairs([("done", 1), ("fluid", 12), ("mesh", 2)])
+  expect describe(Survey { board, checkpoints }) == """
     Finished, with output in results/ (1)
       done
     Waiting (3)

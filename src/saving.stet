@@ -21,8 +21,10 @@ pub fn save_checkpoint(top: Path, pass: Str) {
   // A job is only asked to make way once its work is saved, and only if a suspect is waiting.
   claim before passes.ask_to_make_way(_, _) {
     Slot.put_draft_in_place returned _
-      and last store.look(top, _) returned (board, _, _)
-      and any name, job in board.jobs { job.standing is :suspect(_) and not board.claims.has(name) }
+      and last store.look(top, _) returned seen
+      and any name, job in seen.board.jobs {
+        job.standing is :suspect(_) and not seen.board.claims.has(name)
+      }
   }
 
   name = passes.job_of(pass) else fail NotRunning {}
@@ -60,8 +62,8 @@ pub fn save_checkpoint(top: Path, pass: Str) {
 // If every other worker has died, nobody has examined their claims. A look finds those suspects
 // too.
 fn make_way_if_needed(top: Path, attempt_folder: io.Folder, pass: Str) {
-  (board, _, _) = store.look(top, patience)
-  if board.has_waiting_suspect() { passes.ask_to_make_way(attempt_folder, pass) }
+  survey = store.look(top, patience)
+  if survey.board.has_waiting_suspect() { passes.ask_to_make_way(attempt_folder, pass) }
 }
 
 fn replace_checkpoint(slot: Slot, attempt_folder: io.Folder, pass: Str) {

@@ -12,6 +12,7 @@ import ./job_log
 import ./layout { Area, board_file, lock_file, real_running_folder }
 import ./names { Name }
 import ./processes
+import ./survey { Survey }
 
 pub type Store { top: Path, identity: Identity, pub readonly boot: Text }
 
@@ -37,9 +38,15 @@ pub fn Store.open(top: Path) -> Store {
   open_locked(top)
 }
 
-// The board as the next change would find it, the jobs without a claim, and the checkpoints.
-// What's found isn't saved, so this works on a disk that takes no changes.
-pub fn look(top: Path, wait: Duration = forever) -> (Board, List<Name>, Map<Name, Size>) {
+// Settles the claims that have ended, as any change does, and surveys what's left.
+pub fn Store.survey(self) -> Survey {
+  _lock = lock(@top)
+  @survey_with(@load_and_examine())
+}
+
+// The survey that `Store.survey` would make. What's found isn't saved, so this works on a disk that
+// takes no changes.
+pub fn look(top: Path, wait: Duration = forever) -> Survey {
   claim never uses files except [files.read, io.lock, io.File.lock]
 
   // A claim is ended here just as an examination would end it.
@@ -66,7 +73,13 @@ pub fn look(top: Path, wait: Duration = forever) -> (Board, List<Name>, Map<Name
     }
   }
 
-  (board, store.unclaimed_jobs(board), store.checkpoint_numbers(board))
+  store.survey_with(board)
+}
+
+fn Store.survey_with(self, take board: Board) -> Survey {
+  unclaimed = @unclaimed_jobs(board)
+  checkpoint_numbers = @checkpoint_numbers(board)
+  Survey { board, unclaimed, checkpoints: checkpoint_numbers }
 }
 
 // The lock is there even if the board was lost or never saved. A board alone may be a restored
@@ -156,7 +169,7 @@ pub fn Store.unclaimed_jobs(self, board: Board) -> List<Name> {
 }
 
 // Only the jobs that have a checkpoint are included.
-pub fn Store.checkpoint_numbers(self, board: Board) -> Map<Name, Size> {
+fn Store.checkpoint_numbers(self, board: Board) -> Map<Name, Size> {
   var numbers = Map<Name, Size>()
   for name in checkpoints.list_names(@top) {
     job = board.jobs.get(name) else continue
@@ -170,23 +183,13 @@ pub fn Store.checkpoint_numbers(self, board: Board) -> Map<Name, Size> {
 // Settles the claims that have ended, and then makes the change. Other processes wait until that
 // has been saved. If the change fails, none of it is saved.
 pub fn Store.change<R, E>(self, make_change: fn(edit Board) -> R fails E) -> R {
-  // Results are only judged, and jobs only claimed, under the id that the queue has now.
-  claim before Store.examine_claims(_, _) {
-    last identity.load(@top) returned some(found) and found.id == @identity.id
-  }
-
   // Kept output is only given up for a job that has left the board on the disk.
   claim before Attempt.discard_kept_output(over, _) {
     last save(_, saved) returned _ and not saved.jobs.has(over.name)
   }
 
   _lock = lock(@top)
-
-  // The queue may have been deleted and made again since it was opened.
-  if identity.load(@top)?.id != @identity.id { fail OpenError.replaced }
-  var board = load(@top)
-  @examine_claims(edit board)
-
+  var board = @load_and_examine()
   before = copy board
   answer = make_change(edit board)
   if board != before { save(@top, board) }
@@ -199,6 +202,20 @@ pub fn Store.change<R, E>(self, make_change: fn(edit Board) -> R fails E) -> R {
   }
 
   answer
+}
+
+// The queue has to be locked.
+fn Store.load_and_examine(self) -> Board {
+  // Results are only judged, and jobs only claimed, under the id that the queue has now.
+  claim before Store.examine_claims(_, _) {
+    last identity.load(@top) returned some(found) and found.id == @identity.id
+  }
+
+  // The queue may have been deleted and made again since it was opened.
+  if identity.load(@top)?.id != @identity.id { fail OpenError.replaced }
+  var board = load(@top)
+  @examine_claims(edit board)
+  board
 }
 
 fn Store.examine_claims(self, edit board: Board) {
