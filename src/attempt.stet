@@ -1,9 +1,4 @@
 // The files of one attempt at a job, in a queue's folder.
-//
-// Anyone may write in the layout's areas, so output gets a stamp just before it's moved to one.
-// That's a file inside it, which names the queue and the place, and for results, the command that
-// made them. Output that has such a stamp is whole, so it's *kept* in running/ until it can be
-// moved.
 import file_trees
 import io
 import json
@@ -16,11 +11,13 @@ import ./evidence { Evidence, Note }
 import ./job_log
 import ./layout {
   Area, files_in, lock_in, lock_name, note_name, output_in, output_name, output_parts, pass_name,
-  stderr_in, stdout_in, unused_stamp_name,
+  unused_stamp_name,
 }
 import ./names { Name }
+import ./ownership
 import ./passes { Pass }
-import ./stamps { Place, Stamp, kind_at, read_stamp, stamp_name }
+import ./stamps { kind_at, read_stamp, stamp_name }
+import ./trees
 
 pub data Attempt {
   top: Path,
@@ -43,14 +40,14 @@ pub type Hold {
 pub fn Attempt.begin(self, experiment: Experiment) -> Hold {
   claim if succeeds { result.attempt == self }
   claim if succeeds {
-    any Attempt.kept_command(looked_at) returned kept {
+    any ownership.kept_command(looked_at) returned kept {
       looked_at == self
         and result.has_kept_output == (kept == [experiment.program] + experiment.arguments)
     }
   }
 
   @prepare_for_results()
-  has_kept_output = @kept_command() == experiment.command()
+  has_kept_output = ownership.kept_command(self) == experiment.command()
   if not has_kept_output {
     @discard()
     displaced.move_aside(@top, :running, @name)
@@ -63,17 +60,10 @@ pub fn Attempt.begin(self, experiment: Experiment) -> Hold {
     io.make_folders(@files())
 
     // The job may leave no room on the disk for this.
-    io.save(@unused_stamp(), @results_stamp(experiment).encode())
+    io.save(@unused_stamp(), ownership.results_stamp(self, experiment).encode())
   }
 
   Hold { attempt: self, lock, has_kept_output, folder: io.Folder.open_to_edit(@folder()) }
-}
-
-// The command that made the kept output, if there is any. The queue's id may have been lost since.
-fn Attempt.kept_command(self) -> List<Text>? {
-  if kind_at(@folder()) != :folder { return none }
-  found = try read_stamp(@output())
-  if found.place == :results(@name) { found.command } else { none }
 }
 
 // No work should be done if its results will have nowhere to go.
@@ -166,56 +156,13 @@ fn Hold.may_have_note(self) -> Bool {
 
 pub fn Attempt.evidence(self, experiment: Experiment) -> Evidence {
   claim if succeeds {
-    Attempt.has_results(self, experiment) returned result.has_results
+    ownership.has_results(self, experiment) returned result.has_results
   }
 
-  Evidence { has_results: @has_results(experiment), note: @read_note() }
+  Evidence { has_results: ownership.has_results(self, experiment), note: @read_note() }
 }
 
 pub fn Attempt.has_failed(self) -> Bool { @read_note() is some(:failing | :killed | :failed(_)) }
-
-pub fn Attempt.has_results(self, experiment: Experiment) -> Bool {
-  // Results that name a command count for no other, even if the queue has lost its id since.
-  claim if succeeds and result {
-    last read_stamp(@results()) returned found
-      and (found?.command is none or found?.command == [experiment.program] + experiment.arguments)
-  }
-
-  // A checkpoint has the shape of results, but counts for none even if it's moved there.
-  claim if succeeds and result {
-    last read_stamp(@results()) returned found
-      and not (found is some(stamp) and stamp.place is :checkpoint(_, _))
-  }
-
-  found = read_stamp(@results())
-  if found is some(stamp) and stamp.place is :checkpoint(_, _) { return false }
-  if found?.command is some(command) and command != experiment.command() { return false }
-  @is_own(found, :results(@name)) or (@has_unstamped_results and @seems_published())
-}
-
-// Results from before there were stamps can only be known by their shape. They aren't the queue's
-// if the job has been started and its output is still in running/.
-pub fn Attempt.seems_published(self) -> Bool {
-  kind_at(@results()) == :folder
-    and kind_at(stdout_in(@results())) == :file
-    and kind_at(stderr_in(@results())) == :file
-    and not io.exists(stdout_in(@output()))
-    and not io.exists(@note_file())
-}
-
-fn Attempt.results_stamp(self, experiment: Experiment) -> Stamp {
-  Stamp { queue_id: @queue_id, place: :results(@name), command: experiment.command() }
-}
-
-fn Attempt.failure_stamp(self) -> Stamp { Stamp { queue_id: @queue_id, place: :failed(@name) } }
-
-fn Attempt.is_own(self, found: Stamp?, place: Place) -> Bool {
-  found is some(stamp) and stamp.queue_id == @queue_id and stamp.place == place
-}
-
-fn Attempt.has_stamped_failure(self) -> Bool {
-  @is_own(read_stamp(Area.failed.confined_entry(@top, @name)), :failed(@name))
-}
 
 // Once the output has its stamp, the job won't be run again. The move is what makes it finished.
 pub fn Hold.publish_results(self) {
@@ -249,7 +196,7 @@ pub fn Hold.publish_kept_output(self, experiment: Experiment) {
   }
 
   // The queue may have a new id, and the last worker may have died before it synced the stamp.
-  stamp = @attempt.results_stamp(experiment)
+  stamp = ownership.results_stamp(@attempt, experiment)
   if read_stamp(@attempt.output()) != stamp { io.save(@attempt.output_stamp(), stamp.encode()) }
   @attempt.sync_output()
   @attempt.move_output(@attempt.output(), :results)
@@ -273,22 +220,7 @@ pub fn Attempt.sync_output(self) {
     io.sync_tree(@output()) returned _ or FileControl.sync_filesystem returned :done
   }
 
-  sync_folder(@output())
-}
-
-pub fn sync_folder(folder: Path) {
-  // A job that ran in a container may have left files that only root can open.
-  io.sync_tree(folder) catch io.Error { reason: :denied, .. } { sync_whole_disk(folder) }
-}
-
-fn sync_whole_disk(path: Path) {
-  folder = io.open(path)
-  match FileControl.sync_filesystem(folder.handle) {
-    :done => {}
-    :failed(reason) => fail folder.error(reason)
-    :canceled => fail folder.error(:canceled)
-    :timed_out | :malformed => fail folder.error(:other)
-  }
+  trees.sync(@output())
 }
 
 // A worker may have died between publishing its results and syncing their name.
@@ -300,7 +232,7 @@ pub fn Attempt.sync_results(self) {
 
 pub fn Attempt.keep_failed_output(self) {
   // What's at failed/NAME is only deleted if the queue put it there.
-  claim before Attempt.throw_away(_, _, _, _) { last Attempt.has_stamped_failure returned true }
+  claim before Attempt.throw_away(_, _, _, _) { last ownership.has_stamped_failure returned true }
 
   // The new output is on the disk before it takes that place.
   claim before Attempt.move_output(_, from, _) {
@@ -310,7 +242,7 @@ pub fn Attempt.keep_failed_output(self) {
   if not io.exists(@output()) { return }  // An earlier examiner got this far, and then died.
   @sync_output()
   last_failure = Area.failed.entry(@top, @name)
-  if @has_stamped_failure() {
+  if ownership.has_stamped_failure(self) {
     // A crash may leave that folder empty. This shows that it's ours, and needs no room on the
     // disk.
     io.remove(@unused_stamp())
@@ -319,7 +251,7 @@ pub fn Attempt.keep_failed_output(self) {
     _ = io.remove_folder_if_empty(last_failure)
   }
 
-  io.save(@output_stamp(), @failure_stamp().encode())
+  io.save(@output_stamp(), ownership.failure_stamp(self).encode())
   @move_output(@output(), :failed)
 }
 
@@ -328,10 +260,10 @@ pub fn Attempt.discard(self) {
   claim before Attempt.throw_away(_, _, _, _) { last Attempt.is_alive returned false }
 
   // Nor is output that's kept.
-  claim before Attempt.throw_away(_, _, _, _) { last Attempt.kept_command(self) returned none }
+  claim before Attempt.throw_away(_, _, _, _) { last ownership.kept_command(self) returned none }
 
   if @has_begun() {
-    if not @is_alive() and @kept_command() is none {
+    if not @is_alive() and ownership.kept_command(self) is none {
       @clear_draft()
       @throw_away(@folder(), [note_name, unused_stamp_name, pass_name, output_name], lock_name)
     }
@@ -350,7 +282,7 @@ fn Attempt.clear_draft(self) {
 
 // The stamp goes first, so that a crash can't leave it on a part of the output.
 pub fn Attempt.discard_kept_output(self, experiment: Experiment) {
-  if @kept_command() != experiment.command() { return }
+  if ownership.kept_command(self) != experiment.command() { return }
   io.remove(@output_stamp())
   @discard()
 }
@@ -391,9 +323,9 @@ fn Attempt.read_note(self) -> Note? {
   json.decode_saved<Note>(saved) catch _ { fail io.error(@note_file(), :invalid) }
 }
 
-fn Attempt.folder(self) -> Path { Area.running.entry(@top, @name) }
+pub fn Attempt.folder(self) -> Path { Area.running.entry(@top, @name) }
 fn Attempt.lock_file(self) -> Path { lock_in(@folder()) }
-fn Attempt.note_file(self) -> Path { "{@folder()}/{note_name}" }
+pub fn Attempt.note_file(self) -> Path { "{@folder()}/{note_name}" }
 fn Attempt.unused_stamp(self) -> Path { "{@folder()}/{unused_stamp_name}" }
 fn Attempt.output_stamp(self) -> Path { "{@output()}/{stamp_name}" }
-fn Attempt.results(self) -> Path { Area.results.entry(@top, @name) }
+pub fn Attempt.results(self) -> Path { Area.results.entry(@top, @name) }

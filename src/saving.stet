@@ -2,13 +2,13 @@
 // nothing here may log.
 import io
 import unix
-import ./attempt { sync_folder }
 import ./checkpoints { Slot, clear_draft }
 import ./identity
 import ./layout { Area, draft_folder, unused_stamp_name }
 import ./passes
 import ./stamps { Stamp }
 import ./store
+import ./trees
 
 pub data NotRunning {}
 
@@ -84,7 +84,7 @@ fn replace_checkpoint(slot: Slot, attempt_folder: io.Folder, pass: Str) {
   }
 
   slot.make_draft(attempt_folder)
-  sync_folder(draft_folder(slot.top, slot.name))
+  trees.sync(draft_folder(slot.top, slot.name))
 
   // If the attempt has ended, its output may have been cleared away during the copy. Nothing is
   // cleared while the queue is locked.

@@ -11,6 +11,7 @@ import ./identity { Identity }
 import ./job_log
 import ./layout { Area, board_file, lock_file, real_running_folder }
 import ./names { Name }
+import ./ownership
 import ./processes
 import ./survey { Survey }
 
@@ -115,7 +116,7 @@ fn new_identity(top: Path) -> Identity {
   })
 
   saved = names_in(:results, top)
-    .filter(name => { Attempt { top, name, queue_id: id }.seems_published() })
+    .filter(name => ownership.seems_published(Attempt { top, name, queue_id: id }))
 
   accepts_lost_id = Set.of(running + checkpoints.list_names(top))
   Identity { id, unstamped: Set.of(running + saved), accepts_lost_id }
@@ -302,7 +303,7 @@ fn Store.examine(self, name: Name, held: Claim, experiment: Experiment) -> Endin
   // Nor can it leave an unfinished job without its checkpoint.
   claim before Slot.discard(slot) {
     slot.name == name
-      and last Attempt.has_results(@attempt(name), experiment) returned true
+      and last ownership.has_results(@attempt(name), experiment) returned true
       and Attempt.sync_results(@attempt(name)) returned _
   }
 

@@ -1,4 +1,4 @@
-// Copies a job's output as it is, and removes such copies. No link is ever followed.
+// Copies a job's output as it is, and syncs and removes such trees. No link is ever followed.
 import file_details
 import io
 import system
@@ -90,6 +90,21 @@ fn copy_metadata(found: Metadata, to: io.Folder, path: Str) {
     modified: found.modified,
     accessed: found.accessed,
   )
+}
+
+pub fn sync(folder: Path) {
+  // A job that ran in a container may have left files that only root can open.
+  io.sync_tree(folder) catch io.Error { reason: :denied, .. } { sync_whole_disk(folder) }
+}
+
+fn sync_whole_disk(path: Path) {
+  folder = io.open(path)
+  match FileControl.sync_filesystem(folder.handle) {
+    :done => {}
+    :failed(reason) => fail folder.error(reason)
+    :canceled => fail folder.error(:canceled)
+    :timed_out | :malformed => fail folder.error(:other)
+  }
 }
 
 // Removes what `copy_parts` made, even if it has read-only folders.

@@ -7,6 +7,7 @@ import ./checkpoints { Slot }
 import ./evidence { sigkill }
 import ./job_log
 import ./launch
+import ./ownership
 import ./store { Store }
 
 // How often an idle worker looks for a job, or for a claim that has been abandoned.
@@ -109,7 +110,7 @@ fn take_turn(store: Store, edit board: Board) -> Turn {
 // by whoever next reads the board.
 fn run(take assignment: Assignment) {
   claim before launch.run(experiment, started, _, _) {
-    last Attempt.has_results(started.attempt, experiment) returned false
+    last ownership.has_results(started.attempt, experiment) returned false
   }
 
   // A job is told the number of the checkpoint that was restored for it, and a trial runs as one.
@@ -182,7 +183,9 @@ fn run(take assignment: Assignment) {
 
   hold = assignment.hold
   attempt = hold.attempt
-  if attempt.has_results(assignment.experiment) { return }  // The results can outlast the board.
+
+  // The results can outlast the board.
+  if ownership.has_results(attempt, assignment.experiment) { return }
 
   // The queue isn't locked for this, and there's no note yet that could get the job blamed.
   checkpoint = hold.restore_checkpoint(assignment.experiment)
