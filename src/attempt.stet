@@ -1,18 +1,15 @@
 // The files of one attempt at a job, in a queue's folder.
-import file_trees
 import io
 import json
 import tasks
 import unix
 import ./board { Experiment }
 import ./checkpoints { Slot }
+import ./clearing
 import ./displaced
 import ./evidence { Evidence, Note }
 import ./job_log
-import ./layout {
-  Area, files_in, lock_in, lock_name, note_name, output_in, output_name, output_parts, pass_name,
-  unused_stamp_name,
-}
+import ./layout { Area, files_in, lock_in, note_name, output_in, output_name, unused_stamp_name }
 import ./names { Name }
 import ./ownership
 import ./passes { Pass }
@@ -49,7 +46,7 @@ pub fn Attempt.begin(self, experiment: Experiment) -> Hold {
   @prepare_for_results()
   has_kept_output = ownership.kept_command(self) == experiment.command()
   if not has_kept_output {
-    @discard()
+    clearing.discard(self)
     displaced.move_aside(@top, :running, @name)
     io.make_folders(@folder())
   }
@@ -203,7 +200,7 @@ pub fn Hold.publish_kept_output(self, experiment: Experiment) {
 }
 
 // It tries again each time that the name is taken, since another job may be writing there too.
-fn Attempt.move_output(self, output: Path, area: Area) {
+pub fn Attempt.move_output(self, output: Path, area: Area) {
   io.make_folders(area.confined_folder(@top))
   loop {
     io.rename_new(output, area.confined_entry(@top, @name)) catch io.Error { reason: :exists, .. } {
@@ -230,87 +227,10 @@ pub fn Attempt.sync_results(self) {
   io.sync_parent(@results())
 }
 
-pub fn Attempt.keep_failed_output(self) {
-  // What's at failed/NAME is only deleted if the queue put it there.
-  claim before Attempt.throw_away(_, _, _, _) { last ownership.has_stamped_failure returned true }
-
-  // The new output is on the disk before it takes that place.
-  claim before Attempt.move_output(_, from, _) {
-    io.sync_tree(from) returned _ or FileControl.sync_filesystem returned :done
-  }
-
-  if not io.exists(@output()) { return }  // An earlier examiner got this far, and then died.
-  @sync_output()
-  last_failure = Area.failed.entry(@top, @name)
-  if ownership.has_stamped_failure(self) {
-    // A crash may leave that folder empty. This shows that it's ours, and needs no room on the
-    // disk.
-    io.remove(@unused_stamp())
-    @throw_away(last_failure, output_parts, stamp_name)
-  } else if kind_at(last_failure) == :folder and not io.exists(@unused_stamp()) {
-    _ = io.remove_folder_if_empty(last_failure)
-  }
-
-  io.save(@output_stamp(), ownership.failure_stamp(self).encode())
-  @move_output(@output(), :failed)
-}
-
-pub fn Attempt.discard(self) {
-  // A running job's output is never thrown away, whatever the board says.
-  claim before Attempt.throw_away(_, _, _, _) { last Attempt.is_alive returned false }
-
-  // Nor is output that's kept.
-  claim before Attempt.throw_away(_, _, _, _) { last ownership.kept_command(self) returned none }
-
-  if @has_begun() {
-    if not @is_alive() and ownership.kept_command(self) is none {
-      @clear_draft()
-      @throw_away(@folder(), [note_name, unused_stamp_name, pass_name, output_name], lock_name)
-    }
-  } else {
-    // A crash may have come just before or after the lock.
-    _ = io.remove_folder_if_empty(@folder())
-  }
-}
-
-// One that can't be removed is displaced with the folder, when the job next needs that.
-fn Attempt.clear_draft(self) {
-  checkpoints.clear_draft(@top, @name, io.Folder.open_to_edit(@folder())) catch e {
-    if e.reason is not :denied { fail e }
-  }
-}
-
-// The stamp goes first, so that a crash can't leave it on a part of the output.
-pub fn Attempt.discard_kept_output(self, experiment: Experiment) {
-  if ownership.kept_command(self) != experiment.command() { return }
-  io.remove(@output_stamp())
-  @discard()
-}
-
 pub fn Attempt.has_begun(self) -> Bool {
   kind_at(@folder()) == :folder
     and kind_at(@lock_file()) == :file
     and io.stat(@lock_file())?.size == 0
-}
-
-// Removes the parts that the queue put in a folder, and the folder too if nothing else is there.
-// The mark that shows whose they are goes last, so that this can be resumed after a crash.
-fn Attempt.throw_away(self, folder: Path, parts: [Str], mark: Str) {
-  {
-    for entry in io.list_names(folder) {
-      if parts.has(entry) or file_trees.is_unfinished(entry) { io.remove_tree("{folder}/{entry}") }
-    }
-  } catch io.Error { reason: :denied, .. } {
-    // A job may leave a read-only folder behind, and that mustn't bring the whole queue to a halt.
-    trash = layout.trash_folder(@top)
-    io.make_folders(trash)
-    io.rename_new(folder, "{trash}/{Random.below(Int.max_value())}")
-    job_log.write(@name, "some old output couldn't be removed, so it's in trash/")
-    return
-  }
-
-  io.remove("{folder}/{mark}", durable: false)
-  _ = io.remove_folder_if_empty(folder)
 }
 
 pub fn Attempt.output(self) -> Path { output_in(@folder()) }
@@ -326,6 +246,6 @@ fn Attempt.read_note(self) -> Note? {
 pub fn Attempt.folder(self) -> Path { Area.running.entry(@top, @name) }
 fn Attempt.lock_file(self) -> Path { lock_in(@folder()) }
 pub fn Attempt.note_file(self) -> Path { "{@folder()}/{note_name}" }
-fn Attempt.unused_stamp(self) -> Path { "{@folder()}/{unused_stamp_name}" }
-fn Attempt.output_stamp(self) -> Path { "{@output()}/{stamp_name}" }
+pub fn Attempt.unused_stamp(self) -> Path { "{@folder()}/{unused_stamp_name}" }
+pub fn Attempt.output_stamp(self) -> Path { "{@output()}/{stamp_name}" }
 pub fn Attempt.results(self) -> Path { Area.results.entry(@top, @name) }

@@ -7,6 +7,8 @@ import ./attempt { Attempt, Hold }
 import ./backlog { Backlog }
 import ./board { Board, Experiment, Refusal }
 import ./checkpoints { Slot }
+import ./clearing
+import ./failed_output
 import ./launch
 import ./limits { Limit }
 import ./names { Name }
@@ -50,7 +52,7 @@ claim never uses Board.record_start except [worker.take_turn]
 claim never uses launch.run except [worker.run]
 claim never uses Hold.publish_results except [worker.run]
 claim never uses Hold.publish_kept_output except [worker.take_turn]
-claim never uses Attempt.discard_kept_output except [Store.change]
+claim never uses clearing.discard_kept_output except [Store.change]
 claim never uses Hold.write_note except [worker.run]
 claim never uses Store.examine_claims except [Store.load_and_examine]
 claim never uses Board.settle except [Store.examine_claims, look]
@@ -61,7 +63,7 @@ claim never uses Board.forget_combinations except [forget]
 
 // Nothing is renamed over something else, and only an attempt's own output is removed as a tree.
 claim never uses io.rename
-claim never uses io.remove_tree except [Attempt.discard, Attempt.keep_failed_output]
+claim never uses io.remove_tree except [clearing.discard, failed_output.keep]
 
 // A checkpoint is only replaced or deleted by the functions whose claims say when it may be.
 claim never uses io.swap except [Slot.put_draft_in_place]

@@ -7,6 +7,8 @@ import ./attempt { Attempt }
 import ./board { Board, Claim, Ending, Experiment }
 import ./boot
 import ./checkpoints { Slot }
+import ./clearing
+import ./failed_output
 import ./identity { Identity }
 import ./job_log
 import ./layout { Area, board_file, lock_file, real_running_folder }
@@ -185,7 +187,7 @@ fn Store.checkpoint_numbers(self, board: Board) -> Map<Name, Size> {
 // has been saved. If the change fails, none of it is saved.
 pub fn Store.change<R, E>(self, make_change: fn(edit Board) -> R fails E) -> R {
   // Kept output is only given up for a job that has left the board on the disk.
-  claim before Attempt.discard_kept_output(over, _) {
+  claim before clearing.discard_kept_output(over, _) {
     last save(_, saved) returned _ and not saved.jobs.has(over.name)
   }
 
@@ -198,7 +200,7 @@ pub fn Store.change<R, E>(self, make_change: fn(edit Board) -> R fails E) -> R {
   // A job that's removed takes its kept output with it.
   if board.jobs.size < before.jobs.size {
     for name, job in before.jobs {
-      if not board.jobs.has(name) { @attempt(name).discard_kept_output(job.experiment) }
+      if not board.jobs.has(name) { clearing.discard_kept_output(@attempt(name), job.experiment) }
     }
   }
 
@@ -238,13 +240,13 @@ fn Store.examine_claims(self, edit board: Board) {
   }
 
   // The evidence is only thrown away once the board that says what it showed is on the disk.
-  claim before Attempt.discard(_) {
+  claim before clearing.discard(_) {
     (save returned _ or io.sync_parent(board_file(@top)) returned _)
       and after Board.settle(_, _, _) returned _ { save returned _ }
   }
 
   // That's never the evidence of a claim that's still held, nor a folder that's not a job's.
-  claim before Attempt.discard(over) {
+  claim before clearing.discard(over) {
     (old board).jobs.has(over.name)
       and (not (old board).claims.has(over.name) or Board.settle(_, over.name, _) returned _)
   }
@@ -278,7 +280,7 @@ fn Store.examine_claims(self, edit board: Board) {
   for (name, ending) in endings { job_log.write_ending(name, ending) }
 
   for name in names_in(:running, @top) {
-    if board.jobs.has(name) and not board.claims.has(name) { @attempt(name).discard() }
+    if board.jobs.has(name) and not board.claims.has(name) { clearing.discard(@attempt(name)) }
   }
 }
 
@@ -315,7 +317,7 @@ fn Store.examine(self, name: Name, held: Claim, experiment: Experiment) -> Endin
     }
   }
 
-  if ending is :failed(_) { @attempt(name).keep_failed_output() }
+  if ending is :failed(_) { failed_output.keep(@attempt(name)) }
   ending
 }
 
