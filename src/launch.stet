@@ -5,8 +5,8 @@ import net
 import system
 import tasks
 import unix
-import ./attempt { Hold }
 import ./board { Experiment, Failure }
+import ./hold { Hold }
 import ./job_log
 import ./layout { real_files_folder, stderr_in, stdout_in }
 import ./limits { Limit }

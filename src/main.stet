@@ -3,17 +3,19 @@ import cli
 import io
 import sockets
 import system
-import ./attempt { Attempt, Hold }
+import ./attempt { Attempt }
 import ./backlog { Backlog }
 import ./board { Board, Experiment, Refusal }
 import ./checkpoints { Slot }
 import ./clearing
 import ./failed_output
+import ./hold { Hold }
 import ./launch
 import ./limits { Limit }
 import ./names { Name }
 import ./passes
 import ./report
+import ./results
 import ./saving { NotRunning }
 import ./store { OpenError, Store, look }
 import ./worker
@@ -50,8 +52,15 @@ Culprit is cli.Cli { queue as "QUEUE", action as "COMMAND" }
 claim never uses Board.claim_next except [worker.take_turn]
 claim never uses Board.record_start except [worker.take_turn]
 claim never uses launch.run except [worker.run]
-claim never uses Hold.publish_results except [worker.run]
-claim never uses Hold.publish_kept_output except [worker.take_turn]
+claim never uses results.publish except [worker.run]
+claim never uses results.publish_kept_output except [worker.take_turn]
+
+claim never uses Attempt.move_output except [
+  results.publish,
+  results.publish_kept_output,
+  failed_output.keep,
+]
+
 claim never uses clearing.discard_kept_output except [Store.change]
 claim never uses Hold.write_note except [worker.run]
 claim never uses Store.examine_claims except [Store.load_and_examine]
@@ -109,7 +118,7 @@ fn retry(store: Store, name: Name, resume: Bool, limit: Limit?) -> u8 {
   // Like any command, this may also find that another job has finished.
   claim before Slot.discard(slot) {
     (not resume and slot.name == name and Board.retry(_, name) returned _)
-      or any Attempt.sync_results(finished) returned _ { finished.name == slot.name }
+      or any results.sync(finished) returned _ { finished.name == slot.name }
   }
 
   change_job(store, name, (edit board) => {
@@ -127,7 +136,7 @@ fn remove(store: Store, name: Name) -> u8 {
         and Board.remove(_, name) returned _
         and last Store.unclaimed_jobs(_, _) returned found
         and not found.has(name))
-      or any Attempt.sync_results(finished) returned _ { finished.name == slot.name }
+      or any results.sync(finished) returned _ { finished.name == slot.name }
   }
 
   change_job(store, name, (edit board) => {

@@ -8,6 +8,7 @@ import ./board { Board, Claim, Ending, Experiment }
 import ./boot
 import ./checkpoints { Slot }
 import ./clearing
+import ./evidence { Evidence }
 import ./failed_output
 import ./identity { Identity }
 import ./job_log
@@ -15,6 +16,7 @@ import ./layout { Area, board_file, lock_file, real_running_folder }
 import ./names { Name }
 import ./ownership
 import ./processes
+import ./results
 import ./survey { Survey }
 
 pub type Store { top: Path, identity: Identity, pub readonly boot: Text }
@@ -291,27 +293,25 @@ fn Store.examine(self, name: Name, held: Claim, experiment: Experiment) -> Endin
     last Attempt.is_alive(@attempt(name)) returned is_alive and is_alive == (result is none)
   }
 
-  claim before Attempt.evidence(ended, _) { last Attempt.is_alive(ended) returned false }
+  claim before gather_evidence(ended, _) { last Attempt.is_alive(ended) returned false }
   claim if succeeds and result is some(ending) {
-    last Attempt.evidence(@attempt(name), experiment) returned found
+    last gather_evidence(@attempt(name), experiment) returned found
       and ending == found.ending(held, @boot)
   }
 
   // A power cut can't leave a finished job without its results.
-  claim if succeeds and result is some(:finished) {
-    Attempt.sync_results(@attempt(name)) returned _
-  }
+  claim if succeeds and result is some(:finished) { results.sync(@attempt(name)) returned _ }
 
   // Nor can it leave an unfinished job without its checkpoint.
   claim before Slot.discard(slot) {
     slot.name == name
       and last ownership.has_results(@attempt(name), experiment) returned true
-      and Attempt.sync_results(@attempt(name)) returned _
+      and results.sync(@attempt(name)) returned _
   }
 
   ending = try @find_ending(name, held, experiment)
   if ending is :finished {
-    @attempt(name).sync_results()
+    results.sync(@attempt(name))
     @attempt(name).slot(experiment).discard() catch io.Error { reason: :denied, .. } {
       job_log.write(name, "checkpoints/{name} couldn't be deleted")  // That mustn't halt the queue.
     }
@@ -324,7 +324,15 @@ fn Store.examine(self, name: Name, held: Claim, experiment: Experiment) -> Endin
 fn Store.find_ending(self, name: Name, held: Claim, experiment: Experiment) -> Ending? {
   attempt = @attempt(name)
   if attempt.is_alive() { return none }
-  attempt.evidence(experiment).ending(held, @boot)
+  gather_evidence(attempt, experiment).ending(held, @boot)
+}
+
+fn gather_evidence(attempt: Attempt, experiment: Experiment) -> Evidence {
+  claim if succeeds {
+    ownership.has_results(attempt, experiment) returned result.has_results
+  }
+
+  Evidence { has_results: ownership.has_results(attempt, experiment), note: attempt.read_note() }
 }
 
 // A board that was restored may not know what ran beside a job. Only an overrun is worth the

@@ -1,13 +1,14 @@
 // A worker, which runs one job at a time until none is left.
 import io
 import tasks
-import ./attempt { Attempt, Hold }
 import ./board { Board, Experiment, Failure }
 import ./checkpoints { Slot }
 import ./evidence { sigkill }
+import ./hold { Hold }
 import ./job_log
 import ./launch
 import ./ownership
+import ./results
 import ./store { Store }
 
 // How often an idle worker looks for a job, or for a claim that has been abandoned.
@@ -51,7 +52,7 @@ fn take_turn(store: Store, edit board: Board) -> Turn {
       and board.claims.has(name)
       and assignment.experiment == board.jobs[name].experiment
       and assignment.is_solo == (board.jobs[name].standing is :suspect(_))
-      and Attempt.begin(store.attempt(name), assignment.experiment) returned _
+      and Hold.begin(store.attempt(name), assignment.experiment) returned _
   }
 
   // The board knows which checkpoint the job has as it's given out.
@@ -63,13 +64,13 @@ fn take_turn(store: Store, edit board: Board) -> Turn {
 
   // A job whose output was kept isn't run again, and no other job has that output moved for it.
   claim if succeeds and result is :run(_) {
-    every Attempt.begin(_, _) returned begun { not begun.has_kept_output }
+    every Hold.begin(_, _) returned begun { not begun.has_kept_output }
   }
 
-  claim before Hold.publish_kept_output(published, experiment) {
+  claim before results.publish_kept_output(published, experiment) {
     published.has_kept_output
       and (old board).jobs.get(published.attempt.name)?.experiment == experiment
-      and Attempt.begin(published.attempt, experiment) returned _
+      and Hold.begin(published.attempt, experiment) returned _
   }
 
   // It only leaves when every job has finished or been set aside.
@@ -94,11 +95,11 @@ fn take_turn(store: Store, edit board: Board) -> Turn {
   job = board.jobs[name]
 
   // The lock is taken before the claim is saved, so nobody can find the claim unlocked too soon.
-  hold = store.attempt(name).begin(job.experiment)
+  hold = Hold.begin(store.attempt(name), job.experiment)
 
   // If this fails, the claim isn't saved. Either way, no job that starts later has it for company.
   if hold.has_kept_output {
-    hold.publish_kept_output(job.experiment)
+    results.publish_kept_output(hold, job.experiment)
     return :wait
   }
 
@@ -125,21 +126,21 @@ fn run(take assignment: Assignment) {
 
   // A checkpoint is kept until there are results in its place.
   claim before Slot.discard(slot) {
-    slot.name == assignment.hold.attempt.name and Hold.publish_results(assignment.hold) returned _
+    slot.name == assignment.hold.attempt.name and results.publish(assignment.hold) returned _
   }
 
   // A job that was stopped for a shutdown or to make way is neither blamed nor called finished.
   claim after launch.run(_, _, _, _) returned :stopped {
-    Hold.write_note never called and Hold.publish_results never called
+    Hold.write_note never called and results.publish never called
   }
 
   // Nor is one that overran called finished, and its failure is never taken back.
   claim after launch.run(_, _, _, _) returned :overran {
-    Hold.publish_results never called and Hold.remove_note never called
+    results.publish never called and Hold.remove_note never called
   }
 
   // Only a job that exited with 0 has its output saved as results.
-  claim before Hold.publish_results(published) {
+  claim before results.publish(published) {
     last launch.run(assignment.experiment, published, _, _) returned :succeeded
       and last is_stopped_within returned false
       and Hold.remove_note(published) returned _
@@ -173,7 +174,7 @@ fn run(take assignment: Assignment) {
   claim if succeeds and not is_stopped_within returned true {
     after launch.run(_, ran, _, _) returned outcome {
       match outcome {
-        :succeeded => Hold.publish_results(ran) returned _
+        :succeeded => results.publish(ran) returned _
         :failed(failure) => Hold.write_note(ran, :failed(failure)) returned _
         :overran => Hold.write_note(ran, :failed(:overran)) returned _
         :stopped | :refused(_) => true
@@ -207,7 +208,7 @@ fn run(take assignment: Assignment) {
 fn record_success(hold: Hold, experiment: Experiment) {
   tasks.uncanceled(forever, () => hold.remove_note())
   if is_stopped_within(doubt_after_success) { return }
-  tasks.uncanceled(forever, () => hold.publish_results())
+  tasks.uncanceled(forever, () => results.publish(hold))
 
   // Whoever ends the claim deletes what this doesn't, but keeps the queue locked meanwhile.
   hold.attempt.slot(experiment).discard() catch _ {}
