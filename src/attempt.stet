@@ -6,7 +6,7 @@ import ./board { Experiment }
 import ./checkpoints { Slot }
 import ./displaced
 import ./evidence { Note }
-import ./layout { Area, lock_in, note_name, output_in, unused_stamp_name }
+import ./layout { Area, lock_in, note_name, output_in, own_stamp_name }
 import ./names { Name }
 import ./stamps { kind_at, stamp_name }
 import ./trees
@@ -88,6 +88,12 @@ pub fn Attempt.read_note(self) -> Note? {
 pub fn Attempt.folder(self) -> Path { Area.running.entry(@top, @name) }
 pub fn Attempt.lock_file(self) -> Path { lock_in(@folder()) }
 pub fn Attempt.note_file(self) -> Path { "{@folder()}/{note_name}" }
-pub fn Attempt.unused_stamp(self) -> Path { "{@folder()}/{unused_stamp_name}" }
 pub fn Attempt.output_stamp(self) -> Path { "{@output()}/{stamp_name}" }
 pub fn Attempt.results(self) -> Path { Area.results.entry(@top, @name) }
+
+// This names the attempt's queue and command. It's written as the attempt begins, since the job may
+// leave no room on the disk, and it has three uses:
+// - While the job runs, `saving.find_slot` learns from it whose checkpoint to save.
+// - If the job succeeds, `results.publish` moves it into the output, to mark that as whole.
+// - If the job fails, `failed_output.keep` may remove it, as a sign to whoever examines it next.
+pub fn Attempt.own_stamp(self) -> Path { "{@folder()}/{own_stamp_name}" }

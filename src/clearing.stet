@@ -5,7 +5,7 @@ import ./attempt { Attempt }
 import ./board { Experiment }
 import ./checkpoints
 import ./job_log
-import ./layout { lock_name, note_name, output_name, pass_name, unused_stamp_name }
+import ./layout { lock_name, note_name, output_name, pass_name, own_stamp_name }
 import ./ownership
 
 pub fn discard(attempt: Attempt) {
@@ -18,7 +18,7 @@ pub fn discard(attempt: Attempt) {
   if attempt.has_begun() {
     if not attempt.is_alive() and ownership.kept_command(attempt) is none {
       clear_draft(attempt)
-      parts: [Str] = [note_name, unused_stamp_name, pass_name, output_name]
+      parts: [Str] = [note_name, own_stamp_name, pass_name, output_name]
       throw_away(attempt, attempt.folder(), parts, lock_name)
     }
   } else {

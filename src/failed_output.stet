@@ -19,14 +19,19 @@ pub fn keep(attempt: Attempt) {
   attempt.sync_output()
   last_failure = Area.failed.entry(attempt.top, attempt.name)
   if ownership.has_stamped_failure(attempt) {
-    // A crash may leave that folder empty. This shows that it's ours, and needs no room on the
-    // disk.
-    io.remove(attempt.unused_stamp())
+    mark_deletion_as_begun(attempt)
     clearing.throw_away(attempt, last_failure, output_parts, stamp_name)
-  } else if kind_at(last_failure) == :folder and not io.exists(attempt.unused_stamp()) {
+  } else if kind_at(last_failure) == :folder and has_deletion_begun(attempt) {
     _ = io.remove_folder_if_empty(last_failure)
   }
 
   io.save(attempt.output_stamp(), ownership.failure_stamp(attempt).encode())
   attempt.move_output(attempt.output(), :failed)
 }
+
+// A crash as the last failure is deleted may leave its folder empty, with no stamp to tell it from
+// one of the owner's. A failed attempt has no more use for its own stamp, so removing that is the
+// sign that the folder is ours. Unlike a new file, it needs no room on the disk.
+fn mark_deletion_as_begun(attempt: Attempt) { io.remove(attempt.own_stamp()) }
+
+fn has_deletion_begun(attempt: Attempt) -> Bool { not io.exists(attempt.own_stamp()) }

@@ -46,9 +46,7 @@ pub fn Hold.begin(attempt: Attempt, experiment: Experiment) -> Hold {
   if not has_kept_output {
     // The job may do as it likes with this, even remove it, so it isn't the folder that's renamed.
     io.make_folders(files_in(attempt.output()))
-
-    // The job may leave no room on the disk for this.
-    io.save(attempt.unused_stamp(), ownership.results_stamp(attempt, experiment).encode())
+    io.save(attempt.own_stamp(), ownership.results_stamp(attempt, experiment).encode())
   }
 
   Hold { attempt, lock, has_kept_output, folder: io.Folder.open_to_edit(attempt.folder()) }

@@ -5,7 +5,7 @@
 //   .culprit.json        an identity.Identity
 //   running/NAME/lock    held by the worker and by the job's processes
 //   running/NAME/note    an evidence.Note
-//   running/NAME/stamp   the stamp that the output will get if the job succeeds
+//   running/NAME/stamp   the attempt's own stamp, which says whose it is (see Attempt.own_stamp)
 //   running/NAME/pass    a passes.Pass, which lets the job save checkpoints
 //   running/NAME/output  the job's output, which is its stdout, stderr and files/
 //   running/NAME/draft   the next checkpoint while it's being made, and then the one it replaced
@@ -45,7 +45,7 @@ pub fn trash_folder(top: Path) -> Path { "{top}/trash" }
 // These are in an attempt's folder, running/NAME.
 pub const lock_name = "lock"
 pub const note_name = "note"
-pub const unused_stamp_name = "stamp"
+pub const own_stamp_name = "stamp"
 pub const pass_name = "pass"
 pub const output_name = "output"
 pub const draft_name = "draft"

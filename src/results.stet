@@ -27,9 +27,7 @@ pub fn publish(hold: Hold) {
   attempt.move_output(attempt.output(), :results)
 }
 
-fn stamp_as_whole(attempt: Attempt) {
-  io.rename_new(attempt.unused_stamp(), attempt.output_stamp())
-}
+fn stamp_as_whole(attempt: Attempt) { io.rename_new(attempt.own_stamp(), attempt.output_stamp()) }
 
 pub fn publish_kept_output(hold: Hold, experiment: Experiment) {
   claim before Attempt.move_output(_, from, _) {

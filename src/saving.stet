@@ -4,7 +4,8 @@ import io
 import unix
 import ./checkpoints { Slot, clear_draft }
 import ./identity
-import ./layout { Area, draft_folder, unused_stamp_name }
+import ./layout { Area, draft_folder, own_stamp_name }
+import ./names { Name }
 import ./passes
 import ./stamps { Stamp }
 import ./store
@@ -37,15 +38,7 @@ pub fn save_checkpoint(top: Path, pass: Str) {
 
   check_pass(attempt_folder, pass)
   _turn = attempt_folder.lock(patience)  // Another of the job's processes may be saving.
-
-  // The board may be lost, but the attempt knows whose it is.
-  some(Stamp { queue_id, command: some(command), .. }) = stamps.decode(
-    attempt_folder.read(unused_stamp_name)
-  ) else fail attempt_folder.error(unused_stamp_name, :invalid)
-
-  // If the id is lost, the next one will list this job, as it does all that are running.
-  accepts_lost_id = identity.load(top)?.accepts_lost_id.has(name) else true
-  slot = Slot { top, name, queue_id, command, accepts_lost_id }
+  slot = find_slot(top, name, attempt_folder)
   replace_checkpoint(slot, attempt_folder, pass) catch e {
     tidy(slot, attempt_folder)        // The job may need the room.
     check_pass(attempt_folder, pass)  // If the attempt has ended, that's the cause.
@@ -57,6 +50,17 @@ pub fn save_checkpoint(top: Path, pass: Str) {
   // This comes last, so that the stop doesn't cut the command short. The checkpoint is saved even
   // if the board is lost, and the job then runs on until its next one.
   make_way_if_needed(top, attempt_folder, pass) catch _ {}
+}
+
+// The board may be lost, but the attempt's own stamp says whose it is.
+fn find_slot(top: Path, name: Name, attempt_folder: io.Folder) -> Slot {
+  some(Stamp { queue_id, command: some(command), .. }) = stamps.decode(
+    attempt_folder.read(own_stamp_name)
+  ) else fail attempt_folder.error(own_stamp_name, :invalid)
+
+  // If the id is lost, the next one will list this job, as it does all that are running.
+  accepts_lost_id = identity.load(top)?.accepts_lost_id.has(name) else true
+  Slot { top, name, queue_id, command, accepts_lost_id }
 }
 
 // If every other worker has died, nobody has examined their claims. A look finds those suspects
