@@ -33,8 +33,9 @@ pub data Job {
   started_from: Size = 0,  // Its latest attempt started from this checkpoint.
 }
 
-// The first of the members failed beside the others, and then finished alone.
-pub data Clash { members: List<Name>, failure: Failure }
+// Jobs whose kinds are kept apart. The first member failed beside the others, and then finished
+// alone.
+pub data Combination { members: List<Name>, failure: Failure }
 
 // A worker's hold on a job. A suspect's claim is a solo trial.
 //
@@ -48,10 +49,11 @@ pub type Ending = finished | failed(Failure) | rebooted | given_back
 pub type Board {
   pub readonly jobs: Map<Name, Job> = Map(),  // These are in the order that they were added.
   pub readonly claims: Map<Name, Claim> = Map(),
-  pub readonly kept_apart: List<Clash> = [],
+  // This is named as in board.json. If any field is renamed, a damaged board's error names none.
+  pub readonly kept_apart: List<Combination> = [],
 }
   // It takes two jobs to make a combination.
-  claim every clash in @kept_apart { clash.members.size >= 2 }
+  claim every combination in @kept_apart { combination.members.size >= 2 }
   // A job that has finished or been set aside is never running.
   claim every name, _ in @claims { @jobs.get(name) is some(job) and job.is_pending() }
   // Each claim records every other job that's running.
@@ -292,7 +294,9 @@ pub fn Board.claim_next(edit self, boot: Str) -> Name? {
 
   // No job starts if it would complete a combination that's kept apart.
   claim if result is not none {
-    every clash in @kept_apart { not combinations.is_among(clash.members, @claims.keys()) }
+    every combination in @kept_apart {
+      not combinations.is_among(combination.members, @claims.keys())
+    }
   }
 
   // An idle machine always starts something, if anything is left to do.
@@ -333,8 +337,8 @@ pub fn Board.record_start(edit self, name: Name, checkpoint: Size) {
 spec fn Board.may_start(self, name: Name) -> Bool {
   @jobs.get(name)?.standing is some(:waiting)
     and not @claims.has(name)
-    and every clash in @kept_apart {
-      not combinations.is_among(clash.members, @claims.keys() + [name])
+    and every combination in @kept_apart {
+      not combinations.is_among(combination.members, @claims.keys() + [name])
     }
 }
 
@@ -347,15 +351,19 @@ pub fn Board.next_job(self) -> Name? {
   }
 
   for name, job in @jobs {
-    if job.standing is :waiting and not @claims.has(name) and not @would_clash(name) { return name }
+    if job.standing is :waiting
+        and not @claims.has(name)
+        and not @would_complete_combination(name) {
+      return name
+    }
   }
 
   none
 }
 
-fn Board.would_clash(self, name: Name) -> Bool {
+fn Board.would_complete_combination(self, name: Name) -> Bool {
   running = @claims.keys() + [name]
-  @kept_apart.any(clash => combinations.is_among(clash.members, running))
+  @kept_apart.any(combination => combinations.is_among(combination.members, running))
 }
 
 // Ends a claim. Nothing of its job may still be running.
@@ -411,25 +419,25 @@ pub fn Board.settle(edit self, name: Name, ending: Ending, has_unclaimed_company
       and (incident.failure is not :overran
         or (old @jobs)[name].started_from <= incident.started_from)
       and not is_explained(incident, @jobs) {
-    @kept_apart.any(clash => clash.members == [name] + incident.company)
+    @kept_apart.any(combination => combination.members == [name] + incident.company)
   }
 
   // Nothing else is ever kept apart.
-  claim every clash in @kept_apart {
-    (old @kept_apart).has(clash)
+  claim every combination in @kept_apart {
+    (old @kept_apart).has(combination)
       or (ending is :finished
         and (old @jobs)[name].standing is :suspect(incident)
-        and clash.members == [name] + incident.company
-        and clash.failure == incident.failure
+        and combination.members == [name] + incident.company
+        and combination.failure == incident.failure
         and (incident.failure is not :overran
           or (old @jobs)[name].started_from <= incident.started_from)
         and not is_explained(incident, old @jobs))
   }
 
   // A combination is only dropped when one of its jobs turns out to fail alone.
-  claim every clash in old @kept_apart {
-    @kept_apart.has(clash)
-      == not (@jobs[name].standing is :set_aside(_) and clash.members.has(name))
+  claim every combination in old @kept_apart {
+    @kept_apart.has(combination)
+      == not (@jobs[name].standing is :set_aside(_) and combination.members.has(name))
   }
 
   company = @claims[name].company
@@ -440,7 +448,10 @@ pub fn Board.settle(edit self, name: Name, ending: Ending, has_unclaimed_company
   match ending {
     :finished => {
       if standing is :suspect(incident) and @is_combination_to_blame(incident, started_from) {
-        @kept_apart.push(Clash { members: [name] + incident.company, failure: incident.failure })
+        @kept_apart.push(Combination {
+          members: [name] + incident.company,
+          failure: incident.failure,
+        })
       }
 
       @jobs[name].standing = :finished
@@ -448,7 +459,7 @@ pub fn Board.settle(edit self, name: Name, ending: Ending, has_unclaimed_company
     // An overrun in company still needs a trial, since the others may have slowed the job.
     :failed(failure) if standing is :suspect(_) or (failure is :overran and is_alone) => {
       // A job that fails alone is explanation enough for what happened to the jobs beside it.
-      @kept_apart.retain(clash => not clash.members.has(name))
+      @kept_apart.retain(combination => not combination.members.has(name))
       @jobs[name].standing = :set_aside(failure)
     }
     :failed(failure) => @jobs[name].standing = :suspect(Incident { failure, company, started_from })

@@ -120,7 +120,7 @@ test "a job that overruns in company gets a solo trial, even if that company has
   expect board.claim_all() == "a"
   if each(true, false) {
     board.settle("a", :finished)
-    expect board.kept_apart == [Clash { members: ["a", "b"], failure: :overran }]
+    expect board.kept_apart == [Combination { members: ["a", "b"], failure: :overran }]
   } else {
     board.settle("a", :failed(:overran))
     expect board.jobs["a"].standing == :set_aside(:overran) and board.kept_apart.is_empty()
@@ -189,6 +189,6 @@ test "whatever the owner does, only a job that's set aside explains a failure, a
       }
     }
 
-    expect board.kept_apart.map(clash => clash.members) == combinations_in(diary)
+    expect board.kept_apart.map(combination => combination.members) == combinations_in(diary)
   }
 }

@@ -54,6 +54,14 @@ test "a saved board is only used if it keeps the rules" with scenarios {
   })
 }
 
+test "the error for a board that breaks a rule names its field" with scenarios {
+  on_machine(() => {
+    write_board(`"waiting"`, kept_apart(`["a"]`))
+    expect run_command("q report")
+      == refusal("board.json can't be read: breaks a rule on \"kept_apart\"")
+  })
+}
+
 test "a damaged note or id stops the queue until it's mended" with scenarios {
   path = each("q/running/a/note", "q/.culprit.json")
   on_machine(() => {

@@ -1,6 +1,7 @@
 // Describes a queue to the person who comes back to it.
-import ./board { Board, Incident }
+import ./board { Board, Failure }
 import ./combinations
+import ./names { Name }
 import ./survey { Survey }
 
 pub fn describe(survey: Survey) -> Text {
@@ -20,10 +21,11 @@ pub fn describe(survey: Survey) -> Text {
 
     match job.standing {
       :finished => finished.push(name)
-      :set_aside(failure) => set_aside.push("{name}: {failure.describe()}")
+      :set_aside(failure) => set_aside.push(describe_failure(name, failure))
       _ if unclaimed.has(name) => {}
       :suspect(_) if board.claims.has(name) => running.push("{name}: in its solo trial")
-      :suspect(incident) => suspects.push("{name}: {describe_incident(incident)}")
+      :suspect(incident) =>
+        suspects.push(describe_failure(name, incident.failure, incident.company))
       :waiting if board.claims.has(name) => running.push(name)
       :waiting => waiting.push(name)
     }
@@ -31,7 +33,7 @@ pub fn describe(survey: Survey) -> Text {
 
   section("Finished, with output in results/", finished)
     + section("Set aside after failing alone, with output in failed/", set_aside)
-    + section("Kept apart after failing only in company", describe_kept_apart(board))
+    + section("Kept apart after failing only in company", describe_combinations(board))
     + section("Cut off by a reboot, and not blamed for it", rebooted)
     + section("Running", running)
     + section("Running without a claim, so nothing else can start", Set.of(unclaimed).keys())
@@ -41,26 +43,22 @@ pub fn describe(survey: Survey) -> Text {
 }
 
 // Each job that a crash took down shows the same combination, so only the first is given.
-fn describe_kept_apart(board: Board) -> List<Text> {
+fn describe_combinations(board: Board) -> List<Text> {
   var seen = Set<Text>(), lines = List<Text>()
-  for clash in board.kept_apart {
-    kinds = combinations.describe(clash.members)
-    incident = Incident { failure: clash.failure, company: clash.members[1..] }
+  for combination in board.kept_apart {
+    kinds = combinations.describe(combination.members)
     if seen.add(kinds) {
-      lines.push("{kinds} ({clash.members[0]}: {describe_incident(incident)})")
+      (victim, company) = (combination.members[0], combination.members[1..])
+      lines.push("{kinds} ({describe_failure(victim, combination.failure, company)})")
     }
   }
 
   lines
 }
 
-fn describe_incident(incident: Incident) -> Text {
-  failure = incident.failure.describe()
-  if incident.company.is_empty() {
-    failure
-  } else {
-    "{failure} beside {incident.company.join(", ")}"
-  }
+fn describe_failure(name: Name, failure: Failure, company: [Name] = []) -> Text {
+  beside = if company.is_empty() { "" } else { " beside {company.join(", ")}" }
+  "{name}: {failure.describe()}{beside}"
 }
 
 fn section(title: Str, lines: [Text]) -> Text {

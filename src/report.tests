@@ -1,5 +1,4 @@
 import ./board { Experiment }
-import ./names { Name }
 
 expect describe(Survey { board: Board.new() }) == "The queue is empty.\n"
 
