@@ -21,7 +21,7 @@ pub data Incident {
   failure: Failure,
   company: List<Name>,
   started_from: Size = 0,     // The attempt that failed started from this checkpoint.
-  had_culprit: Bool = false,  // One of the company was set aside, and has been retried or removed.
+  had_culprit: Bool = false,  // Ask Board.has_culprit, since this is only half of the answer.
 }
 
 pub type Standing = waiting | suspect(Incident) | finished | set_aside(Failure)
@@ -130,6 +130,11 @@ pub fn Failure.describe(self) -> Text {
 // Results belong to this much of an experiment, since a project may be moved.
 pub fn Experiment.command(self) -> List<Text> { [@program] + @arguments }
 
+// A job may be added again from another shell, so its PATH isn't compared.
+fn Experiment.does_same_work_as(self, other: Experiment) -> Bool {
+  @command() == other.command() and @folder == other.folder
+}
+
 pub fn Job.is_suspect(self) -> Bool { @standing is :suspect(_) }
 
 pub fn Job.is_pending(self) -> Bool { @standing is :waiting | :suspect(_) }
@@ -137,7 +142,6 @@ pub fn Job.is_pending(self) -> Bool { @standing is :waiting | :suspect(_) }
 pub fn Board.new() -> Board { Board {} }
 
 // Adding the same job again changes nothing, so a script of adds can be rerun after a power cut.
-// That may be from another shell, so its PATH isn't compared.
 pub fn Board.add(edit self, name: Name, experiment: Experiment) {
   claim fails
     == ((old @jobs).get(name) is some(job)
@@ -157,13 +161,7 @@ pub fn Board.add(edit self, name: Name, experiment: Experiment) {
   claim same_apart_from(name, @jobs, old @jobs)
 
   if @jobs.get(name) is some(job) {
-    repeated = Experiment {
-      ..experiment,
-      search_path: job.experiment.search_path,
-      limit: job.experiment.limit,
-    }
-
-    if job.experiment != repeated { fail Refusal.name_taken }
+    if not job.experiment.does_same_work_as(experiment) { fail Refusal.name_taken }
     if job.experiment.limit != experiment.limit { fail Refusal.other_limit }
     return
   }
@@ -214,21 +212,6 @@ pub fn Board.remove(edit self, name: Name) {
   if @claims.has(name) { fail Refusal.running }
   if job.standing is :set_aside(_) { mark_victims(edit @jobs, name) }
   @jobs.retain((other, _) => other != name)
-}
-
-// The culprit hasn't run since it was set aside, so every failure beside it is an earlier one.
-fn mark_victims(edit jobs: Map<Name, Job>, culprit: Name) {
-  claim jobs.keys() == (old jobs).keys()
-  claim every name, job in old jobs {
-    is_victim = job.standing is :suspect(incident) and incident.company.has(culprit)
-    jobs.get(name) == if is_victim { with_culprit(job) } else { job }
-  }
-
-  for _, edit job in jobs {
-    if edit job.standing is :suspect(incident) and incident.company.has(culprit) {
-      incident.had_culprit = true
-    }
-  }
 }
 
 // Lets every combination run again, as after more memory has been put in.
@@ -472,7 +455,30 @@ fn Board.is_combination_to_blame(self, incident: Incident, trial_started_from: S
   // A trial that had less left to do doesn't show that the job was slower in company.
   if incident.failure is :overran and trial_started_from > incident.started_from { return false }
 
-  not incident.company.is_empty()
-    and not incident.had_culprit
-    and not incident.company.any(other => @jobs.get(other)?.standing is some(:set_aside(_)))
+  not incident.company.is_empty() and not @has_culprit(incident)
+}
+
+// Says whether one of the company has been set aside since this failure, which explains it.
+//
+// While the culprit is set aside, its standing shows that. Retrying or removing it would lose the
+// fact, so `mark_victims` then copies it into each incident. Marking them as it's set aside would
+// leave only one thing to look at, but would miss the culprits that an earlier version set aside.
+fn Board.has_culprit(self, incident: Incident) -> Bool {
+  incident.had_culprit
+    or incident.company.any(other => @jobs.get(other)?.standing is some(:set_aside(_)))
+}
+
+// The culprit hasn't run since it was set aside, so every failure beside it is an earlier one.
+fn mark_victims(edit jobs: Map<Name, Job>, culprit: Name) {
+  claim jobs.keys() == (old jobs).keys()
+  claim every name, job in old jobs {
+    is_victim = job.standing is :suspect(incident) and incident.company.has(culprit)
+    jobs.get(name) == if is_victim { with_culprit(job) } else { job }
+  }
+
+  for _, edit job in jobs {
+    if edit job.standing is :suspect(incident) and incident.company.has(culprit) {
+      incident.had_culprit = true
+    }
+  }
 }
