@@ -109,7 +109,7 @@ pub fn run(experiment: Experiment, hold: Hold, checkpoint: Size, is_solo: Bool) 
 
   FileInfo.forget_causes()
   match exec.start(exec.any_program(experiment.program, experiment.arguments), options) {
-    :started(child) => wait_for(child, hold, pass, is_solo, experiment.limit)
+    :started(child) => see_through(child, hold, pass, is_solo, experiment.limit)
     :not_runnable => :failed(:not_started("it isn't a program"))
     :failed(reason) => match commands_fault(reason, FileInfo.take_cause(reason)) {
       some(why) => :failed(:not_started(why))
@@ -122,7 +122,7 @@ pub fn run(experiment: Experiment, hold: Hold, checkpoint: Size, is_solo: Bool) 
 pub spec fn has_had_all_of(limit: Limit?) -> Bool {
   limit is some(time)
     and exec.start returned :started(_)
-    and after exec.start(_, _) returned _ { sleep_through(time.duration()) returned true }
+    and after exec.start(_, _) returned _ { wait_for_limit(time.duration()) returned true }
 }
 
 // Says what's wrong with a command that didn't start, unless the machine is to blame. A job that's
@@ -155,59 +155,82 @@ fn share(file: io.File) -> net.Conn {
   }
 }
 
-fn wait_for(child: exec.Child, hold: Hold, pass: Pass, is_solo: Bool, limit: Limit?) -> Outcome {
-  (end, is_asked, is_overdue) = tasks.race(
-    () => wait_for_processes(child, hold.attempt.name),
-    () => wait_for_request(pass, is_solo),
-    () => wait_for_limit(limit),
-  )
-
-  match end {
+fn see_through(child: exec.Child, hold: Hold, pass: Pass, is_solo: Bool, limit: Limit?) -> Outcome {
+  match wait_for_event(child, hold.attempt.name, pass, is_solo, limit) {
     :exited(0) => :succeeded
     :exited(code) => :failed(:exited(code))
     :killed(signal) => :failed(:killed(signal))
-    :timed_out if is_overdue and not tasks.is_canceled() => {
+    :limit_reached => {
       tasks.uncanceled(forever, () => stop_for_limit(child, hold))
       :overran
     }
-    :timed_out => {
-      if is_asked {
-        job_log.write(hold.attempt.name, "making way for a solo trial")
-      }
-
-      // The note goes first, since a shutdown may lose patience and kill this worker.
-      as_cleanup(() => hold.remove_note())
-      _ = exec.stop(child, :term, grace)
+    :asked_to_make_way => {
+      job_log.write(hold.attempt.name, "making way for a solo trial")
+      stop_without_blame(child, hold)
       :stopped
     }
-    :gone => panic("the child is only waited for once")
+    :worker_stopped => {
+      stop_without_blame(child, hold)
+      :stopped
+    }
   }
 }
 
-// Returns how the command ended, once all that it left running has gone too.
-fn wait_for_processes(child: exec.Child, name: Str) -> exec.StopResult {
-  has_killed_leftovers = exec.wait_and_kill_leftovers(child) else return :timed_out
+// What ends the wait for a job. After any but the first two, the job is still running.
+type Event = exited(Int) | killed(Int) | limit_reached | asked_to_make_way | worker_stopped
+
+// The first of the three waits to return cancels the others, and a stop cancels them all. Several
+// things may have happened by then. The job's own end comes first, and a stop outranks the limit.
+fn wait_for_event(child: exec.Child, name: Str, pass: Pass, is_solo: Bool, limit: Limit?) -> Event {
+  (end, is_asked, is_overdue) = tasks.race(
+    () => wait_for_processes(child, name),
+    () => if is_solo { wait_until_canceled() } else { wait_for_request(pass) },
+    () => if limit is some(time) { wait_for_limit(time.duration()) } else { wait_until_canceled() },
+  )
+
+  match end {
+    some(:exited(code)) => :exited(code)
+    some(:killed(signal)) => :killed(signal)
+    some(:gone) => panic("the child is only waited for once")
+    _ if is_overdue and not tasks.is_canceled() => :limit_reached
+    _ if is_asked => :asked_to_make_way
+    else => :worker_stopped
+  }
+}
+
+// Returns how the command ended, once all that it left running has gone too. It's none if the
+// wait is canceled first.
+fn wait_for_processes(child: exec.Child, name: Str) -> exec.StopResult? {
+  has_killed_leftovers = try exec.wait_and_kill_leftovers(child)
   if has_killed_leftovers { job_log.write(name, "killed what it left running") }
   tasks.uncanceled(forever, () => exec.wait_for_end(child))
 }
 
-fn wait_for_request(pass: Pass, is_solo: Bool) -> Bool {
-  while tasks.sleep(if is_solo { forever } else { request_interval }) is :woke {
-    if not is_solo and pass.is_asked_to_make_way() { return true }
+// This and the next two waits return false if they're canceled.
+fn wait_for_request(pass: Pass) -> Bool {
+  while tasks.sleep(request_interval) is :woke {
+    if pass.is_asked_to_make_way() { return true }
   }
 
   false
 }
 
-fn wait_for_limit(limit: Limit?) -> Bool {
-  while sleep_through(limit?.duration() else forever) {
-    if limit is not none { return true }
-  }
+// This can't be the worker's `is_stopped_within`. The claims tell the two waits apart by name, and
+// would take a canceled wait for the limit to be a shutdown.
+fn wait_for_limit(limit: Duration) -> Bool { tasks.sleep(limit) is :woke }
 
+// This stands in for a wait that a job doesn't have, since returning would end the race. It loops
+// because a sleep of `forever` does end, after 31 years.
+fn wait_until_canceled() -> Bool {
+  while tasks.sleep(forever) is :woke {}
   false
 }
 
-fn sleep_through(time: Duration) -> Bool { tasks.sleep(time) is :woke }
+// The note goes first, since a shutdown may lose patience and kill this worker.
+fn stop_without_blame(child: exec.Child, hold: Hold) {
+  as_cleanup(() => hold.remove_note())
+  _ = exec.stop(child, :term, grace)
+}
 
 // The overrun is written down at once, so that it outlasts the worker, and nothing starts beside
 // the job meanwhile. A slow or full disk mustn't hold up the stop, and the worker writes it again.
