@@ -4,8 +4,7 @@ import io
 import shlex
 import tasks
 import server/scenarios { read_file, remove_file, run_command, start_command, wait, write_file }
-import ./helpers { add_job, boot_file, cut_power, on_machine, read_report }
-import ./main
+import ./helpers { add_job, cut_power, on_machine, on_machine_with, read_report }
 
 const finished = "Finished, with output in results/ (1)\n  a\n"
 
@@ -50,8 +49,7 @@ test "whatever was lost, a finished job's results are its own command's" with sc
   first = shlex.join(commands[0])
   second = shlex.join(each(commands))
   mishap = each(Mishap.all)
-  files: [(Str, [u8])] = [(boot_file, "first\n")]
-  scenarios.run(main.main, autostart: false, files: files, other_programs: experiment, () => {
+  on_machine_with(experiment, () => {
     add_job("a", first)
     _ = start_command("q work")
     wait(if mishap is :board_lost_during_job { 1s } else { 10s })

@@ -3,9 +3,7 @@ import exec { Script }
 import file_details
 import io
 import server/scenarios { CommandResult, read_file, run_command, start_command, wait, write_file }
-import ./helpers {
-  add_job, change_boot, cut_power, on_disk, on_machine, read_report, save_step, start_long_job,
-}
+import ./helpers { add_job, cut_power, on_disk, on_machine, read_report, save_step, start_long_job }
 
 with scenarios
 

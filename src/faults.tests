@@ -1,16 +1,15 @@
 // Runs several workers at once, with a kill, a power cut or a bad disk at each of their steps.
 import exec { Script }
 import io
-import system
 import tasks
 import server/scenarios {
   becomes_true, main_host, power_loss, read_file, run_command, set_disk_fault, start_command, wait,
   write_file,
 }
 import ./helpers {
-  add_job, boot_file, cut_power, kill_before_board_is_told, on_machine, read_report,
+  add_job, boot_file, cut_power, kill_before_board_is_told, on_machine, on_machine_with,
+  read_report,
 }
-import ./main
 
 // This stands in for a job's program, which writes its result in two parts and syncs neither.
 fn experiment(name: Str) -> u8 {
@@ -45,8 +44,7 @@ fn write_result(name: Str) {
 }
 
 fn with_jobs(job_names: [Str], scene: fn()) {
-  files: [(Str, [u8])] = [(boot_file, "first\n")]
-  scenarios.run(main.main, autostart: false, files: files, other_programs: experiment, () => {
+  on_machine_with(experiment, () => {
     for name in job_names { expect run_command("q add {name} {name}").exit_code == 0 }
     scene()
   })

@@ -11,8 +11,13 @@ with scenarios
 
 pub const boot_file = "/proc/sys/kernel/random/boot_id"
 
-pub fn on_machine(scene: fn()) {
-  scenarios.run(main.main, autostart: false, files: [(boot_file, "first\n")], scene)
+// Its jobs follow the scripts that the test registers.
+pub fn on_machine(scene: fn()) { on_machine_with(scenarios.no_other_programs, scene) }
+
+// A job that has no script is a call of `programs`, with its program's name.
+pub fn on_machine_with(programs: concurrent fn(Str) -> u8, scene: fn()) {
+  files: [(Str, [u8])] = [(boot_file, "first\n")]
+  scenarios.run(main.main, autostart: false, files: files, other_programs: programs, scene)
 }
 
 pub fn on_disk<R>(act: fn() -> R fails io.Error) -> R {

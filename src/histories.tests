@@ -1,9 +1,8 @@
 // Runs several workers through generated histories, and judges each by what its jobs saw.
 import io
 import tasks
-import server/scenarios { HostProcess, read_file, remove_file, run_command, start_command, wait }
-import ./helpers { boot_file, cut_power, read_report }
-import ./main
+import server/scenarios { read_file, remove_file, run_command, start_command, wait }
+import ./helpers { cut_power, on_machine_with, read_report }
 
 // `bad` always fails, and a big job fails if it meets another.
 const job_names: List<Text> = ["good.1", "big.1", "big.2", "bad", "good.2", "big.3", "big.4"]
@@ -122,8 +121,7 @@ fn play(history: History) {
 test "whatever happens to three workers, each job ends up where it should" (history: History)
     with scenarios {
   set_time_limit(120s)
-  files: [(Str, [u8])] = [(boot_file, "first\n")]
-  scenarios.run(main.main, autostart: false, files: files, other_programs: experiment, () => {
+  on_machine_with(experiment, () => {
     add_jobs()
     play(history)
     cut_power()

@@ -3,8 +3,7 @@ import exec { Script }
 import file_details
 import io
 import server/scenarios {
-  CommandResult, read_file, remove_file, run_command, set_disk_fault, start_command, wait,
-  write_file,
+  read_file, remove_file, run_command, set_disk_fault, start_command, wait, write_file,
 }
 import ./helpers { add_job, change_boot, cut_power, on_disk, on_machine, read_report }
 

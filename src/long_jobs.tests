@@ -5,7 +5,7 @@ import io
 import system
 import tasks
 import server/scenarios { read_file, remove_file, run_command, start_command, wait }
-import ./helpers { boot_file, cut_power, on_disk, read_report }
+import ./helpers { cut_power, on_disk, on_machine_with, read_report }
 import ./main
 
 // The job writes in this, and no kill or power cut touches it.
@@ -65,8 +65,7 @@ fn simulate_steps() -> u8 {
 }
 
 fn with_long_job(scene: fn()) {
-  files: [(Str, [u8])] = [(boot_file, "first\n")]
-  scenarios.run(main.main, autostart: false, files: files, other_programs: other_programs, () => {
+  on_machine_with(other_programs, () => {
     expect run_command("q add sim sim").exit_code == 0
     scene()
   })

@@ -3,8 +3,8 @@ import exec { Script }
 import file_details
 import unix
 import server/scenarios {
-  CommandResult, check_all_or_nothing, check_concurrent, main_host, power_loss, read_file,
-  remove_file, run_command, start_command, wait, write_file,
+  CommandResult, check_all_or_nothing, check_concurrent, main_host, read_file, remove_file,
+  run_command, start_command, wait, write_file,
 }
 import ./helpers {
   add_job, boot_file, change_boot, cut_power, kill_before_board_is_told, on_machine, read_report,

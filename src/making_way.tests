@@ -1,8 +1,6 @@
 // A long job, `a`, saves checkpoints while others become suspects.
 import exec { Script }
-import server/scenarios {
-  CommandResult, HostProcess, read_file, remove_file, run_command, start_command, wait,
-}
+import server/scenarios { CommandResult, read_file, start_command, wait }
 import ./helpers { make_suspect, on_machine, read_report, save_step, start_long_job }
 
 with scenarios

@@ -8,7 +8,7 @@ import server/scenarios {
   wait, write_file,
 }
 import ./helpers {
-  add_job, cut_power, on_disk, on_machine, pass_of, refusal, save_as, save_step, start_long_job,
+  cut_power, on_disk, on_machine, pass_of, refusal, save_as, save_step, start_long_job,
 }
 
 with scenarios

@@ -1,8 +1,7 @@
 // Gives each command its own variables, and reads back what the job's process got.
 import io
 import server/scenarios { CommandResult, read_file, run_command, write_file }
-import ./helpers { boot_file, cut_power }
-import ./main
+import ./helpers { cut_power, on_machine_with }
 
 // It fails until there's a file named `mended`.
 fn experiment(_name: Str) -> u8 {
@@ -25,8 +24,7 @@ test "every run of a job has the PATH of its first add, and its worker's other v
     with scenarios {
   first = each(paths)
   later = each(paths)
-  files: [(Str, [u8])] = [(boot_file, "first\n")]
-  scenarios.run(main.main, autostart: false, files: files, other_programs: experiment, () => {
+  on_machine_with(experiment, () => {
     expect run_with(first, 1, "add a solve") == CommandResult {}
     board = read_file("q/board.json")
     expect run_with(later, 2, "add a solve") == CommandResult {}
