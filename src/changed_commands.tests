@@ -4,9 +4,8 @@ import io
 import shlex
 import tasks
 import server/scenarios { read_file, remove_file, run_command, start_command, wait, write_file }
+import ./headings { a_finished }
 import ./helpers { add_job, cut_power, on_machine, on_machine_with, read_report }
-
-const finished = "Finished, with output in results/ (1)\n  a\n"
 
 test "a name that's added again with another command is run" with scenarios {
   on_machine(() => {
@@ -16,7 +15,7 @@ test "a name that's added again with another command is run" with scenarios {
     write_file("q/results/a/files/answer", "old")
     remove_file("q/board.json")
     add_job("a", "echo new")
-    expect run_command("q work").exit_code == 0 and read_report() == finished
+    expect run_command("q work").exit_code == 0 and read_report() == a_finished
     expect Exec.calls == [["echo", "old"], ["echo", "new"]]
     expect read_file("q/displaced/1/a/files/answer") == "old"
     expect read_file("q/results/a/files/answer") is none
@@ -54,7 +53,7 @@ test "whatever was lost, a finished job's results are its own command's" with sc
     _ = start_command("q work")
     wait(if mishap is :board_lost_during_job { 1s } else { 10s })
     if mishap is :board_and_id_lost | :id_lost_first { remove_file("q/.culprit.json") }
-    if mishap is :id_lost_first { expect read_report() == finished }
+    if mishap is :id_lost_first { expect read_report() == a_finished }
 
     // The second time, the results to be told apart were saved after the mishap.
     for command in [second, first] {
@@ -62,7 +61,7 @@ test "whatever was lost, a finished job's results are its own command's" with sc
       expect run_command("PATH=/elsewhere q add a {command}").exit_code == 0
       expect run_command("q work").exit_code == 0
       cut_power()
-      expect read_report() == finished and read_file("q/results/a/files/answer") == command
+      expect read_report() == a_finished and read_file("q/results/a/files/answer") == command
     }
 
     expect Exec.calls.size == if second == first { 1 } else { 3 }

@@ -3,13 +3,12 @@ import exec { Script }
 import server/scenarios {
   CommandResult, HostProcess, remove_file, run_command, start_command, wait, write_file,
 }
+import ./headings
 import ./helpers {
   add_job, cut_power, kill_before_board_is_told, on_machine, read_report, save_step,
 }
 
 with scenarios
-
-const kept_apart = "Kept apart after failing only in company (1)\n"
 
 test "of two jobs that overrun and then finish alone, only one with no checkpoint blames the other" {
   on_machine(() => {
@@ -24,8 +23,8 @@ test "of two jobs that overrun and then finish alone, only one with no checkpoin
     expect save_step("one", "sim") == CommandResult {}
     for worker in workers { expect worker.wait_for_exit(1m) == 0 }
     expect read_report()
-      == "Finished, with output in results/ (2)\n  sim\n  slow\n{kept_apart}"
-        + "  sim + slow (slow: ran past its time limit beside sim)\n"
+      == "{headings.finished} (2)\n  sim\n  slow\n"
+        + "{headings.kept_apart} (1)\n  sim + slow (slow: ran past its time limit beside sim)\n"
   })
 }
 
@@ -89,8 +88,8 @@ test "company is blamed for any failure but an overrun whose trial had a head st
 
     expect run_command("q work").exit_code == 0
     report = read_report()
-    expect report.starts_with("Finished, with output in results/ (2)")
-    expect report.contains("{kept_apart}  a + b (a: ")
+    expect report.starts_with("{headings.finished} (2)")
+    expect report.contains("{headings.kept_apart} (1)\n  a + b (a: ")
       == not (mishap is :overrun and finished_from > failed_from)
   })
 }

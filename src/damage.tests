@@ -4,6 +4,7 @@ import io
 import server/scenarios {
   main_host, read_file, remove_file, run_command, start_command, wait, write_file,
 }
+import ./headings { a_finished }
 import ./helpers { add_job, cut_power, kill_before_board_is_told, on_machine, read_report, refusal }
 
 const suspect = `{"suspect":{"failure":"worker_died","company":[]}}`
@@ -91,7 +92,7 @@ test "a worker whose attempt was deleted doesn't publish the next one's output" 
     wait(7s)
     expect read_report() == "Running (1)\n  a\n" and read_file("q/results/a/stdout") is none
     expect first.exit_code() == 1 and second.wait_for_exit(1m) == 0
-    expect read_report() == "Finished, with output in results/ (1)\n  a\n"
+    expect read_report() == a_finished
   })
 }
 
@@ -145,9 +146,9 @@ test "however a worker that has lost its folder ends, it has no say in the next 
     if is_power_cut { cut_power() } else { second.signal(:kill) }
     wait(1s)
     expected = if is_power_cut {
-      "Cut off by a reboot, and not blamed for it (1)\n  a: 1 time\nWaiting (1)\n  a\n"
+      "{headings.rebooted} (1)\n  a: 1 time\nWaiting (1)\n  a\n"
     } else {
-      "Waiting for a solo trial (1)\n  a: its worker died\n"
+      "{headings.suspects} (1)\n  a: its worker died\n"
     }
 
     expect read_report() == expected

@@ -3,15 +3,14 @@ import exec { Script }
 import file_details
 import io
 import server/scenarios { CommandResult, read_file, run_command, start_command, wait, write_file }
+import ./headings { a_finished }
 import ./helpers { add_job, cut_power, on_disk, on_machine, read_report, save_step, start_long_job }
 
 with scenarios
 
-const set_aside =
-  "Set aside after failing alone, with output in failed/ (1)\n  a: exited with code 3\n"
+const a_set_aside = "{headings.set_aside} (1)\n  a: exited with code 3\n"
 
-const finished = "Finished, with output in results/ (1)\n  a\n"
-const saved = "Saved at a checkpoint (1)\n  a: checkpoint 2\n"
+const a_saved = "{headings.saved} (1)\n  a: checkpoint 2\n"
 
 fn save_twice(code: Int) -> scenarios.HostProcess {
   worker = start_long_job(Script { steps: [:sleep(5s)], code })
@@ -21,7 +20,7 @@ fn save_twice(code: Int) -> scenarios.HostProcess {
 
 fn be_set_aside() {
   expect save_twice(3).wait_for_exit(1m) == 0
-  expect read_report() == "{set_aside}{saved}"
+  expect read_report() == "{a_set_aside}{a_saved}"
 }
 
 fn is_all_gone() -> Bool { on_disk(() => io.list_names("q/checkpoints")).is_empty() }
@@ -30,7 +29,7 @@ test "a finished job's checkpoint is deleted" {
   on_machine(() => {
     expect save_twice(0).wait_for_exit(1m) == 0
     cut_power()
-    expect read_report() == finished and is_all_gone()
+    expect read_report() == a_finished and is_all_gone()
     expect read_file("q/results/a/files/step") == "two"
   })
 }
@@ -66,7 +65,7 @@ test "a command that's refused, or is about another job, deletes no checkpoint" 
     add_job("b", "solve")
     for command in ["retry a", "remove a", "retry b", "remove b", "forget"] {
       _ = run_command("q {command}")
-      expect read_report().ends_with(saved)
+      expect read_report().ends_with(a_saved)
     }
   })
 }
@@ -85,7 +84,7 @@ test "a checkpoint that can't be deleted doesn't keep its job from finishing" {
     worker = save_twice(0)
     on_disk(() => file_details.chmod("q/checkpoints/a", 0o500))
     expect worker.wait_for_exit(1m) == 0 and worker.stderr().contains("couldn't be deleted")
-    expect read_report() == finished
+    expect read_report() == a_finished
   })
 }
 
@@ -97,13 +96,13 @@ test "whatever cuts retry or remove short, it never takes effect and leaves the 
     simulate(() => { _ = run_command("q {command} a") })
     cut_power()
     add_job("a", "solve")
-    if read_report() == "{set_aside}{saved}" {
+    if read_report() == "{a_set_aside}{a_saved}" {
       for part in ["stdout", "stderr", "files/step"] {
         expect read_file("q/checkpoints/a/{part}") == "two"
       }
     }
 
-    if read_report().starts_with(set_aside) { expect run_command("q {command} a").exit_code == 0 }
+    if read_report().starts_with(a_set_aside) { expect run_command("q {command} a").exit_code == 0 }
     add_job("a", "solve")
     expect read_report() == "Waiting (1)\n  a\n"
     expect not on_disk(() => io.exists("q/checkpoints/a/files"))
@@ -116,11 +115,11 @@ test "whatever fails as a job finishes, its checkpoint lasts until it has, and n
     worker = save_twice(0)
     simulate(() => { _ = worker.wait_for_exit(1m) })
     cut_power()
-    if read_report().starts_with(finished) {
+    if read_report().starts_with(a_finished) {
       expect not on_disk(() => io.exists("q/checkpoints/a/files"))
       expect read_file("q/results/a/files/step") == "two"
     } else {
-      expect read_report().ends_with(saved) and read_file("q/checkpoints/a/files/step") == "two"
+      expect read_report().ends_with(a_saved) and read_file("q/checkpoints/a/files/step") == "two"
     }
   })
 }

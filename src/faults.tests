@@ -6,6 +6,7 @@ import server/scenarios {
   becomes_true, main_host, power_loss, read_file, run_command, set_disk_fault, start_command, wait,
   write_file,
 }
+import ./headings { a_finished }
 import ./helpers {
   add_job, boot_file, cut_power, kill_before_board_is_told, on_machine, on_machine_with,
   read_report,
@@ -79,7 +80,7 @@ test "whatever fails, the good job finishes and only the bad one is set aside" w
     power_loss()
     expect read_file("q/results/good/files/answer") == "whole"
     report = run_command("q report").stdout
-    expect report.starts_with("Finished, with output in results/ (1)\n  good\nSet aside")
+    expect report.starts_with("{headings.finished} (1)\n  good\nSet aside")
   })
 }
 
@@ -164,7 +165,7 @@ test "a disk error at any step doesn't count against a job" with scenarios {
 
     second = run_command("q work")
     expect second.exit_code == 0 and not (first.stderr + second.stderr).contains("solo")
-    expect read_report() == "Finished, with output in results/ (1)\n  a\n"
+    expect read_report() == a_finished
   })
 }
 
@@ -201,7 +202,7 @@ test "however long the disk refuses, from whichever change on, a good job isn't 
 
     second = run_command("q work")
     expect second.exit_code == 0 and not (worker.stderr() + second.stderr).contains("solo")
-    expect read_report() == "Finished, with output in results/ (1)\n  a\n"
+    expect read_report() == a_finished
   })
 }
 
@@ -217,14 +218,14 @@ test "a solo trial that exits with 0 isn't set aside for a disk that's slow to r
     wait(1m)
     main_host().edit_disk((edit disk) => disk.failing_changes = [])
     expect worker.wait_for_exit(1m) == 1
-    expect read_report() == "Waiting for a solo trial (1)\n  a: exited with code 1\n"
+    expect read_report() == "{headings.suspects} (1)\n  a: exited with code 1\n"
   })
 }
 
 table Leftover | report: Str {
   running_job  | "Running (1)\n  a\n"
-  failure      | "Waiting for a solo trial (1)\n  a: exited with code 3\n"
-  results      | "Finished, with output in results/ (1)\n  a\n"
+  failure      | "{headings.suspects} (1)\n  a: exited with code 3\n"
+  results      | a_finished
 }
 
 test "a disk error while a claim is examined doesn't change what it's found to show"

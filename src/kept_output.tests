@@ -5,6 +5,7 @@ import io
 import server/scenarios {
   read_file, remove_file, run_command, set_disk_fault, start_command, wait, write_file,
 }
+import ./headings { a_finished }
 import ./helpers { add_job, change_boot, cut_power, on_disk, on_machine, read_report }
 
 with scenarios
@@ -69,7 +70,7 @@ fn succeed_behind(blockage: Blockage) { succeed_while(() => blockage.impose(), b
 fn expect_finished_without_a_rerun() {
   expect run_command("q work").exit_code == 0
   cut_power()
-  expect read_report().starts_with("Finished, with output in results/ (1)\n  a\n")
+  expect read_report().starts_with(a_finished)
   expect read_file("q/results/a/files/answer") == "whole" and Exec.calls.size == 1
 }
 
@@ -140,7 +141,7 @@ test "a job that's only moved isn't the company of the next one" {
       expect worker.wait_for_exit(1m) == 0
     }
 
-    expect read_report() == "Finished, with output in results/ (2)\n  a\n  b\n"
+    expect read_report() == "{headings.finished} (2)\n  a\n  b\n"
   })
 }
 

@@ -5,6 +5,7 @@ import io
 import system
 import tasks
 import server/scenarios { read_file, remove_file, run_command, start_command, wait }
+import ./headings
 import ./helpers { cut_power, on_disk, on_machine_with, read_report }
 import ./main
 
@@ -76,7 +77,7 @@ fn expect_whole_results(disowned: [Text] = []) {
   _ = run_command("q retry sim --resume")  // Two faults may rightly have set it aside.
   expect run_command("q work").exit_code == 0
   cut_power()
-  expect read_report().starts_with("Finished, with output in results/ (1)\n  sim\n")
+  expect read_report().starts_with("{headings.finished} (1)\n  sim\n")
   for part in ["stdout", "stderr", "files/series"] {
     expect read_file("q/results/sim/{part}") == series(steps)
   }

@@ -6,6 +6,7 @@ import server/scenarios {
   CommandResult, check_all_or_nothing, check_concurrent, main_host, read_file, remove_file,
   run_command, start_command, wait, write_file,
 }
+import ./headings { a_finished }
 import ./helpers {
   add_job, boot_file, change_boot, cut_power, kill_before_board_is_told, on_machine, read_report,
   refusal,
@@ -87,10 +88,6 @@ test "whatever fails, a job is added whole or not at all" with scenarios {
   })
 }
 
-const finished = "Finished, with output in results/"
-const set_aside = "Set aside after failing alone, with output in failed/"
-const rebooted = "Cut off by a reboot, and not blamed for it"
-
 test "a worker runs each job once, and keeps its output" with scenarios {
   on_machine(() => {
     Exec.register("solve", Script { steps: [:sleep(1m)] })
@@ -98,7 +95,7 @@ test "a worker runs each job once, and keeps its output" with scenarios {
     add_job("b", "solve 2")
     for _ in 0..2 { expect run_command("q work").exit_code == 0 }
     expect Exec.calls == [["solve", "1"], ["solve", "2"]]
-    expect read_report() == "{finished} (2)\n  a\n  b\n"
+    expect read_report() == "{headings.finished} (2)\n  a\n  b\n"
     expect read_file("q/results/a/stdout") is not none
   })
 }
@@ -114,7 +111,7 @@ test "a job is set aside when it fails a second time, alone" with scenarios {
       a: exited with code 3
 
       """
-    expect read_report() == "{set_aside} (1)\n  a: exited with code 3\n"
+    expect read_report() == "{headings.set_aside} (1)\n  a: exited with code 3\n"
     expect read_file("q/failed/a/stderr") is not none and read_file("q/results/a/stderr") is none
   })
 }
@@ -164,7 +161,7 @@ test "a survivor retries the job of a worker that was killed" with scenarios {
     expect read_report() == """
       Running (1)
         b
-      Waiting for a solo trial (1)
+      {headings.suspects} (1)
         a: its worker died beside b
       Waiting (1)
         c
@@ -198,7 +195,7 @@ test "a job that's running when the board is lost saves all of its output" with 
     remove_file("q/board.json")
     add_job("a", "solve")
     expect run_command("q work").exit_code == 0
-    expect read_report() == "{finished} (1)\n  a\n"
+    expect read_report() == a_finished
     expect read_file("q/results/a/files/early") == "1" and Exec.calls.size == 1
   })
 }
@@ -213,9 +210,10 @@ test "power cuts make no suspects, however often they come" with scenarios {
       cut_power()
     }
 
-    expect read_report() == "{rebooted} (2)\n  a: 5 times\n  b: 5 times\nWaiting (2)\n  a\n  b\n"
+    expect read_report()
+      == "{headings.rebooted} (2)\n  a: 5 times\n  b: 5 times\nWaiting (2)\n  a\n  b\n"
     expect run_command("q work").exit_code == 0
-    expect read_report().starts_with("{finished} (2)")
+    expect read_report().starts_with("{headings.finished} (2)")
   })
 }
 
@@ -231,7 +229,8 @@ test "a worker's death in a solo trial sets the job aside, and a power cut doesn
       wait(1s)
     }
 
-    expect read_report() == "{set_aside} (1)\n  a: its worker died\n{rebooted} (1)\n  a: 2 times\n"
+    expect read_report()
+      == "{headings.set_aside} (1)\n  a: its worker died\n{headings.rebooted} (1)\n  a: 2 times\n"
   })
 }
 
@@ -276,12 +275,12 @@ test "a crash is put down to the job that was there, and not to the next one" wi
     workers = [start_command("q work"), start_command("q work")]
     for worker in workers { expect worker.wait_for_exit(1m) == 0 }
     expect read_report().ends_with("""
-      Kept apart after failing only in company (1)
+      {headings.kept_apart} (1)
         fluid + mesh (fluid.1: exited with code 1 beside mesh.1)
 
       """)
     expect run_command("q forget") == CommandResult {}
-    expect read_report() == "{finished} (3)\n  mesh.1\n  fluid.1\n  plot\n"
+    expect read_report() == "{headings.finished} (3)\n  mesh.1\n  fluid.1\n  plot\n"
   })
 }
 
@@ -296,7 +295,7 @@ test "a job that was set aside can be retried, and one that finished can't" with
     expect run_command("q retry a") == refusal("a hasn't been set aside")
     expect run_command("q remove a") == refusal("a has finished, and its results are kept")
     expect run_command("q {each("retry", "remove")} b") == refusal("b isn't in the queue")
-    expect read_report() == "{finished} (1)\n  a\n"
+    expect read_report() == a_finished
   })
 }
 
@@ -323,7 +322,7 @@ test "a machine that can't start a process doesn't blame the job" with scenarios
     // It pauses each time.
     expect worker.wait_for_exit(15s) is none and worker.wait_for_exit(5s) == 0
     expect worker.stderr().count("can't start it now") == 3 and not worker.stderr().contains("solo")
-    expect read_report() == "{finished} (1)\n  a\n"
+    expect read_report() == a_finished
   })
 }
 
@@ -342,7 +341,7 @@ test "a read-only folder in half-written output doesn't hold up the queue" with 
     change_boot()
     worked = run_command("q work")
     expect worked.exit_code == 0 and worked.stderr.contains("it's in trash/")
-    expect read_report().starts_with("{finished} (1)")
+    expect read_report().starts_with("{headings.finished} (1)")
   })
 }
 
@@ -379,7 +378,7 @@ test "a suspect that's added again after a power cut keeps its solo trial" with 
     wait(1s)
     worker.signal(:kill)
     wait(1s)
-    before = "Waiting for a solo trial (1)\n  a: its worker died\nWaiting (1)\n  b\n"
+    before = "{headings.suspects} (1)\n  a: its worker died\nWaiting (1)\n  b\n"
     expect read_report() == before
     cut_power()
     for name in ["a", "b"] { add_job(name, "solve") }
@@ -407,7 +406,7 @@ test "a failure that was written down still counts after a power cut" with scena
   on_machine(() => {
     Exec.register("solve", Script { steps: [:sleep(10s)], code: 3 })
     add_job("a", "solve")
-    for expected in ["Waiting for a solo trial", set_aside] {
+    for expected in [headings.suspects, headings.set_aside] {
       _ = start_command("q work")
       wait(1s)
       kill_before_board_is_told(20s)
@@ -443,7 +442,7 @@ test "a solo trial waits for a job that a restored board has no claim for" with 
     wait(1s)
     victim.signal(:kill)
     wait(1s)
-    expect read_report().starts_with("Waiting for a solo trial (1)\n  a:")
+    expect read_report().starts_with("{headings.suspects} (1)\n  a:")
     backup = read_file("q/board.json") else panic("the queue has a board")
 
     expect run_command("q remove a") == CommandResult {}
@@ -455,7 +454,7 @@ test "a solo trial waits for a job that a restored board has no claim for" with 
     expect Exec.calls.map(call => call[1]) == ["a", "b"]
     expect worker.wait_for_exit(2m) == 0
     expect Exec.calls.map(call => call[1]) == ["a", "b", "a"]
-    expect read_report() == "{finished} (2)\n  a\n  b\n"
+    expect read_report() == "{headings.finished} (2)\n  a\n  b\n"
   })
 }
 
@@ -484,7 +483,7 @@ test "the report shows a job that's running without a claim" with scenarios {
     add_job("b", "solve")
     if each(true, false) { add_job("a", "solve") }
     expect read_report() == """
-      Running without a claim, so nothing else can start (1)
+      {headings.unclaimed} (1)
         a
       Waiting (1)
         b
@@ -508,6 +507,7 @@ test "whatever the kernel says of a start, the job is blamed unless the machine 
     }
 
     expect run_command("q work").exit_code == 0
-    expect read_report().starts_with(if is_machines { finished } else { set_aside })
+    expect read_report()
+      .starts_with(if is_machines { headings.finished } else { headings.set_aside })
   })
 }

@@ -1,6 +1,7 @@
 // A long job, `a`, saves checkpoints while others become suspects.
 import exec { Script }
 import server/scenarios { CommandResult, read_file, start_command, wait }
+import ./headings
 import ./helpers { make_suspect, on_machine, read_report, save_step, start_long_job }
 
 with scenarios
@@ -13,7 +14,7 @@ test "a job makes way within a second of its checkpoint, and its worker goes on"
   on_machine(() => {
     worker = start_long_job(Script { steps: [:sleep(1m)], ignores_signals: is_stubborn })
     make_suspect("b")
-    if is_examined { expect read_report().contains("Waiting for a solo trial") }
+    if is_examined { expect read_report().contains(headings.suspects) }
     expect not was_told_to_stop()
     expect save_step("one") == CommandResult {}
     wait(900ms)
@@ -30,7 +31,7 @@ test "a job makes way within a second of its checkpoint, and its worker goes on"
         b: in its solo trial
       Waiting (1)
         a
-      Saved at a checkpoint (1)
+      {headings.saved} (1)
         a: checkpoint {number}
 
       """
@@ -84,11 +85,11 @@ test "a job isn't blamed if its worker is stopped or killed while it makes way" 
     worker.signal(each(:term, :kill))
     expect worker.wait_for_exit(15s) is not none
     expect read_report() == """
-      Waiting for a solo trial (1)
+      {headings.suspects} (1)
         b: its worker died beside a
       Waiting (1)
         a
-      Saved at a checkpoint (1)
+      {headings.saved} (1)
         a: checkpoint 1
 
       """

@@ -2,6 +2,7 @@
 import exec { Script }
 import sim
 import server/scenarios { read_file, remove_file, run_command, write_file }
+import ./headings { a_finished }
 import ./helpers { add_job, cut_power, on_machine, read_report }
 
 const job = `"experiment":{"program":"solve","arguments":[],"folder":"/here"}`
@@ -17,9 +18,7 @@ fn write_older_queue(standing: Str, claims: Str = `"claims":{}`) {
 test "older results aren't rerun, whenever the board is lost" with scenarios {
   on_machine(() => {
     write_older_queue("finished")
-    if each(true, false) {
-      expect read_report() == "Finished, with output in results/ (1)\n  a\n"
-    }
+    if each(true, false) { expect read_report() == a_finished }
 
     remove_file("q/board.json")
     add_job("b", "solve")
@@ -36,7 +35,7 @@ test "older results count if the power went before the board knew of them" with 
     write_file("q/running/a/lock", "")
     cut_power()
     simulate(() => { _ = run_command("q report") })
-    expect read_report() == "Finished, with output in results/ (1)\n  a\n"
+    expect read_report() == a_finished
   })
 }
 
@@ -76,7 +75,7 @@ test "an older queue keeps its combinations, and its overrun may still make one"
     write_file("q/board.json", "\{\"jobs\":\{\"a\":\{{job},{standing}}},{learned}}")
     expect run_command("q work").exit_code == 0
     expect read_report().ends_with("""
-      Kept apart after failing only in company (2)
+      {headings.kept_apart} (2)
         c + d (c: ran past its time limit beside d)
         a + b (a: ran past its time limit beside b)
 

@@ -7,6 +7,7 @@ import system
 import server/scenarios {
   CommandResult, main_host, read_file, remove_file, run_command, start_command, wait, write_file,
 }
+import ./headings
 import ./helpers {
   save_step, add_job, cut_power, kill_before_board_is_told, on_disk, on_machine, read_report,
   refusal,
@@ -118,7 +119,7 @@ table Fate     | report: Str {
   succeeds     | "(2)\n  done\n  a\n"
   exits_with_1 | "(1)\n  a: exited with code 1\n"
   is_stopped   | "Waiting (1)\n  a\n"
-  is_killed    | "Waiting for a solo trial (1)\n  a: its worker died\n"
+  is_killed    | "{headings.suspects} (1)\n  a: its worker died\n"
   loses_power  | "  a: 1 time\nWaiting (1)\n  a\n"
 }
 

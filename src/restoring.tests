@@ -5,6 +5,7 @@ import io
 import server/scenarios {
   CommandResult, main_host, read_file, remove_file, run_command, start_command, wait, write_file,
 }
+import ./headings
 import ./helpers { add_job, cut_power, on_disk, on_machine, read_report, save_step, start_long_job }
 
 with scenarios
@@ -171,7 +172,7 @@ test "a checkpoint that can't be restored stays, and its job isn't blamed" {
     expect save_step(step) == CommandResult {}
     worker.signal(:term)
     wait(1s)
-    before = "Waiting (1)\n  a\nSaved at a checkpoint (1)\n  a: checkpoint 1\n"
+    before = "Waiting (1)\n  a\n{headings.saved} (1)\n  a: checkpoint 1\n"
     expect read_report() == before
     trouble.set(true)
     for _ in 0..2 {

@@ -3,12 +3,12 @@ import exec { Script }
 import sim
 import unix { SignalKind }
 import server/scenarios { HostProcess, read_file, start_command, wait }
+import ./headings { a_finished }
 import ./helpers { add_job, change_boot, cut_power, on_machine, read_report }
 
-const waiting = "Waiting (1)\n  a\n"
-const finished = "Finished, with output in results/ (1)\n  a\n"
-const rebooted = "Cut off by a reboot, and not blamed for it (1)\n  a: 1 time\n"
-const suspect = "Waiting for a solo trial (1)\n  a: "
+const a_waiting = "Waiting (1)\n  a\n"
+const a_rebooted = "{headings.rebooted} (1)\n  a: 1 time\n"
+const a_suspect = "{headings.suspects} (1)\n  a: "
 
 // Returns a few milliseconds before the job starts.
 fn start_job() -> HostProcess {
@@ -28,7 +28,7 @@ test "a stopped worker's job gets SIGTERM, and ten seconds before SIGKILL" with 
     wait(9.5s)
     expect Exec.signals == [:term, :cont] and read_report() == "Running (1)\n  a\n"
     expect worker.wait_for_exit(1s) == exit_code
-    expect read_report() == waiting
+    expect read_report() == a_waiting
   })
 }
 
@@ -41,17 +41,17 @@ test "a job isn't blamed if its worker is killed while it's being stopped" with 
     wait(1s)
     worker.signal(:kill)
     wait(1s)
-    expect read_report() == waiting
+    expect read_report() == a_waiting
   })
 }
 
 table Timing        | code: Int | delay: Duration | signal: SignalKind | report: Str {
-  stop_at_success   | 0         | 80ms            | :term              | waiting
-  stop_past_success | 0         | 150ms           | :term              | finished
-  kill_at_success   | 0         | 80ms            | :kill              | waiting
-  stop_at_failure   | 1         | 1.9s            | :term              | waiting
-  kill_at_failure   | 1         | 1.9s            | :kill              | "{suspect}its worker died\n"
-  stop_past_failure | 1         | 2.2s            | :term              | "{suspect}exited with code 1\n"
+  stop_at_success   | 0         | 80ms            | :term              | a_waiting
+  stop_past_success | 0         | 150ms           | :term              | a_finished
+  kill_at_success   | 0         | 80ms            | :kill              | a_waiting
+  stop_at_failure   | 1         | 1.9s            | :term              | a_waiting
+  kill_at_failure   | 1         | 1.9s            | :kill              | "{a_suspect}its worker died\n"
+  stop_past_failure | 1         | 2.2s            | :term              | "{a_suspect}exited with code 1\n"
 }
 
 test "how a job exited is only believed once a shutdown has had time to show" with scenarios {
@@ -93,10 +93,10 @@ test "whatever follows a job's death, SIGKILL is only excused by a reboot" with 
 
     wait(1s)
     expect read_report() == match sequel {
-      :stop_and_reboot | :power_cut => "{rebooted}{waiting}"
-      _ if signal is :kill => "{suspect}was killed by SIGKILL\n"
-      :kill => "{suspect}its worker died\n"
-      else => waiting
+      :stop_and_reboot | :power_cut => "{a_rebooted}{a_waiting}"
+      _ if signal is :kill => "{a_suspect}was killed by SIGKILL\n"
+      :kill => "{a_suspect}its worker died\n"
+      else => a_waiting
     }
   })
 }
@@ -118,6 +118,7 @@ test "stopping a worker at any step doesn't count against its job" with scenario
 
     if step == 250 { expect stop is none }  // So no step was left out.
     expect exit_code is some(0 | 143)
-    expect read_report() == if read_file("q/results/a/stdout") is none { waiting } else { finished }
+    expect read_report()
+      == if read_file("q/results/a/stdout") is none { a_waiting } else { a_finished }
   })
 }

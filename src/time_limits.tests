@@ -6,18 +6,16 @@ import server/scenarios {
   CommandResult, HostProcess, main_host, read_file, remove_file, run_command, set_disk_fault,
   start_command, wait, write_file,
 }
+import ./headings { a_finished }
 import ./helpers {
   add_job, cut_power, make_suspect, on_disk, on_machine, read_report, refusal, save_step,
 }
 
 with scenarios
 
-const finished = "Finished, with output in results/ (1)\n  a\n"
+const a_set_aside = "{headings.set_aside} (1)\n  a: ran past its time limit\n"
 
-const set_aside =
-  "Set aside after failing alone, with output in failed/ (1)\n  a: ran past its time limit\n"
-
-const saved = "Saved at a checkpoint (1)\n  a: checkpoint 1\n"
+const a_saved = "{headings.saved} (1)\n  a: checkpoint 1\n"
 
 const hung = Script { steps: [:sleep(1000h)] }
 const stubborn = Script { steps: [:sleep(1000h)], ignores_signals: true }
@@ -93,7 +91,7 @@ test "results count whatever the limit" {
     remove_file("q/board.json")
     if each(true, false) { add_with_limit("1s") } else { add_job("a", "solve") }
     expect run_command("q work").exit_code == 0
-    expect read_report() == finished and Exec.calls.size == 1
+    expect read_report() == a_finished and Exec.calls.size == 1
   })
 }
 
@@ -104,7 +102,7 @@ test "a job is stopped within a second of its limit, and its worker goes on" {
     expect_stop_after(limit)
     expect worker.wait_for_exit(1s) == 0
     expect worker.stderr() == "a: starting\na: ran past its time limit\n"
-    expect read_report() == set_aside and Exec.calls.size == 1
+    expect read_report() == a_set_aside and Exec.calls.size == 1
   })
 }
 
@@ -118,7 +116,7 @@ test "a job that overruns has ten seconds before SIGKILL, and nothing starts mea
     wait(8.5s)
     expect read_report() == "Running (1)\n  a\nWaiting (1)\n  b\n"
     expect worker.wait_for_exit(2s) == 0
-    expect read_report() == "Finished, with output in results/ (1)\n  b\n{set_aside}"
+    expect read_report() == "{headings.finished} (1)\n  b\n{a_set_aside}"
   })
 }
 
@@ -147,7 +145,7 @@ test "an overrun is a failure however the job exits, and it keeps a checkpoint s
     write_file("q/running/a/output/files/last", "words")
     expect worker.wait_for_exit(10s) == 0
     cut_power()
-    expect read_report() == "{set_aside}{saved}"
+    expect read_report() == "{a_set_aside}{a_saved}"
     expect read_file("q/failed/a/files/last") == "words" and read_file("q/results/a/stdout") is none
   })
 }
@@ -157,7 +155,7 @@ test "a job that exits with 0 around its limit is finished only if it wasn't sto
   on_machine(() => {
     worker = start_job(Script { steps: [:sleep(length)], ignores_signals: true }, "2s")
     expect worker.wait_for_exit(1m) == 0
-    expect read_report() == if Exec.signals.has(:term) { set_aside } else { finished }
+    expect read_report() == if Exec.signals.has(:term) { a_set_aside } else { a_finished }
   })
 }
 
@@ -220,7 +218,7 @@ test "the limit changes nothing for a job that's already being stopped" {
     wait(9.5s)
     expect Exec.signals == [:term, :cont] and read_report().starts_with("Running (1)\n  a\n")
     wait(2s)
-    expect read_report().ends_with("Waiting (1)\n  a\n{saved}")
+    expect read_report().ends_with("Waiting (1)\n  a\n{a_saved}")
   })
 }
 
@@ -243,7 +241,7 @@ test "an overrun counts, with its output, whatever befalls the worker as it stop
     }
 
     wait(1s)
-    expect read_report() == set_aside and read_file("q/failed/a/files/step") == "stuck"
+    expect read_report() == a_set_aside and read_file("q/failed/a/files/step") == "stuck"
   })
 }
 
@@ -259,15 +257,15 @@ test "a hung job lets the suspect behind it run, and its own solo trial has the 
     expect read_report()
       == if is_slow_in_company {
         """
-          Finished, with output in results/ (2)
+          {headings.finished} (2)
             a
             b
-          Kept apart after failing only in company (1)
+          {headings.kept_apart} (1)
             a + b (a: ran past its time limit beside b)
 
           """
       } else {
-        "Finished, with output in results/ (1)\n  b\n{set_aside}"
+        "{headings.finished} (1)\n  b\n{a_set_aside}"
       }
   })
 }
@@ -297,7 +295,7 @@ test "a disk that takes no changes doesn't hold up the stop, or let the job fini
     main_host().edit_disk((edit disk) => disk.failing_changes = [])
     if recovers { expect worker.wait_for_exit(10s) == 0 }
     expect read_report()
-      == if recovers { set_aside } else { "Waiting for a solo trial (1)\n  a: its worker died\n" }
+      == if recovers { a_set_aside } else { "{headings.suspects} (1)\n  a: its worker died\n" }
   })
 }
 
@@ -332,9 +330,9 @@ test "an overrun beside a job that a restored board has no claim for gets its so
     report = run_command("q report")
     expect report.exit_code == if is_saved { 0 } else { 1 }
     expect report.stdout == """
-      Running without a claim, so nothing else can start (1)
+      {headings.unclaimed} (1)
         b
-      Waiting for a solo trial (1)
+      {headings.suspects} (1)
         a: ran past its time limit
 
       """

@@ -7,16 +7,17 @@ import server/scenarios {
   CommandResult, main_host, read_file, remove_file, run_command, set_disk_fault, start_command,
   wait, write_file,
 }
+import ./headings
 import ./helpers { add_job, cut_power, on_disk, on_machine, read_report, save_step, start_long_job }
 
 with scenarios
 
 const report = """
-  Finished, with output in results/ (1)
+  {headings.finished} (1)
     good
   Running (1)
     slow
-  Waiting for a solo trial (1)
+  {headings.suspects} (1)
     bad: exited with code 3 beside good, slow
   Waiting (1)
     next
@@ -98,7 +99,7 @@ test "a report isn't misled by a command that clears the evidence away meanwhile
   set_time_limit(120s)
   run_as_written()
   step = each(1..=300)
-  suspect = "Waiting for a solo trial (1)\n  a: exited with code 3\n"
+  suspect = "{headings.suspects} (1)\n  a: exited with code 3\n"
   on_machine(() => {
     Exec.register("solve", Script { code: 3 })
     add_job("a", "solve")
@@ -122,6 +123,6 @@ test "a report that can't be saved still lists the checkpoints" {
     Trouble.full_disk.set(true)
     troubled = run_command("q report")
     expect troubled.exit_code == 1
-    expect troubled.stdout.ends_with("Saved at a checkpoint (1)\n  a: checkpoint 1\n")
+    expect troubled.stdout.ends_with("{headings.saved} (1)\n  a: checkpoint 1\n")
   })
 }
