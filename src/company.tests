@@ -1,11 +1,9 @@
 // When a job's company is blamed for its failure.
 import exec { Script }
-import server/scenarios {
-  CommandResult, HostProcess, remove_file, run_command, start_command, wait, write_file,
-}
+import server/scenarios { CommandResult, remove_file, run_command, start_command, wait, write_file }
 import ./headings
 import ./helpers {
-  add_job, cut_power, kill_before_board_is_told, on_machine, read_report, save_step,
+  add_job, cut_power, kill_before_board_is_told, on_machine, read_report, save_step, start_worker,
 }
 
 with scenarios
@@ -31,19 +29,20 @@ test "of two jobs that overrun and then finish alone, only one with no checkpoin
 type Mishap = overrun | exit | worker_death
 type Finish = plain | output_kept | board_not_told
 
-// Starts an attempt at `a`, and returns its worker and the checkpoint that the job was told of.
-fn start_attempt(script: Script, saves: Bool) -> (HostProcess, Int) {
-  Exec.register("solve", script)
-  worker = start_command("q work")
+// Lets the attempt that has just started run for a second, and returns the checkpoint it was told
+// of.
+fn watch_attempt(saves: Bool) -> Int {
   wait(1s)
   start = Exec.start_settings.last() else panic("the job has started")
   told = start.env.first_where(variable => variable.name == "CULPRIT_CHECKPOINT")
   if saves { expect save_step("step") == CommandResult {} }
-  (worker, told?.value.to_int() else panic("every job is told its checkpoint"))
+  told?.value.to_int() else panic("every job is told its checkpoint")
 }
 
 fn save_and_lose_power() {
-  _ = start_attempt(Script { steps: [:sleep(1h)] }, saves: true)
+  Exec.register("solve", Script { steps: [:sleep(1h)] })
+  _ = start_worker()
+  _ = watch_attempt(saves: true)
   cut_power()
 }
 
@@ -59,7 +58,9 @@ test "company is blamed for any failure but an overrun whose trial had a head st
     expect run_command("q add --limit 5s a solve") == CommandResult {}
     if earlier { save_and_lose_power() }
     length = if mishap is :exit { 4s } else { 1h }
-    (worker, failed_from) = start_attempt(Script { steps: [:sleep(length)], code: 1 }, failing)
+    Exec.register("solve", Script { steps: [:sleep(length)], code: 1 })
+    worker = start_worker()
+    failed_from = watch_attempt(saves: failing)
     Exec.register("plot", Script {})
     add_job("b", "plot")
     _ = start_command("q work")
@@ -72,7 +73,9 @@ test "company is blamed for any failure but an overrun whose trial had a head st
     cut_power()
     if first_trial { save_and_lose_power() }
 
-    (last, finished_from) = start_attempt(Script { steps: [:sleep(3s)] }, last_trial)
+    Exec.register("solve", Script { steps: [:sleep(3s)] })
+    last = start_worker()
+    finished_from = watch_attempt(saves: last_trial)
     match finish {
       :plain => {}
       :output_kept => {

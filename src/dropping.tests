@@ -4,7 +4,7 @@ import file_details
 import io
 import server/scenarios { CommandResult, read_file, run_command, start_command, wait, write_file }
 import ./headings { a_finished }
-import ./helpers { add_job, cut_power, on_disk, on_machine, read_report, save_step, start_long_job }
+import ./helpers { add_job, cut_power, on_disk, on_machine, read_report, save_step, start_job }
 
 with scenarios
 
@@ -13,7 +13,7 @@ const a_set_aside = "{headings.set_aside} (1)\n  a: exited with code 3\n"
 const a_saved = "{headings.saved} (1)\n  a: checkpoint 2\n"
 
 fn save_twice(code: Int) -> scenarios.HostProcess {
-  worker = start_long_job(Script { steps: [:sleep(5s)], code })
+  worker = start_job(Script { steps: [:sleep(5s)], code })
   for step in ["one", "two"] { expect save_step(step) == CommandResult {} }
   worker
 }

@@ -53,13 +53,23 @@ pub fn refusal(message: Str) -> CommandResult {
   CommandResult { exit_code: 1, stderr: "culprit: {message}\n" }
 }
 
-// Returns the worker of a new job, `a`, which has been running for about a second.
-pub fn start_long_job(script: Script = Script { steps: [:sleep(1m)] }) -> HostProcess {
-  Exec.register("solve", script)
-  add_job("a", "solve")
+// Returns within a millisecond of the next start of any job's command.
+pub fn start_worker() -> HostProcess {
+  starts = Exec.calls.size
   worker = start_command("q work")
-  wait(1s)
+  while Exec.calls.size == starts { wait(1ms) }
   worker
+}
+
+// Adds the job `a`, and returns its worker as its command starts.
+pub fn start_job(
+  script: Script = Script { steps: [:sleep(1m)] },
+  limit: Str? = none,
+) -> HostProcess {
+  Exec.register("solve", script)
+  option = if limit is some(time) { "--limit {time} " } else { "" }
+  expect run_command("q add {option}a solve") == CommandResult {}
+  start_worker()
 }
 
 // Its worker is killed, and nobody examines the claim.

@@ -2,7 +2,7 @@
 import exec { Script }
 import server/scenarios { CommandResult, read_file, start_command, wait }
 import ./headings
-import ./helpers { make_suspect, on_machine, read_report, save_step, start_long_job }
+import ./helpers { make_suspect, on_machine, read_report, save_step, start_job }
 
 with scenarios
 
@@ -12,7 +12,7 @@ test "a job makes way within a second of its checkpoint, and its worker goes on"
   is_stubborn = each(true, false)
   is_examined = each(true, false)
   on_machine(() => {
-    worker = start_long_job(Script { steps: [:sleep(1m)], ignores_signals: is_stubborn })
+    worker = start_job(Script { steps: [:sleep(1m)], ignores_signals: is_stubborn })
     make_suspect("b")
     if is_examined { expect read_report().contains(headings.suspects) }
     expect not was_told_to_stop()
@@ -53,7 +53,7 @@ test "a job makes way within a second of its checkpoint, and its worker goes on"
 
 test "a job isn't stopped for a suspect that came after its checkpoint" {
   on_machine(() => {
-    worker = start_long_job()
+    worker = start_job()
     expect save_step("one") == CommandResult {}
     make_suspect("b")
     _ = read_report()
@@ -64,7 +64,7 @@ test "a job isn't stopped for a suspect that came after its checkpoint" {
 
 test "a solo trial isn't stopped for the next suspect" {
   on_machine(() => {
-    first = start_long_job()
+    first = start_job()
     make_suspect("b")
     first.signal(:kill)
     wait(1s)
@@ -78,7 +78,7 @@ test "a solo trial isn't stopped for the next suspect" {
 
 test "a job isn't blamed if its worker is stopped or killed while it makes way" {
   on_machine(() => {
-    worker = start_long_job(Script { steps: [:sleep(1m)], ignores_signals: true })
+    worker = start_job(Script { steps: [:sleep(1m)], ignores_signals: true })
     make_suspect("b")
     expect save_step("one") == CommandResult {}
     wait(1s)
@@ -99,7 +99,8 @@ test "a job isn't blamed if its worker is stopped or killed while it makes way" 
 test "a job that exits with 0 around the time that it makes way is finished or given back" {
   length = 5s + 50ms * each(0..20)
   on_machine(() => {
-    worker = start_long_job(Script { steps: [:sleep(length)] })
+    worker = start_job(Script { steps: [:sleep(length)] })
+    wait(1s)
     make_suspect("b")
     wait(1s)
     expect save_step("one") == CommandResult {}

@@ -6,7 +6,7 @@ import server/scenarios {
   CommandResult, main_host, read_file, remove_file, run_command, start_command, wait, write_file,
 }
 import ./headings
-import ./helpers { add_job, cut_power, on_disk, on_machine, read_report, save_step, start_long_job }
+import ./helpers { add_job, cut_power, on_disk, on_machine, read_report, save_step, start_job }
 
 with scenarios
 
@@ -34,7 +34,7 @@ table Interruption | start: Str {
 test "after any interruption, a job has just what it had saved" {
   interruption = each(Interruption.all)
   on_machine(() => {
-    worker = start_long_job()
+    worker = start_job()
     write_file("q/running/a/output/files/deleted", "")
     expect save_step("one") == CommandResult {}
     remove_file("q/running/a/output/files/deleted")
@@ -73,7 +73,7 @@ test "after any interruption, a job has just what it had saved" {
 
 test "read-only folders in checkpoints don't pile up" {
   on_machine(() => {
-    _ = start_long_job()
+    _ = start_job()
     write_file("q/running/a/output/files/copied/data", "")
     on_disk(() => file_details.chmod("q/running/a/output/files/copied", 0o500))
     for step in ["one", "two", "three"] { expect save_step(step) == CommandResult {} }
@@ -87,7 +87,7 @@ test "read-only folders in checkpoints don't pile up" {
 
 test "a checkpoint counts for no other command" {
   on_machine(() => {
-    _ = start_long_job()
+    _ = start_job()
     expect save_step("one") == CommandResult {}
     cut_power()
     remove_file("q/board.json")
@@ -109,7 +109,7 @@ test "a checkpoint counts for no other command" {
 test "a checkpoint counts for no other name or queue, even with the same command" {
   (queue, name) = each(("q", "b"), ("other", "a"))
   on_machine(() => {
-    worker = start_long_job()
+    worker = start_job()
     expect save_step("one") == CommandResult {}
     worker.signal(:term)
     wait(1s)
@@ -128,7 +128,7 @@ test "a checkpoint counts for no other name or queue, even with the same command
 test "a job whose queue loses its id goes on saving, and carries on from that" {
   is_new_id_made = each(true, false)
   on_machine(() => {
-    _ = start_long_job()
+    _ = start_job()
     for number in 1..=3 {
       remove_file("q/.culprit.json")
       if is_new_id_made { _ = read_report() }
@@ -142,7 +142,7 @@ test "a job whose queue loses its id goes on saving, and carries on from that" {
 
 test "a checkpoint doesn't become results by being moved there" {
   on_machine(() => {
-    _ = start_long_job()
+    _ = start_job()
     expect save_step("one") == CommandResult {}
     cut_power()
     _ = read_report()
@@ -168,7 +168,7 @@ test "a checkpoint that can't be restored stays, and its job isn't blamed" {
   trouble = each(Trouble.all)
   step = "x".repeat(10_000)
   on_machine(() => {
-    worker = start_long_job()
+    worker = start_job()
     expect save_step(step) == CommandResult {}
     worker.signal(:term)
     wait(1s)
@@ -191,7 +191,7 @@ test "a checkpoint that can't be restored stays, and its job isn't blamed" {
 
 test "a job doesn't start from a checkpoint that has lost one of its parts" {
   on_machine(() => {
-    _ = start_long_job()
+    _ = start_job()
     expect save_step("one") == CommandResult {}
     cut_power()
     part = each("stdout", "stderr", "files")

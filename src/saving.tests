@@ -7,9 +7,7 @@ import server/scenarios {
   CommandResult, main_host, read_file, remove_file, run_command, set_disk_fault, start_command,
   wait, write_file,
 }
-import ./helpers {
-  cut_power, on_disk, on_machine, pass_of, refusal, save_as, save_step, start_long_job,
-}
+import ./helpers { cut_power, on_disk, on_machine, pass_of, refusal, save_as, save_step, start_job }
 
 with scenarios
 
@@ -27,7 +25,7 @@ fn has_draft() -> Bool { on_disk(() => io.exists("q/running/a/draft")) }
 
 test "the latest checkpoint outlasts a power cut, and what the job writes later" {
   on_machine(() => {
-    _ = start_long_job()
+    _ = start_job()
     for step in ["one", "two", "three"] { expect save_step(step) == CommandResult {} }
     expect not has_draft() and on_disk(() => io.list_names("q/checkpoints")) == ["a"]
     on_disk(() => io.open_to_write("q/running/a/output/files/step").write_at(0, "later"))
@@ -38,7 +36,7 @@ test "the latest checkpoint outlasts a power cut, and what the job writes later"
 
 test "a job can save while the board is lost" {
   on_machine(() => {
-    _ = start_long_job()
+    _ = start_job()
     remove_file("q/board.json")
     expect save_step("one") == CommandResult {}
     expect_saved(1, "one")
@@ -47,7 +45,8 @@ test "a job can save while the board is lost" {
 
 test "a job can save in the ten seconds after it's told to stop" {
   on_machine(() => {
-    worker = start_long_job(Script { steps: [:sleep(1h)], ignores_signals: true })
+    worker = start_job(Script { steps: [:sleep(1h)], ignores_signals: true })
+    wait(1s)
     worker.signal(:term)
     wait(9s)
     expect save_step("one") == CommandResult {}
@@ -58,7 +57,7 @@ test "a job can save in the ten seconds after it's told to stop" {
 
 test "saves that come at once take turns" {
   on_machine(() => {
-    _ = start_long_job()
+    _ = start_job()
     expect save_step("one") == CommandResult {}
     pass = pass_of("a")
     expect tasks.map_index(3, _ => save_as(pass)).all(saved => saved == CommandResult {})
@@ -68,7 +67,7 @@ test "saves that come at once take turns" {
 
 test "a save says nothing, however long it waits for the queue" {
   on_machine(() => {
-    _ = start_long_job()
+    _ = start_job()
     saver = on_disk(() => {
       _lock = io.lock("q/lock")
       started = start_command("CULPRIT_ATTEMPT={pass_of("a")} q checkpoint")
@@ -90,7 +89,7 @@ table Hindrance | complaint: Str {
 test "a save that fails says why, and the last checkpoint stands" {
   hindrance = each(Hindrance.all)
   on_machine(() => {
-    _ = start_long_job()
+    _ = start_job()
     expect save_step("one") == CommandResult {}
     write_file("q/running/a/output/stdout", "two")
     match hindrance {
@@ -110,7 +109,7 @@ test "a save that fails says why, and the last checkpoint stands" {
 
 test "nobody outside the job can save a checkpoint" {
   on_machine(() => {
-    _ = start_long_job()
+    _ = start_job()
     expect run_command("other add a solve").exit_code == 0
     _ = start_command("other work")
     wait(1s)
@@ -134,8 +133,8 @@ type End = failure | success | stop | kill
 test "a process of an ended attempt can't save, even once the next attempt is running" {
   end = each(End.all)
   on_machine(() => {
-    worker =
-      start_long_job(Script { steps: [:sleep(5s)], code: if end is :failure { 1 } else { 0 } })
+    worker = start_job(Script { steps: [:sleep(5s)], code: if end is :failure { 1 } else { 0 } })
+    wait(1s)
     pass = pass_of("a")
     match end {
       :failure | :success => wait(5s)
@@ -157,7 +156,7 @@ test "an attempt that's cleared away at any step of a save leaves a whole checkp
   run_as_written()
   step = each(1..=300)
   on_machine(() => {
-    worker = start_long_job()
+    worker = start_job()
     expect save_step("one") == CommandResult {}
     for part in ["stdout", "stderr", "files/step"] {
       write_file("q/running/a/output/{part}", "two")

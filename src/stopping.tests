@@ -2,27 +2,18 @@
 import exec { Script }
 import sim
 import unix { SignalKind }
-import server/scenarios { HostProcess, read_file, start_command, wait }
+import server/scenarios { read_file, start_command, wait }
 import ./headings { a_finished }
-import ./helpers { add_job, change_boot, cut_power, on_machine, read_report }
+import ./helpers { add_job, change_boot, cut_power, on_machine, read_report, start_job }
 
 const a_waiting = "Waiting (1)\n  a\n"
 const a_rebooted = "{headings.rebooted} (1)\n  a: 1 time\n"
 const a_suspect = "{headings.suspects} (1)\n  a: "
 
-// Returns a few milliseconds before the job starts.
-fn start_job() -> HostProcess {
-  add_job("a", "solve")
-  worker = start_command("q work")
-  while read_file("q/running/a/note") is none { wait(1ms) }
-  worker
-}
-
 test "a stopped worker's job gets SIGTERM, and ten seconds before SIGKILL" with scenarios {
   (signal, exit_code) = each((SignalKind.term, 143), (SignalKind.int, 130), (SignalKind.hup, 129))
   on_machine(() => {
-    Exec.register("solve", Script { steps: [:sleep(1h)], ignores_signals: true })
-    worker = start_job()
+    worker = start_job(Script { steps: [:sleep(1h)], ignores_signals: true })
     wait(1s)
     worker.signal(signal)
     wait(9.5s)
@@ -34,8 +25,7 @@ test "a stopped worker's job gets SIGTERM, and ten seconds before SIGKILL" with 
 
 test "a job isn't blamed if its worker is killed while it's being stopped" with scenarios {
   on_machine(() => {
-    Exec.register("solve", Script { steps: [:sleep(1h)], ignores_signals: true })
-    worker = start_job()
+    worker = start_job(Script { steps: [:sleep(1h)], ignores_signals: true })
     wait(1s)
     worker.signal(:term)
     wait(1s)
@@ -57,8 +47,7 @@ table Timing        | code: Int | delay: Duration | signal: SignalKind | report:
 test "how a job exited is only believed once a shutdown has had time to show" with scenarios {
   timing = each(Timing.all)
   on_machine(() => {
-    Exec.register("solve", Script { steps: [:sleep(10s)], code: timing.code })
-    worker = start_job()
+    worker = start_job(Script { steps: [:sleep(10s)], code: timing.code })
     wait(10s + timing.delay)
     worker.signal(timing.signal)
     wait(1s)
@@ -73,10 +62,9 @@ test "whatever follows a job's death, SIGKILL is only excused by a reboot" with 
   sequel = each(Sequel.all)
   delay = each(50ms, 700ms, 1.9s)
   on_machine(() => {
-    Exec.register("solve", Script { steps: [:sleep(1h)] })
     Exec.wait_without_reaping.answer_next(:exited)
     Exec.wait.answer_next(:killed(signal.number))
-    worker = start_job()
+    worker = start_job(Script { steps: [:sleep(1h)] })
     wait(delay)
     if sequel is not :kill | :power_cut { worker.signal(:term) }
     wait(20ms)

@@ -3,12 +3,13 @@ import exec { Script }
 import io
 import tasks
 import server/scenarios {
-  CommandResult, HostProcess, main_host, read_file, remove_file, run_command, set_disk_fault,
-  start_command, wait, write_file,
+  CommandResult, main_host, read_file, remove_file, run_command, set_disk_fault, start_command,
+  wait, write_file,
 }
 import ./headings { a_finished }
 import ./helpers {
-  add_job, cut_power, make_suspect, on_disk, on_machine, read_report, refusal, save_step,
+  add_job, cut_power, make_suspect, on_disk, on_machine, read_report, refusal, save_step, start_job,
+  start_worker,
 }
 
 with scenarios
@@ -22,20 +23,6 @@ const stubborn = Script { steps: [:sleep(1000h)], ignores_signals: true }
 
 fn add_with_limit(limit: Str) {
   expect run_command("q add --limit {limit} a solve") == CommandResult {}
-}
-
-// Returns within a millisecond of the next start of any job's command.
-fn start_worker() -> HostProcess {
-  starts = Exec.calls.size
-  worker = start_command("q work")
-  while Exec.calls.size == starts { wait(1ms) }
-  worker
-}
-
-fn start_job(script: Script, limit: Str = "1m") -> HostProcess {
-  Exec.register("solve", script)
-  add_with_limit(limit)
-  start_worker()
 }
 
 // The job's command has just started.
@@ -98,7 +85,7 @@ test "results count whatever the limit" {
 test "a job is stopped within a second of its limit, and its worker goes on" {
   (text, limit) = each(("1s", 1s), ("90s", 90s), ("2m", 2m))
   on_machine(() => {
-    worker = start_job(hung, text)
+    worker = start_job(hung, limit: text)
     expect_stop_after(limit)
     expect worker.wait_for_exit(1s) == 0
     expect worker.stderr() == "a: starting\na: ran past its time limit\n"
@@ -108,7 +95,7 @@ test "a job is stopped within a second of its limit, and its worker goes on" {
 
 test "a job that overruns has ten seconds before SIGKILL, and nothing starts meanwhile" {
   on_machine(() => {
-    worker = start_job(stubborn)
+    worker = start_job(stubborn, limit: "1m")
     expect_stop_after(1m)
     Exec.register("plot", Script {})
     add_job("b", "plot")
@@ -139,7 +126,7 @@ test "a job that ends within its limit is judged as any other is" {
 test "an overrun is a failure however the job exits, and it keeps a checkpoint saved meanwhile" {
   code = each(0, 3)
   on_machine(() => {
-    worker = start_job(Script { steps: [:sleep(65s)], code, ignores_signals: true })
+    worker = start_job(Script { steps: [:sleep(65s)], code, ignores_signals: true }, limit: "1m")
     expect_stop_after(1m)
     expect save_step("one") == CommandResult {}
     write_file("q/running/a/output/files/last", "words")
@@ -153,7 +140,7 @@ test "an overrun is a failure however the job exits, and it keeps a checkpoint s
 test "a job that exits with 0 around its limit is finished only if it wasn't stopped" {
   length = 2s + 1ms * each(-5..=5)
   on_machine(() => {
-    worker = start_job(Script { steps: [:sleep(length)], ignores_signals: true }, "2s")
+    worker = start_job(Script { steps: [:sleep(length)], ignores_signals: true }, limit: "2s")
     expect worker.wait_for_exit(1m) == 0
     expect read_report() == if Exec.signals.has(:term) { a_set_aside } else { a_finished }
   })
@@ -161,7 +148,7 @@ test "a job that exits with 0 around its limit is finished only if it wasn't sto
 
 test "a checkpoint doesn't extend the limit, and the next attempt has all of it again" {
   on_machine(() => {
-    _ = start_job(hung)
+    _ = start_job(hung, limit: "1m")
     wait(50s)
     cut_power()
     _ = start_worker()
@@ -179,7 +166,7 @@ test "retry keeps the limit unless it's given another, whether or not it resumes
   (option, text, limit) = each(("", "1m", 1m), (" --limit 5s", "5s", 5s), (" --limit 2m", "2m", 2m))
   resumes = each(true, false)
   on_machine(() => {
-    worker = start_job(hung)
+    worker = start_job(hung, limit: "1m")
     expect save_step("one") == CommandResult {}
     expect worker.wait_for_exit(2m) == 0
     expect run_command("q retry a{option}{if resumes { " --resume" } else { "" }}")
@@ -210,7 +197,7 @@ test "retry can give a job its first limit, and one that's refused changes nothi
 test "the limit changes nothing for a job that's already being stopped" {
   makes_way = each(true, false)
   on_machine(() => {
-    worker = start_job(stubborn)
+    worker = start_job(stubborn, limit: "1m")
     if makes_way { make_suspect("b") } else { wait(2s) }
     wait(54s)
     expect save_step("one") == CommandResult {}
@@ -227,7 +214,7 @@ type Sequel = stop | kill | power_cut
 test "an overrun counts, with its output, whatever befalls the worker as it stops the job" {
   sequel = each(Sequel.all)
   on_machine(() => {
-    worker = start_job(stubborn)
+    worker = start_job(stubborn, limit: "1m")
     on_disk(() => io.save("q/running/a/output/files/step", "stuck", durable: false))
     expect_stop_after(1m)
     match sequel {
@@ -248,7 +235,7 @@ test "an overrun counts, with its output, whatever befalls the worker as it stop
 test "a hung job lets the suspect behind it run, and its own solo trial has the limit too" {
   is_slow_in_company = each(true, false)
   on_machine(() => {
-    worker = start_job(hung)
+    worker = start_job(hung, limit: "1m")
     make_suspect("b")
     wait(57s)
     if is_slow_in_company { Exec.register("solve", Script { steps: [:sleep(59s)] }) }
@@ -272,7 +259,7 @@ test "a hung job lets the suspect behind it run, and its own solo trial has the 
 
 test "a slow disk neither uses up a job's limit nor holds up its stop" {
   on_machine(() => {
-    _ = start_job(hung, "5s")
+    _ = start_job(hung, limit: "5s")
     expect save_step("one") == CommandResult {}
     cut_power()
     set_disk_fault(:slow(2s))
@@ -288,7 +275,7 @@ test "a slow disk neither uses up a job's limit nor holds up its stop" {
 test "a disk that takes no changes doesn't hold up the stop, or let the job finish" {
   recovers = each(true, false)
   on_machine(() => {
-    worker = start_job(Script { steps: [:sleep(65s)], ignores_signals: true })
+    worker = start_job(Script { steps: [:sleep(65s)], ignores_signals: true }, limit: "1m")
     main_host().edit_disk((edit disk) => disk.failing_changes = List.filled(1000, 0))
     expect_stop_after(1m)
     if not recovers { expect worker.wait_for_exit(10s) == 1 }
@@ -302,7 +289,7 @@ test "a disk that takes no changes doesn't hold up the stop, or let the job fini
 test "whatever fails as two workers stop a job, its exit with 0 doesn't make it finished" {
   set_time_limit(120s)
   on_machine(() => {
-    first = start_job(Script { steps: [:sleep(5s)], ignores_signals: true }, "2s")
+    first = start_job(Script { steps: [:sleep(5s)], ignores_signals: true }, limit: "2s")
     simulate(() => {
       _ = tasks.all(() => first.wait_for_exit(5m), () => run_command("q work"))
     })
@@ -316,7 +303,7 @@ test "whatever fails as two workers stop a job, its exit with 0 doesn't make it 
 test "an overrun beside a job that a restored board has no claim for gets its solo trial" {
   is_saved = each(true, false)
   on_machine(() => {
-    _ = start_job(hung)
+    _ = start_job(hung, limit: "1m")
     Exec.register("plot", Script { steps: [:sleep(2m)] })
     add_job("b", "plot")
     backup = read_file("q/board.json") else panic("the queue has a board")

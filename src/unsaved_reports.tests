@@ -8,7 +8,7 @@ import server/scenarios {
   wait, write_file,
 }
 import ./headings
-import ./helpers { add_job, cut_power, on_disk, on_machine, read_report, save_step, start_long_job }
+import ./helpers { add_job, cut_power, on_disk, on_machine, read_report, save_step, start_job }
 
 with scenarios
 
@@ -117,7 +117,7 @@ test "a report isn't misled by a command that clears the evidence away meanwhile
 
 test "a report that can't be saved still lists the checkpoints" {
   on_machine(() => {
-    _ = start_long_job()
+    _ = start_job()
     expect save_step("one") == CommandResult {}
     cut_power()
     Trouble.full_disk.set(true)
