@@ -110,3 +110,27 @@ test "stopping a worker at any step doesn't count against its job" with scenario
       == if read_file("q/results/a/stdout") is none { a_waiting } else { a_finished }
   })
 }
+
+test "a worker that's told to stop gives its job back, at whatever moment" with scenarios {
+  on_machine(() => {
+    Exec.register("solve", Script { steps: [:sleep(1h)], ignores_signals: each(false, true) })
+    add_job("a", "solve")
+    worker = start_command("q work")
+    wait(3ms * each(1..30))
+    worker.signal(:term)
+    expect worker.wait_for_exit(15s) == 143
+    expect read_report() == "Waiting (1)\n  a\n"
+  })
+}
+
+test "a shutdown that reaches the job before its worker isn't the job's fault" with scenarios {
+  on_machine(() => {
+    Exec.register("solve", Script { steps: [:sleep(10s)], code: 143 })
+    add_job("a", "solve")
+    worker = start_command("q work")
+    wait(11s)
+    if each(true, false) { worker.signal(:term) } else { cut_power() }
+    wait(1s)
+    expect read_report().ends_with("Waiting (1)\n  a\n")
+  })
+}
