@@ -96,8 +96,7 @@ END
   "$PROGRAM" q add a bash job
   start_worker q
   wait_for test -e up
-  kill -STOP $worker
-  kill -KILL "$(cat tracker)" $worker
+  kill_worker_and_tracker
   expect_status 137 $worker
   touch killed
   wait_for test -e status

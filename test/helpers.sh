@@ -16,6 +16,13 @@ start_worker() {
   worker=$!
 }
 
+# Kills $worker and the process that tracks its job, whose id the job has put in the file `tracker`.
+# The worker is paused first, so that it can't see the other die. The job's own processes live on.
+kill_worker_and_tracker() {
+  kill -STOP $worker
+  kill -KILL "$(cat tracker)" $worker
+}
+
 # expect_status CODE PID: waits for a worker to end, and checks how it did.
 expect_status() {
   status=0

@@ -14,7 +14,6 @@ END
 add_jobs() { for name in "$@"; do "$PROGRAM" q add "$name" bash ../job; done; }
 
 kill_tracker() { kill -KILL "$(cat tracker)"; }
-kill_both() { kill -STOP $worker; kill_tracker; kill -KILL $worker; }
 delete_lock() { rm q/running/a/lock; }
 delete_attempt() { rm -r q/running/a; }
 delete_running() { rm -r q/running; }
@@ -38,12 +37,7 @@ try() {
   for name in "${@:2}"; do test -d "q/results/$name"; done
 }
 
-cases=()
-for loss in kill_tracker kill_both delete_{lock,attempt,running,board,queue}; do
-  for names in "a b" b; do
-    mkdir "$loss $names"
-    (cd "$loss $names"; try $loss $names 2> log) &
-    cases+=($!)
-  done
+for loss in kill_tracker kill_worker_and_tracker delete_{lock,attempt,running,board,queue}; do
+  for names in "a b" b; do start_case try $loss $names; done
 done
-for case in "${cases[@]}"; do expect_status 0 "$case"; done
+wait_for_cases

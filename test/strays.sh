@@ -26,8 +26,7 @@ END
 "$PROGRAM" pidof add a bash parent
 start_worker pidof
 wait_for test -e started
-kill -STOP $worker
-kill -KILL "$(cat tracker)" $worker
+kill_worker_and_tracker
 expect_status 137 $worker
 touch killed
 "$PROGRAM" pidof work
