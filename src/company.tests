@@ -29,10 +29,8 @@ test "of two jobs that overrun and then finish alone, only one with no checkpoin
 type Mishap = overrun | exit | worker_death
 type Finish = plain | output_kept | board_not_told
 
-// Lets the attempt that has just started run for a second, and returns the checkpoint it was told
-// of.
+// Returns the checkpoint that the running attempt was told of.
 fn watch_attempt(saves: Bool) -> Int {
-  wait(1s)
   start = Exec.start_settings.last() else panic("the job has started")
   told = start.env.first_where(variable => variable.name == "CULPRIT_CHECKPOINT")
   if saves { expect save_step("step") == CommandResult {} }
@@ -41,7 +39,7 @@ fn watch_attempt(saves: Bool) -> Int {
 
 fn save_and_lose_power() {
   Exec.register("solve", Script { steps: [:sleep(1h)] })
-  _ = start_worker()
+  _ = start_worker(precision: 1s)
   _ = watch_attempt(saves: true)
   cut_power()
 }
@@ -59,7 +57,7 @@ test "company is blamed for any failure but an overrun whose trial had a head st
     if earlier { save_and_lose_power() }
     length = if mishap is :exit { 4s } else { 1h }
     Exec.register("solve", Script { steps: [:sleep(length)], code: 1 })
-    worker = start_worker()
+    worker = start_worker(precision: 1s)
     failed_from = watch_attempt(saves: failing)
     Exec.register("plot", Script {})
     add_job("b", "plot")
@@ -74,7 +72,7 @@ test "company is blamed for any failure but an overrun whose trial had a head st
     if first_trial { save_and_lose_power() }
 
     Exec.register("solve", Script { steps: [:sleep(3s)] })
-    last = start_worker()
+    last = start_worker(precision: 1s)
     finished_from = watch_attempt(saves: last_trial)
     match finish {
       :plain => {}

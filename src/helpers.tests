@@ -53,11 +53,12 @@ pub fn refusal(message: Str) -> CommandResult {
   CommandResult { exit_code: 1, stderr: "culprit: {message}\n" }
 }
 
-// Returns within a millisecond of the next start of any job's command.
-pub fn start_worker() -> HostProcess {
+// Returns just after the next start of any job's command. A longer `precision` makes a test
+// cheaper.
+pub fn start_worker(precision: Duration = 1ms) -> HostProcess {
   starts = Exec.calls.size
   worker = start_command("q work")
-  while Exec.calls.size == starts { wait(1ms) }
+  while Exec.calls.size == starts { wait(precision) }
   worker
 }
 
